@@ -1,0 +1,98 @@
+// The inside of the fridge. Lengths are in the picture's own units, and y grows downward.
+
+pub const width = 940
+pub const height = 1080
+pub const left_wall = 30
+pub const right_wall = 910
+pub const ceiling = 150
+pub const floor = 990
+pub const shelf_spacing = 215
+pub const rack_thickness = 14
+pub const columns = 11
+pub const column_width = 80
+pub const top_shelf = 3
+
+// Shelf 0 is the floor.
+pub type Shelf = Int where 0 <= it <= top_shelf
+pub type Column = Int where 0 <= it < columns
+
+// A sling hangs between the pegs on either side of its column, so it can't be next to a wall.
+pub type Bay = Int where 1 <= it < columns - 1
+
+pub data Point { x: Int, y: Int }
+pub data Block { left: Int, top: Int, right: Int, bottom: Int }
+pub data Seat { shelf: Shelf, column: Column }
+pub type Cell = rack | jar | gap
+
+pub fn shelf_y(shelf: Shelf) -> Int { floor - shelf * shelf_spacing }
+pub fn column_x(column: Column) -> Int { left_wall + column * column_width + column_width / 2 }
+pub fn bay_at(x: Int) -> Bay { ((x - left_wall) / column_width).clamp(1, columns - 2) }
+
+// The shelf that's next below a height.
+pub fn shelf_at(y: Int) -> Shelf { ((floor - y) / shelf_spacing).clamp(0, top_shelf) }
+
+// Where a passenger waits, in a sling or on the cheese.
+pub fn pouch(shelf: Shelf, bay: Bay) -> Point {
+  Point { x: column_x(bay), y: shelf_y(shelf) - 140 }
+}
+
+pub table shelf_name(shelf: Shelf) -> Str {
+  0 => "bottom shelf"
+  1 => "second shelf"
+  2 => "third shelf"
+  3 => "top shelf"
+}
+
+// In a row, `=` is rack, `J` is rack with a jar on it, and a space is a gap.
+pub type Row = Text where it.size == columns
+
+pub data Layout { top: Row, third: Row, second: Row, bottom: Row }
+
+pub fn Layout.cell(self, shelf: Shelf, column: Column) -> Cell {
+  mark = match shelf {
+    0 => @bottom[column]
+    1 => @second[column]
+    2 => @third[column]
+    else => @top[column]
+  }
+
+  if mark == ' ' { :gap } else if mark == 'J' { :jar } else { :rack }
+}
+
+// The columns in which a leftover can sit.
+pub fn Layout.seats(self, shelf: Shelf) -> List<Column> {
+  var seats = List<Column>()
+  for column in 0..columns {
+    if @cell(shelf, column) == :rack { seats.push(column) }
+  }
+
+  seats
+}
+
+// Everything that a leftover can hit, apart from the walls, the floor and the ceiling.
+pub fn Layout.obstacles(self) -> List<Block> {
+  var blocks = List<Block>()
+  for shelf in 0..=top_shelf {
+    for column in 0..columns {
+      (x, y, cell) = (column_x(column), shelf_y(shelf), @cell(shelf, column))
+      if cell == :gap { continue }
+      half = column_width / 2
+      blocks.push(Block { left: x - half, top: y, right: x + half, bottom: y + rack_thickness })
+      if cell == :jar {
+        blocks.push(Block { left: x - 26, top: y - 84, right: x + 26, bottom: y })
+      }
+    }
+  }
+
+  blocks
+}
+
+// The nearest bay to a column that has a gap overhead, if any has.
+pub fn Layout.open_bay(self, from: Seat) -> Bay {
+  var bays = List<Bay>()
+  for bay in 1..columns - 1 {
+    if from.shelf == top_shelf or @cell(from.shelf + 1, bay) == :gap { bays.push(bay) }
+  }
+
+  bays.min_by(bay => (bay - from.column).abs()) else bay_at(column_x(from.column))
+}
