@@ -1,0 +1,164 @@
+// The leftovers in the fridge, and the moves that they may make.
+import ./flight { Flight, Launch, Pull }
+import ./fridge { Bay, Layout, Seat, Shelf }
+import ./leftover { Leftover, Move, Pose, Refusal }
+import ./menu
+
+// A leftover's rank is its index here.
+pub type Crew { pub readonly members: List<Leftover> }
+  // The eldest comes first, and no two are the same age.
+  claim every younger in 0..@members.size {
+    every elder in 0..younger { @members[elder].age > @members[younger].age }
+  }
+  // Nobody sits on anyone else, or hides their label.
+  claim every younger in 0..@members.size {
+    every elder in 0..younger { @members[elder].seat != @members[younger].seat }
+  }
+
+pub fn Crew.new() -> Crew { Crew { members: [] } }
+
+pub fn Crew.join(edit self, newcomer: Leftover) {
+  require every member in @members { member.age > newcomer.age and member.seat != newcomer.seat }
+  claim @members == old @members + [newcomer]
+
+  @members.push(newcomer)
+}
+
+pub fn Crew.is_out_of_rank(self, rank: Size) -> Bool {
+  require rank < @members.size
+  claim result == any other in @members {
+    other.age > @members[rank].age and other.seat.shelf < @members[rank].seat.shelf
+  }
+
+  @members[..rank].any(elder => elder.seat.shelf < @members[rank].seat.shelf)
+}
+
+// Whether this is the youngest, and all its elders have gone up without it.
+pub fn Crew.is_stranded(self, rank: Size) -> Bool {
+  rank > 0
+    and rank == @members.size - 1
+    and @members[..rank].all(elder => elder.seat.shelf > @members[rank].seat.shelf)
+}
+
+pub fn Crew.is_home(self) -> Bool {
+  @members.all(
+    member => member.seat.shelf == fridge.top_shelf and member.pose is :resting | :hooked(_)
+  )
+}
+
+// The rank and the bay of whoever is hooked up and could throw this leftover.
+pub fn Crew.catapult_for(self, rank: Size) -> (Size, Bay)? {
+  require rank < @members.size
+  claim if result is some((thrower, bay)) {
+    thrower < @members.size
+      and @members[thrower].age < @members[rank].age
+      and @members[thrower].seat.shelf == @members[rank].seat.shelf
+      and @members[thrower].pose == :hooked(bay)
+  }
+
+  for younger in rank + 1..@members.size {
+    other = @members[younger]
+    if other.seat.shelf == @members[rank].seat.shelf and other.pose is :hooked(bay) {
+      return (younger, bay)
+    }
+  }
+
+  none
+}
+
+// The flight that a pull would give, if the leftover is ready to be flung.
+pub fn Crew.aim(self, layout: Layout, rank: Size, pull: Pull) -> Flight? {
+  require rank < @members.size
+
+  passenger = @members[rank]
+  spring = match passenger.pose {
+    :on_cheese(_) => menu.cheese_spring
+    :loaded(_) => {
+      thrower = @members[(try @catapult_for(rank)).0]
+      menu.spring(thrower.food, thrower.age)
+    }
+    else => return none
+  }
+
+  body = menu.body(passenger.food, passenger.age)
+  flight.fly(layout, Launch { from: passenger.position(), pull, spring, body })
+}
+
+pub fn Crew.play(edit self, layout: Layout, rank: Size, move: Move) {
+  require rank < @members.size
+  claim if fails { identical(self, old self) }
+
+  // What's flown is just what was aimed.
+  claim if succeeds and move is :fling(pull) {
+    (old self).aim(layout, rank, pull) is some(course) and @members[rank].pose == :flying(course, 0)
+  }
+
+  seat = @members[rank].seat
+  if @members[rank].is_flying() { fail Refusal.in_the_air }
+  match move {
+    :hook(bay) => {
+      @unhook(seat.shelf)
+      @members[rank].pose = :hooked(bay)
+    }
+    :load => {
+      (thrower, bay) = @catapult_for(rank) else fail Refusal.no_catapult
+      @unhook(seat.shelf)
+      @members[thrower].pose = :hooked(bay)
+      @members[rank].pose = :loaded(bay)
+    }
+    :grab_cheese(bay) => {
+      if not @is_stranded(rank) { fail Refusal.not_stranded }
+      @members[rank].pose = :on_cheese(bay)
+    }
+    :fling(pull) => {
+      course = @aim(layout, rank, pull) else fail Refusal.not_loaded
+      @members[rank].pose = :flying(course, 0)
+    }
+    :rest => @rest(rank)
+    :climb_down => {
+      if seat.shelf == 0 { fail Refusal.on_the_floor }
+      @rest(rank)
+      @settle(layout, rank, seat.shelf - 1, fridge.column_x(seat.column))
+    }
+  }
+}
+
+// Moves everyone who's in the air on by a tick.
+pub fn Crew.tick(edit self, layout: Layout) {
+  for rank in 0..@members.size {
+    if edit @members[rank].pose is :flying(_, elapsed) { elapsed += 1 }
+    if @members[rank].pose is :flying(course, tick) and tick >= course.path.size {
+      @settle(layout, rank, course.shelf(), course.end().x)
+    }
+  }
+}
+
+fn Crew.rest(edit self, rank: Size) {
+  if @members[rank].pose is :hooked(_) { @unhook(@members[rank].seat.shelf) }
+  @members[rank].pose = :resting
+}
+
+// Takes down a shelf's catapult, along with its passenger.
+fn Crew.unhook(edit self, shelf: Shelf) {
+  claim @members.size == old @members.size
+
+  for edit member in @members {
+    if member.seat.shelf == shelf and not member.is_flying() { member.pose = :resting }
+  }
+}
+
+// Sits a leftover in the free seat that's nearest to `x`.
+fn Crew.settle(edit self, layout: Layout, rank: Size, shelf: Shelf, x: Int) {
+  free =
+    layout.seats(shelf).filter(column => not @members.any(it => it.seat == Seat { shelf, column }))
+  nearest = free.min_by(column => (fridge.column_x(column) - x).abs())
+    else panic("the calendar gives every shelf a seat for everyone")
+  @members[rank].seat = Seat { shelf, column: nearest }
+  @members[rank].pose = :resting
+
+  // The cheese is reeled in if an elder has come back down.
+  youngest = @members.size - 1
+  if @members[youngest].pose is :on_cheese(_) and not @is_stranded(youngest) {
+    @members[youngest].pose = :resting
+  }
+}

@@ -1,0 +1,117 @@
+// A whole flight is worked out at the moment of release, in whole numbers. So it can't depend on
+// the frame rate, the browser or the other leftovers, which are on other layers of the paper.
+import ./fridge { Block, Layout, Point, Shelf }
+import ./menu { Body, Percent }
+
+pub const ticks_per_second = 60
+pub const longest_flight = 5 * ticks_per_second
+pub const longest_pull = 130
+
+// A leftover collides as a square that reaches this far from its middle.
+pub const reach = 29
+
+// Speeds and positions are kept in thousandths of a unit. Each tick has several steps, so that
+// nothing can pass through a rack between two of them.
+const fine = 1000
+const steps_per_tick = 4
+const gravity = 34
+const slowest_bounce = 450
+const slowest_slide = 60
+
+// How far the pouch is drawn back from where it hangs.
+pub type Offset = Int where -longest_pull <= it <= longest_pull
+pub data Pull { x: Offset, y: Offset }
+
+// The pull toward a point, which stops short if the point is out of reach.
+pub fn Pull.toward(x: Int, y: Int) -> Pull {
+  length = max((x * x + y * y).isqrt(), longest_pull)
+  Pull { x: x * longest_pull / length, y: y * longest_pull / length }
+}
+
+pub fn Pull.length(self) -> Int { (@x * @x + @y * @y).isqrt() }
+
+pub data Launch { from: Point, pull: Pull, spring: Percent, body: Body }
+
+// The path has a point for each tick, and the bumps are the ticks at which it hits something.
+pub type Flight { pub readonly path: List<Point>, pub readonly bumps: List<Int> }
+  claim 1 <= @path.size <= longest_flight
+
+pub fn Flight.end(self) -> Point { @path[@path.size - 1] }
+pub fn Flight.shelf(self) -> Shelf { fridge.shelf_at(@end().y) }
+
+pub fn fly(layout: Layout, launch: Launch) -> Flight {
+  obstacles = layout.obstacles()
+  var motion = Motion(launch), path: List<Point> = [launch.from], bumps = List<Int>()
+  while path.size < longest_flight and not motion.has_landed {
+    if motion.tick(obstacles, launch.body) { bumps.push(path.size) }
+    path.push(Point { x: motion.x / fine, y: motion.y / fine })
+  }
+
+  Flight { path, bumps }
+}
+
+type Motion { x: Int, y: Int, dx: Int, dy: Int, stuck_for: Int = 0, has_landed: Bool = false }
+
+fn Motion.new(launch: Launch) -> Motion {
+  force = launch.spring * launch.body.lightness
+  Motion {
+    x: launch.from.x * fine,
+    y: launch.from.y * fine,
+    dx: -launch.pull.x * force / 235,
+    dy: -launch.pull.y * force / 235,
+  }
+}
+
+// This and the two steps below return whether there was a bump.
+fn Motion.tick(edit self, obstacles: [Block], body: Body) -> Bool {
+  if @stuck_for > 0 {
+    @stuck_for -= 1
+    return false
+  }
+
+  var has_bumped = false
+  for _ in 0..steps_per_tick {
+    @dy += gravity
+    if @step_across(obstacles, body) { has_bumped = true }
+    if @step_vertically(obstacles, body) { has_bumped = true }
+    if @stuck_for > 0 or @has_landed { break }
+  }
+
+  has_bumped
+}
+
+fn Motion.step_across(edit self, obstacles: [Block], body: Body) -> Bool {
+  if is_clear(obstacles, @x + @dx, @y) {
+    @x += @dx
+    return false
+  }
+
+  is_hard = @dx.abs() > slowest_bounce
+  if is_hard { @stuck_for = body.cling }
+  @dx = -@dx * body.bounce / 100
+  is_hard
+}
+
+fn Motion.step_vertically(edit self, obstacles: [Block], body: Body) -> Bool {
+  if is_clear(obstacles, @x, @y + @dy) {
+    @y += @dy
+    return false
+  }
+
+  (is_hard, is_falling) = (@dy.abs() > slowest_bounce, @dy > 0)
+  @dx = @dx * body.slip / 100
+  @dy = if is_hard { -@dy * body.bounce / 100 } else { 0 }
+  if is_hard and not is_falling { @stuck_for = body.cling }
+  if is_falling and not is_hard and @dx.abs() < slowest_slide { @has_landed = true }
+  is_hard
+}
+
+fn is_clear(obstacles: [Block], x: Int, y: Int) -> Bool {
+  (left, right) = (x / fine - reach, x / fine + reach)
+  (top, bottom) = (y / fine - reach, y / fine + reach)
+  if left < fridge.left_wall or right > fridge.right_wall { return false }
+  if top < fridge.ceiling or bottom > fridge.floor { return false }
+  not obstacles.any(
+    it => top < it.bottom and bottom > it.top and left < it.right and right > it.left
+  )
+}

@@ -1,0 +1,78 @@
+import ./calendar { Day }
+import ./fridge { Bay }
+import ./menu { Age, Food }
+
+fn on_monday(bay: Bay, pull: Pull, thrower_age: Age = 1, age: Age = 4) -> Flight {
+  launch = Launch {
+    from: fridge.pouch(0, bay),
+    pull,
+    spring: menu.spring(:noodles, thrower_age),
+    body: menu.body(:dumpling, age),
+  }
+
+  fly(Day.monday.layout(), launch)
+}
+
+fn peak(flight: Flight) -> Int {
+  flight.path.map(point => point.y).min() else panic("no path")
+}
+
+expect Pull.toward(30, -40) == Pull { x: 30, y: -40 }
+expect Pull.toward(-300, 400) == Pull { x: -78, y: 104 }
+
+test "a fling goes the opposite way to the pull, through the gap and onto the rack" {
+  flight = on_monday(4, Pull { x: 30, y: 85 })
+  expect flight.shelf() == 1 and flight.end().x < 300
+}
+
+test "a hard fling skips a shelf" { expect on_monday(4, Pull { x: 14, y: 128 }).shelf() == 2 }
+
+test "a rack overhead stops a fling" {
+  flight = on_monday(1, Pull { x: 0, y: 130 })
+  expect flight.shelf() == 0 and peak(flight) >= 775 + 14 + reach
+}
+
+test "an older catapult throws lower" {
+  (pull, age) = (Pull { x: 0, y: 120 }, each(1..15))
+  expect peak(on_monday(5, pull, thrower_age: age + 1)) > peak(on_monday(5, pull, thrower_age: age))
+}
+
+test "an old passenger stops where a young one bounces on" {
+  pull = Pull { x: -40, y: 20 }
+  (young, elderly) = (on_monday(3, pull, age: 1), on_monday(3, pull, age: 9))
+  expect elderly.bumps.size < young.bumps.size and elderly.end().x < young.end().x - 50
+}
+
+test "every flight stays in the fridge, and comes to rest on something" (
+  day: Day,
+  shelf: Shelf,
+  bay: Bay,
+  pull: Pull,
+  thrower: Food,
+  food: Food,
+  age: Age,
+) {
+  launch = Launch {
+    from: fridge.pouch(shelf, bay),
+    pull,
+    spring: menu.spring(thrower, 1),
+    body: menu.body(food, age),
+  }
+
+  (flight, obstacles) = (fly(day.layout(), launch), day.layout().obstacles())
+  expect flight.path.all(point => is_clear(obstacles, point.x * fine, point.y * fine))
+  expect flight.path.size < longest_flight
+  expect not is_clear(obstacles, flight.end().x * fine, (flight.end().y + 2) * fine)
+}
+
+test "a flight that stops on the very edge of a jar doesn't creep off it" {
+  launch = Launch {
+    from: fridge.pouch(3, 6),
+    pull: Pull { x: -128, y: 17 },
+    spring: menu.spring(:pancakes, 1),
+    body: menu.body(:dumpling, 3),
+  }
+
+  // The jar's lid begins at x = 684, and is at y = 476.
+  expect fly(Day.saturday.layout(), launch).end() == Point { x: 685 - reach, y: 476 - reach }
+}
