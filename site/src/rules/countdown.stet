@@ -1,0 +1,35 @@
+// The time until the door opens, in ticks.
+import ./flight { ticks_per_second }
+
+pub const footsteps_time = 7 * ticks_per_second
+
+pub type Countdown { pub readonly left: Size, pub readonly footsteps_heard: Size = 0 }
+  // The door can't open until the footsteps have been heard for seven whole seconds.
+  claim @footsteps_heard + @left >= 7 * 60
+
+pub fn Countdown.new(seconds: Size) -> Countdown {
+  require seconds >= 7
+
+  Countdown { left: seconds * ticks_per_second }
+}
+
+pub fn Countdown.has_footsteps(self) -> Bool { @left <= footsteps_time }
+pub fn Countdown.seconds_left(self) -> Int { @left.ceil_div(ticks_per_second) }
+
+pub fn Countdown.tick(edit self) {
+  claim @left == max(old @left - 1, 0)
+  claim @footsteps_heard <= old @footsteps_heard + (if old @has_footsteps() { 1 } else { 0 })
+
+  if @left == 0 { return }
+  if @has_footsteps() { @footsteps_heard += 1 }
+  @left -= 1
+}
+
+// Skips to the first footstep, and returns how many whole seconds that saved.
+pub fn Countdown.hurry(edit self) -> Size {
+  claim @footsteps_heard == old @footsteps_heard
+
+  skipped = max(@left - footsteps_time, 0)
+  @left -= skipped
+  skipped / ticks_per_second
+}

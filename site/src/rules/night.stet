@@ -1,0 +1,57 @@
+// One night's climb, from the door's closing to its opening.
+import ./calendar { Day }
+import ./countdown { Countdown }
+import ./crew { Crew }
+import ./fridge { Layout }
+import ./leftover { Move, Refusal }
+
+pub type Night {
+  pub readonly day: Day,
+  pub readonly layout: Layout,
+  pub readonly crew: Crew,
+  pub readonly clock: Countdown,
+  // The clock waits for the first fling, so that there's time to study the racks.
+  pub readonly has_begun: Bool = false,
+  pub readonly spare_seconds: Size = 0,
+}
+
+pub fn Night.new(day: Day, take crew: Crew) -> Night {
+  Night { day, layout: day.layout(), crew, clock: Countdown(day.seconds) }
+}
+
+pub fn Night.is_over(self) -> Bool {
+  // Nobody is caught in mid-air, or without fair warning.
+  claim if result {
+    every member in @crew.members { member.pose is not :flying(_, _) }
+  }
+
+  claim if result { @clock.footsteps_heard >= 7 * 60 }
+
+  @clock.left == 0 and not @crew.members.any(member => member.is_flying())
+}
+
+pub fn Night.play(edit self, rank: Size, move: Move) {
+  require rank < @crew.members.size
+
+  // A move takes no time, so there's room for a fling until the very last tick.
+  claim @clock == old @clock
+  claim if @clock.left > 0 and move is :fling(pull) {
+    succeeds == (old @crew.aim(@layout, rank, pull) is not none)
+  }
+
+  if @clock.left == 0 { fail Refusal.door_open }
+  @crew.play(@layout, rank, move)
+  if move is :fling(_) { @has_begun = true }
+}
+
+pub fn Night.tick(edit self) {
+  if not @has_begun { return }
+  @crew.tick(@layout)
+  @clock.tick()
+  if @crew.is_home() { @call_footsteps() }
+}
+
+pub fn Night.call_footsteps(edit self) {
+  @has_begun = true
+  @spare_seconds += @clock.hurry()
+}
