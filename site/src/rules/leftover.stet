@@ -11,7 +11,13 @@ pub type Pose =
   | flying(course: Flight, tick: Size)
 
 // A leftover keeps its seat while it's off the rack, so it always has somewhere to go back to.
-pub data Leftover { key food: Food, age: Age, seat: Seat, pose: Pose = :resting }
+pub data Leftover {
+  key food: Food,
+  age: Age,
+  seat: Seat,
+  pose: Pose = :resting,
+  rosettes: Size = 0,
+}
 
 pub type Move = hook(Bay) | load | grab_cheese(Bay) | fling(Pull) | rest | climb_down
 
