@@ -1,0 +1,74 @@
+// A whole game: seven nights, and the reports on those that are over.
+import ./calendar { Day }
+import ./crew { Crew }
+import ./fridge { Seat }
+import ./inspection { Report }
+import ./leftover { Leftover }
+import ./night { Night }
+
+pub type Week { pub night: Night, pub readonly reports: List<Report> }
+
+pub fn Week.new() -> Week {
+  var founders = Crew()
+  founders.join(Leftover { food: :curry, age: 9, seat: Seat { shelf: 0, column: 3 } })
+  founders.join(Leftover { food: :dumpling, age: 4, seat: Seat { shelf: 0, column: 5 } })
+  founders.join(Leftover { food: Day.monday.newcomer, age: 1, seat: Seat { shelf: 0, column: 7 } })
+  Week { night: Night(:monday, founders), reports: [] }
+}
+
+pub fn Week.score(self) -> Int { @reports.sum(report => report.points()) }
+pub fn Week.crowned(self) -> List<Leftover> { @reports.flat_map(report => report.crowned()) }
+
+// The report on this night, once the door has opened.
+pub fn Week.report(self) -> Report? { @reports.first_where(report => report.day == @night.day) }
+
+pub fn Week.file_report(edit self) {
+  if @night.is_over() and @report() is none { @reports.push(inspection.inspect(@night)) }
+}
+
+// There's no next day after Sunday, or if nobody is left to welcome a newcomer.
+pub fn Week.next_day(self) -> Day? {
+  report = try @report()
+  if report.verdicts.any(verdict => verdict.fate.stays) { report.day.next() } else { none }
+}
+
+pub fn Week.begin_next_night(edit self) {
+  (some(day), some(report)) = (@next_day(), @report()) else return
+  @night = Night(day, restock(day, survivors(report)))
+}
+
+fn survivors(report: Report) -> List<Leftover> {
+  report.verdicts.filter(verdict => verdict.fate.stays).map(verdict => {
+    won = if verdict.fate == :rosette { 1 } else { 0 }
+    Leftover { ..verdict.leftover, rosettes: verdict.leftover.rosettes + won }
+  })
+}
+
+// The hand moves the racks, so the survivors are shoved down to the floor beside the newcomer.
+fn restock(day: Day, elders: [Leftover]) -> Crew {
+  claim result.members.size == elders.size + 1 and result.members[elders.size].age == 1
+  claim every rank in 0..elders.size {
+    result.members[rank].food == elders[rank].food
+      and result.members[rank].age == elders[rank].age + 1
+  }
+
+  seats = day.layout().seats(0).map(column => Seat { shelf: 0, column })
+  first = (seats.size - elders.size - 1) / 2
+  var next = Crew()
+  for rank, elder in elders {
+    // allow(slow-guard): A crew has nine members at most.
+    next.join(Leftover { ..elder, age: elder.age + 1, seat: seats[first + rank], pose: :resting })
+  }
+
+  // allow(slow-guard): As above.
+  next.join(Leftover { food: day.newcomer, age: 1, seat: seats[first + elders.size] })
+  next
+}
+
+pub table standing(score: Int) -> Str {
+  0..=999     => "Compost Heap"
+  1000..=2499 => "Passed the Sniff Test"
+  2500..=3799 => "Well Preserved"
+  3800..=4999 => "Vintage Reserve"
+  else        => "Legend of the Cold Chain"
+}

@@ -1,0 +1,99 @@
+import ./flight { Pull }
+import ./fridge { Bay }
+import ./leftover { Move }
+
+fn wait_for_morning(edit week: Week) {
+  week.night.call_footsteps()
+  while not week.night.is_over() { week.night.tick() }
+  week.file_report()
+}
+
+fn roll_call(week: Week) -> Text {
+  week.night.crew.members.map(member => "{member.food.label} {member.age}").join(", ")
+}
+
+test "an idle week ages everyone, bins nobody and scores nothing" {
+  var week = Week()
+  for _ in 0..7 {
+    wait_for_morning(edit week)
+    week.file_report()
+    week.begin_next_night()
+    week.begin_next_night()
+  }
+
+  expect week.reports.size == 7 and week.score() == 0 and week.next_day() is none
+  expect week.night.crew.members.map(member => member.age) == [15, 10, 7, 6, 5, 4, 3, 2, 1]
+}
+
+test "whoever is binned doesn't come back" {
+  var week = Week()
+  week.night.play(2, :hook(4))
+  week.night.play(1, :load)
+  wait_for_morning(edit week)
+  week.begin_next_night()
+  expect roll_call(week) == "curry 10, noodles 2, jelly 1"
+}
+
+// The player below takes half a second over each move, and another second to aim.
+fn play_slowly(edit night: Night, rank: Size, move: Move) {
+  for _ in 0..(if move is :fling(_) { 90 } else { 30 }) { night.tick() }
+  night.play(rank, move)
+  while night.crew.members[rank].is_flying() { night.tick() }
+}
+
+// Flings a leftover up just one shelf, which is the slowest way to win.
+fn raise(edit night: Night, rank: Size) {
+  goal = night.crew.members[rank].seat.shelf + 1
+  for y in 70..=130 by 10 {
+    for x in -60..=60 by 10 {
+      pull = Pull.toward(x, y)
+      if night.crew.aim(night.layout, rank, pull)?.shelf() == goal {
+        return play_slowly(edit night, rank, :fling(pull))
+      }
+    }
+  }
+
+  panic("no pull reaches shelf {goal} on {night.day.label}")
+}
+
+fn climb(edit night: Night) {
+  youngest = night.crew.members.size - 1
+  for _ in 0..3 {
+    bay: Bay = night.layout.open_bay(night.crew.members[youngest].seat)
+    play_slowly(edit night, youngest, :hook(bay))
+    for rank in 0..youngest {
+      play_slowly(edit night, rank, :load)
+      raise(edit night, rank)
+    }
+
+    play_slowly(edit night, youngest, :grab_cheese(bay))
+    raise(edit night, youngest)
+  }
+}
+
+test "every night can be won in time, and Monday's catapult is crowned on Sunday" {
+  var week = Week()
+  for _ in 0..7 {
+    climb(edit week.night)
+    wait_for_morning(edit week)
+    week.begin_next_night()
+  }
+
+  expect week.reports.all(report => report.is_clean_sweep())
+  expect week.crowned().map(it => (it.food, it.age)) == [(:curry, 9), (:dumpling, 7), (:noodles, 7)]
+  expect week.night.crew.members.map(it => it.rosettes) == [6, 5, 4, 3, 2, 1, 0]
+
+  // The seven crews' ages add up to 14, 8, 12, 17, 15, 21 and 28.
+  expect week.score() - week.reports.sum(report => report.time_bonus()) == 115 * 30 + 3 * 250
+}
+
+test "the week ends early if nobody is left" {
+  var week = Week()
+  var pair = Crew()
+  pair.join(Leftover { food: :curry, age: 9, seat: Seat { shelf: 3, column: 1 } })
+  pair.join(Leftover { food: :noodles, age: 1, seat: Seat { shelf: 0, column: 1 } })
+  week.night = Night(:monday, pair)
+  week.night.play(1, :grab_cheese(4))
+  wait_for_morning(edit week)
+  expect week.report() is not none and week.next_day() is none
+}
