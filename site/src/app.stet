@@ -1,4 +1,5 @@
 import browser
+import ./art/cast
 import ./art/easel { Easel }
 import ./art/groceries
 import ./rules/week { Week }
@@ -11,6 +12,11 @@ fn paint(canvas: HTMLCanvasElement) {
     now = await Window.next_frame()
     easel.begin_frame(@week.night.layout)
     groceries.draw(easel.pen, @week.night.layout, 0.0, now / 1000.0)
+    cast.draw(
+      easel.pen,
+      @week.night.crew.members.map(it => cast.at_rest(it, now / 1000.0)),
+      now / 1000.0,
+    )
   }
 }
 

@@ -1,0 +1,43 @@
+// The leftovers, in whatever poses they're in.
+import browser
+import ../rules/leftover { Leftover }
+import ./figure { Mood }
+import ./paper { Pen, Spot, placed, spot, wobble }
+
+// How a leftover looks in this frame.
+pub data Actor {
+  member: Leftover,
+  center: Spot,
+  mood: Mood = :calm,
+  turn: F64 = 0.0,
+  // Above 0 it's short and wide, and below 0 it's tall and thin.
+  squash: F64 = 0.0,
+}
+
+pub fn at_rest(member: Leftover, time: F64) -> Actor {
+  own_time = time + 1.7 * F64(Int(member.food))
+  liveliness = 1.0 / F64(member.age).sqrt()
+  Actor {
+    member,
+    center: spot(member.position()),
+    mood: if own_time.floor_mod(4.0) > 3.85 { :blinking } else { :calm },
+    squash: 0.06 * liveliness * (own_time * 7.0 * liveliness).sin(),
+  }
+}
+
+pub fn draw(pen: Pen, actors: [Actor], time: F64) {
+  for actor in actors { body(pen, actor, time) }
+
+  // The tapes go on last and stay upright, so that every age can be read.
+  for actor in actors {
+    tilt = 0.07 * wobble(F64(actor.member.age))
+    placed(pen, actor.center.plus(0, 36), () => figure.tape(pen, actor.member.age), turn: tilt)
+  }
+}
+
+fn body(pen: Pen, actor: Actor, time: F64) {
+  placed(pen, actor.center.plus(0, 29.0 * actor.squash), () => {
+    pen.scale(1.0 + actor.squash, 1.0 - actor.squash)
+    figure.draw(pen, actor.member.food, actor.member.age, actor.mood, time)
+  }, turn: actor.turn)
+}
