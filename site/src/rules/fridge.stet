@@ -24,6 +24,8 @@ pub data Block { left: Int, top: Int, right: Int, bottom: Int }
 pub data Seat { shelf: Shelf, column: Column }
 pub type Cell = rack | jar | gap
 
+pub fn Point.distance(self, to: Point) -> Int { ((to.x - @x).pow(2) + (to.y - @y).pow(2)).isqrt() }
+
 pub fn shelf_y(shelf: Shelf) -> Int { floor - shelf * shelf_spacing }
 pub fn column_x(column: Column) -> Int { left_wall + column * column_width + column_width / 2 }
 pub fn bay_at(x: Int) -> Bay { ((x - left_wall) / column_width).clamp(1, columns - 2) }

@@ -35,13 +35,15 @@ pub fn Leftover.is_dangling(self) -> Bool { @pose is :loaded(_) | :on_cheese(_) 
 
 pub fn Leftover.is_flying(self) -> Bool { @pose is :flying(_, _) }
 
+// Where its face is. A catapult's is on its right-hand peg.
 pub fn Leftover.position(self) -> Point {
   match @pose {
     :resting => Point {
       x: fridge.column_x(@seat.column),
       y: fridge.shelf_y(@seat.shelf) - flight.reach,
     }
-    :hooked(bay) | :loaded(bay) | :on_cheese(bay) => fridge.pouch(@seat.shelf, bay)
+    :hooked(bay) => Point { ..fridge.pouch(@seat.shelf, bay), x: fridge.column_x(bay + 1) }
+    :loaded(bay) | :on_cheese(bay) => fridge.pouch(@seat.shelf, bay)
     :flying(course, tick) => course.path.get(tick) else course.end()
   }
 }
