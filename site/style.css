@@ -4,6 +4,7 @@
 
 #fridge {
   display: block;
+  touch-action: none;
   height: calc(100dvh - 16px);
   aspect-ratio: 940 / 1080;
 }

@@ -14,6 +14,9 @@ pub const shortest_pull = 20
 
 pub data Grip { rank: Size, from: Point, to: Point, has_moved: Bool = false }
 
+// A move that's being lined up, and where the pointer is if it's a drag.
+pub data Plan { rank: Size, move: Move, pointer: Point? = none }
+
 // Takes hold of the nearest leftover, if there's one in reach.
 pub fn grab(crew: Crew, point: Point) -> Grip? {
   distances = crew.members.map(member => distance_to(member, point))
@@ -42,6 +45,10 @@ pub fn Grip.move(self, night: Night) -> Move? {
   if not @has_moved { return tap(night, @rank) }
   if not night.crew.members[@rank].is_dangling() { return drop_at(night.crew, @rank, @to) }
   if @pull().length() >= shortest_pull { :fling(@pull()) } else { none }
+}
+
+pub fn Grip.plan(self, night: Night) -> Plan? {
+  if @has_moved { Plan { rank: @rank, move: try @move(night), pointer: @to } } else { none }
 }
 
 // A tap does the likeliest thing. If nothing fits it asks to load, whose refusal explains why.

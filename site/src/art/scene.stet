@@ -1,0 +1,71 @@
+// Everything that moves during the night, from back to front.
+import ../play/gesture { Plan }
+import ../rules/fridge { Bay }
+import ../rules/night { Night }
+import ./cast { Actor }
+import ./foods
+import ./groceries
+import ./paper { Pen, Spot, faded, spot }
+import ./rigging
+import ./stage { Stage }
+
+pub fn draw(pen: Pen, night: Night, stage: Stage, plan: Plan?) {
+  groceries.draw(pen, night.layout, 0.0, stage.time)
+  cheese(pen, night, stage)
+  for actor in stage.actors {
+    if actor.member.pose is :hooked(bay) { catapult(pen, stage, actor, bay) }
+  }
+
+  if plan is some(planned) { preview(pen, night, stage.actors[planned.rank], planned) }
+  cast.draw(pen, stage.actors, stage.time)
+}
+
+fn pouch_of(actor: Actor, bay: Bay) -> Spot { spot(fridge.pouch(actor.member.seat.shelf, bay)) }
+
+fn catapult(pen: Pen, stage: Stage, thrower: Actor, bay: Bay) {
+  pouch = pouch_of(thrower, bay)
+  var middle = pouch.plus(0, rigging.sag(thrower.member))
+  for other in stage.actors {
+    if other.member.seat.shelf != thrower.member.seat.shelf { continue }
+    if other.member.pose is :loaded(_) { middle = other.center.plus(0, 26) }
+    if other.member.pose is :flying(_, tick) {
+      middle.y -= 50.0 * (F64(-tick) / 10.0).exp() * (F64(tick) * 0.7).sin()
+    }
+  }
+
+  rigging.catapult(pen, thrower.member, pouch, middle)
+}
+
+// The cheese is on offer as soon as the youngest is stranded.
+fn cheese(pen: Pen, night: Night, stage: Stage) {
+  rank = stage.actors.size - 1
+  if not night.crew.is_stranded(rank) { return }
+  (youngest, holder) = (stage.actors[rank], stage.actors[rank - 1])
+  bay = match youngest.member.pose {
+    :on_cheese(own) | :hooked(own) => own
+    :flying(course, _) => fridge.bay_at(course.path[0].x)
+    else => night.layout.open_bay(youngest.member.seat)
+  }
+
+  loose_end = pouch_of(youngest, bay).plus(12.0 * (stage.time * 3.0).sin(), -34)
+  end = if youngest.member.is_dangling() { youngest.center } else { loose_end }
+  rigging.cheese(pen, holder.center, pouch_of(holder, bay), end)
+}
+
+// Shows what letting go would do.
+fn preview(pen: Pen, night: Night, actor: Actor, plan: Plan) {
+  if plan.move is :fling(pull) {
+    if night.crew.aim(night.layout, plan.rank, pull) is some(course) { rigging.aim(pen, course) }
+    return
+  }
+
+  if plan.move is :hook(bay) {
+    pouch = pouch_of(actor, bay)
+    faded(pen, 0.45, () => rigging.catapult(pen, actor.member, pouch, pouch))
+  }
+
+  (colors, foot) =
+    (foods.pleat_colors(actor.member.food), spot(actor.member.position()).plus(0, 12))
+  paper.pleats(pen, colors, foot, actor.center, 32, folds: 16)
+  paper.disc(pen, colors.0, foot, 18)
+}

@@ -1,0 +1,80 @@
+// What the picture remembers from one frame to the next. None of it affects the rules.
+import ../play/gesture { Plan }
+import ../rules/fridge
+import ../rules/leftover { Leftover }
+import ../rules/menu { Food }
+import ../rules/night { Night }
+import ./cast { Actor }
+import ./paper { Spot, at, spot }
+
+// The pouch moves less far than the pointer, which feels like tension.
+const give = 0.62
+
+pub type Stage { pub readonly time: F64 = 0.0, pub readonly actors: List<Actor> = [] }
+
+pub fn Stage.new() -> Stage { Stage {} }
+
+// The rules move a leftover at once, and here it catches up over a few frames.
+pub fn Stage.advance(edit self, seconds: F64, take targets: List<Actor>) {
+  @time += seconds
+  for edit actor in targets {
+    before = @center_of(actor.member.food) else continue
+    rate = if actor.member.is_flying() { 45.0 } else { 16.0 }
+    actor.center = before.toward(actor.center, 1.0 - (-rate * seconds).exp())
+  }
+
+  @actors = targets
+}
+
+fn Stage.center_of(self, food: Food) -> Spot? {
+  @actors.first_where(actor => actor.member.food == food)?.center
+}
+
+// Where everyone should be, and how they feel about it.
+pub fn direct(night: Night, plan: Plan?, time: F64) -> List<Actor> {
+  var actors = List<Actor>()
+  for rank, member in night.crew.members {
+    var actor = cast.at_rest(member, time)
+    if night.crew.is_home() {
+      actor.mood = :thrilled
+      actor.center.y -= 14.0 * (time * 6.0 + F64(rank)).sin().abs()
+    } else if night.clock.has_footsteps() or night.crew.is_out_of_rank(rank) {
+      actor.mood = :worried
+    }
+
+    if plan is some(planned) and planned.rank == rank { follow(edit actor, planned) }
+    tumble(edit actor)
+    actors.push(actor)
+  }
+
+  actors
+}
+
+fn follow(edit actor: Actor, plan: Plan) {
+  if plan.move is :fling(pull) {
+    actor.center = actor.center.plus(give * F64(pull.x), give * F64(pull.y))
+    actor.mood = :straining
+    actor.squash = F64(pull.length()) / 900.0
+  } else if plan.pointer is some(pointer) and not actor.member.is_flying() {
+    actor.center = within_reach(actor.member, spot(pointer))
+    actor.mood = :thrilled
+  }
+}
+
+// A leftover can be dragged along its shelf or over the edge, but it can't be carried up.
+fn within_reach(member: Leftover, pointer: Spot) -> Spot {
+  shelf = F64(fridge.shelf_y(member.seat.shelf))
+  lowest = if member.seat.shelf == 0 { shelf - 29.0 } else { shelf + 150.0 }
+  at(pointer.x.clamp(70, 870), pointer.y.clamp(shelf - 160.0, lowest))
+}
+
+fn tumble(edit actor: Actor) {
+  :flying(course, tick) = actor.member.pose else return
+  actor.mood = :thrilled
+  if course.bumps.last_where(bump => bump <= tick) is some(bump) {
+    actor.squash = 0.32 * (F64(bump - tick) / 6.0).exp()
+  } else {
+    actor.turn = F64(course.path[tick].x - course.path[0].x) / 40.0
+    actor.squash = -0.25 * (F64(-tick) / 12.0).exp()
+  }
+}

@@ -1,0 +1,37 @@
+// The week that's being played, and the loop that moves it on.
+import ./play/advice
+import ./rules/flight { ticks_per_second }
+import ./rules/leftover { Move }
+import ./rules/week { Week }
+
+pub var week = Week()
+
+// Why the last move was refused.
+var refusal: Text? = none
+
+// The part of a tick that the last frame left over.
+var ticks_due = 0.0
+
+pub live suggestion = advice.advise(@week.night.crew)
+pub live hint = @refusal else @suggestion.text
+
+pub fn play(rank: Size, move: Move) {
+  @refusal = none
+  @week.night.play(rank, move) catch refused { explain(refused.reason) }
+}
+
+action explain(reason: Text) {
+  restart if running
+
+  @refusal = reason
+  await sleep(3s)
+  @refusal = none
+}
+
+pub fn advance(seconds: F64) {
+  @ticks_due += seconds * F64(ticks_per_second)
+  while @ticks_due >= 1.0 {
+    @ticks_due -= 1.0
+    @week.night.tick()
+  }
+}

@@ -1,0 +1,39 @@
+// The canvas, and the loop that runs once for each frame.
+import browser
+import ./art/easel { Easel }
+import ./art/scene
+import ./art/stage { Stage }
+import ./controls
+import ./game
+
+// A slow frame counts as no more than this, so that a stall can't swallow the footsteps.
+const longest_frame = 0.1
+
+fn animate(canvas: HTMLCanvasElement) {
+  var easel = Easel.on(canvas) else return
+  var on_stage = Stage()
+  var last_frame = await Window.next_frame()
+  loop {
+    now = await Window.next_frame()
+    seconds = min((now - last_frame) / 1000.0, longest_frame)
+    last_frame = now
+
+    game.advance(seconds)
+    on_stage.advance(seconds, stage.direct(game.week.night, controls.plan, on_stage.time))
+    easel.begin_frame(game.week.night.layout)
+    scene.draw(easel.pen, game.week.night, on_stage, controls.plan)
+  }
+}
+
+pub view Picture() {
+  <canvas
+    id="fridge"
+    role="img"
+    aria-label="The fridge"
+    on.mount={await animate(element)}
+    on.pointerdown={controls.press(event)}
+    on.pointermove={controls.drag(event)}
+    on.pointerup={controls.release(event)}
+    on.pointercancel={controls.cancel()}
+  ></canvas>
+}

@@ -1,0 +1,42 @@
+// Plays the page as a person would. Positions are in the fridge's own units.
+import test_tabs { BrowserTab, TestColor, css, open_tab, wait }
+
+pub const canvas = css("#fridge")
+
+pub fn start() -> BrowserTab {
+  tab = open_tab("/")
+  tab.set_frame_rate(10)
+  wait(300ms)
+  tab
+}
+
+pub fn scale(tab: BrowserTab) -> F64 { tab.bounding_box(canvas).width / 940.0 }
+
+pub fn point(tab: BrowserTab, x: F64, y: F64) {
+  tab.point_at(canvas, x * scale(tab), y * scale(tab))
+}
+
+pub fn color(tab: BrowserTab, x: F64, y: F64) -> TestColor {
+  tab.color_at(canvas, x * scale(tab), y * scale(tab))
+}
+
+pub fn hint(tab: BrowserTab) -> Text { tab.texts(css(".hint")).join("") }
+
+pub fn tap(tab: BrowserTab, x: F64, y: F64) { drag(tab, x, y, 0, 0) }
+
+pub fn hold(tab: BrowserTab, x: F64, y: F64, right: F64, down: F64) {
+  point(tab, x, y)
+  tab.pointer_down()
+  point(tab, x + right, y + down)
+}
+
+pub fn drag(tab: BrowserTab, x: F64, y: F64, right: F64, down: F64) {
+  hold(tab, x, y, right, down)
+  tab.pointer_up()
+}
+
+// Hooks Monday's noodles with their pouch at 390, 850, and loads the curry.
+pub fn load_curry(tab: BrowserTab) {
+  drag(tab, 630, 960, -240, -110)
+  tap(tab, 310, 960)
+}
