@@ -1,9 +1,9 @@
-import ./game
+import ./door { Door }
 import ./picture { Picture }
 
 view Page() {
-  <main class="kitchen">
+  <main class="kitchen light">
     <Picture/>
-    <p class="hint" role="status">{game.hint}</p>
+    <Door/>
   </main>
 }

@@ -9,6 +9,7 @@ var grip: Grip? = none
 var gripping_pointer = 0
 
 pub live plan: Plan? = if @grip is some(grip) { grip.plan(game.week.night) } else { none }
+pub live pointed_at: Size? = if @grip is none { game.suggestion.rank } else { none }
 
 pub fn press(event: PointerEvent) {
   if event.button != 0 or @grip is not none { return }

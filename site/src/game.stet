@@ -35,3 +35,5 @@ pub fn advance(seconds: F64) {
     @week.night.tick()
   }
 }
+
+pub fn call_footsteps() { @week.night.call_footsteps() }

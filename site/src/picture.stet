@@ -21,7 +21,7 @@ fn animate(canvas: HTMLCanvasElement) {
     game.advance(seconds)
     on_stage.advance(seconds, stage.direct(game.week.night, controls.plan, on_stage.time))
     easel.begin_frame(game.week.night.layout)
-    scene.draw(easel.pen, game.week.night, on_stage, controls.plan)
+    scene.draw(easel.pen, game.week.night, on_stage, controls.plan, controls.pointed_at)
   }
 }
 

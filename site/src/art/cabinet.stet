@@ -68,8 +68,8 @@ fn bunting(pen: Pen) {
 }
 
 fn pegs(pen: Pen, shelf: Shelf) {
-  for column in 0..fridge.columns {
-    disc(pen, "#5f9599", at(F64(fridge.column_x(column)), F64(fridge.pouch(shelf, 1).y)), 4)
+  for x in fridge.left_wall..=fridge.right_wall by fridge.column_width {
+    disc(pen, "#5f9599", at(F64(x), F64(fridge.pouch(shelf, 1).y)), 4)
   }
 }
 

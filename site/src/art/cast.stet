@@ -10,6 +10,7 @@ pub data Actor {
   center: Spot,
   mood: Mood = :calm,
   turn: F64 = 0.0,
+  size: F64 = 1.0,
   // Above 0 it's short and wide, and below 0 it's tall and thin.
   squash: F64 = 0.0,
 }
@@ -20,15 +21,19 @@ pub fn at_rest(member: Leftover, time: F64) -> Actor {
   Actor {
     member,
     center: spot(member.position()),
+    // Some of a catapult has gone into its pleats.
+    size: if member.pose is :hooked(_) { 0.8 } else { 1.0 },
     mood: if own_time.floor_mod(4.0) > 3.85 { :blinking } else { :calm },
     squash: 0.06 * liveliness * (own_time * 7.0 * liveliness).sin(),
   }
 }
 
-pub fn draw(pen: Pen, actors: [Actor], time: F64) {
-  for actor in actors { body(pen, actor, time) }
+pub fn bodies(pen: Pen, actors: [Actor], time: F64) {
+  for actor in actors.sorted_by(it => it.member.pose is not :resting) { body(pen, actor, time) }
+}
 
-  // The tapes go on last and stay upright, so that every age can be read.
+// A tape stays upright, however its leftover tumbles.
+pub fn tapes(pen: Pen, actors: [Actor]) {
   for actor in actors {
     tilt = 0.07 * wobble(F64(actor.member.age))
     placed(pen, actor.center.plus(0, 36), () => figure.tape(pen, actor.member.age), turn: tilt)
@@ -39,5 +44,5 @@ fn body(pen: Pen, actor: Actor, time: F64) {
   placed(pen, actor.center.plus(0, 29.0 * actor.squash), () => {
     pen.scale(1.0 + actor.squash, 1.0 - actor.squash)
     figure.draw(pen, actor.member.food, actor.member.age, actor.mood, time)
-  }, turn: actor.turn)
+  }, turn: actor.turn, size: actor.size)
 }

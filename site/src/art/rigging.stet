@@ -11,9 +11,9 @@ const cheese_colors = ("#ffe066", "#f0a928")
 pub fn sag(member: Leftover) -> F64 { 5.0 * F64(min(member.age, 10)) }
 
 pub fn catapult(pen: Pen, member: Leftover, pouch: Spot, middle: Spot) {
-  span = F64(fridge.column_width)
+  span = F64(fridge.catapult_span)
   for peg in [pouch.plus(-span, 0), pouch.plus(span, 0)] {
-    pleats(pen, foods.pleat_colors(member.food), peg, middle, 23)
+    pleats(pen, foods.pleat_colors(member.food), peg, middle, 28, folds: 14)
     disc(pen, "#b98a2e", peg, 11)
     disc(pen, gold, peg, 7)
   }

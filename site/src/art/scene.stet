@@ -1,23 +1,52 @@
 // Everything that moves during the night, from back to front.
 import ../play/gesture { Plan }
 import ../rules/fridge { Bay }
+import ../rules/inspection
 import ../rules/night { Night }
 import ./cast { Actor }
 import ./foods
 import ./groceries
 import ./paper { Pen, Spot, faded, spot }
 import ./rigging
+import ./signs
 import ./stage { Stage }
 
-pub fn draw(pen: Pen, night: Night, stage: Stage, plan: Plan?) {
-  groceries.draw(pen, night.layout, 0.0, stage.time)
+pub fn draw(pen: Pen, night: Night, stage: Stage, plan: Plan?, pointed_at: Size?) {
+  groceries.draw(pen, night.layout, signs.tremble(night.clock), stage.time)
   cheese(pen, night, stage)
   for actor in stage.actors {
     if actor.member.pose is :hooked(bay) { catapult(pen, stage, actor, bay) }
   }
 
   if plan is some(planned) { preview(pen, night, stage.actors[planned.rank], planned) }
-  cast.draw(pen, stage.actors, stage.time)
+  cast.bodies(pen, stage.actors, stage.time)
+  warnings(pen, night, stage)
+  if pointed_at is some(rank) { signs.arrow(pen, stage.actors[rank].center, stage.time) }
+
+  // The tapes go on last, so that every age can be read.
+  cast.tapes(pen, stage.actors)
+}
+
+fn warnings(pen: Pen, night: Night, stage: Stage) {
+  signs.fuse(pen, night.clock, night.day.seconds)
+  if night.clock.has_footsteps() {
+    words = if night.crew.is_home() {
+      "Footsteps! Act natural."
+    } else {
+      "Footsteps! One last fling!"
+    }
+
+    signs.footsteps(pen, night.clock, words)
+  }
+
+  for rank, actor in stage.actors {
+    match inspection.fate_of(night.crew, rank) {
+      :out_of_rank => signs.warning(pen, actor.center, "too high!", stage.time)
+      :dangling if night.clock.has_footsteps() =>
+        signs.warning(pen, actor.center, "dangling!", stage.time)
+      else => continue
+    }
+  }
 }
 
 fn pouch_of(actor: Actor, bay: Bay) -> Spot { spot(fridge.pouch(actor.member.seat.shelf, bay)) }

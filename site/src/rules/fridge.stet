@@ -16,7 +16,7 @@ pub const top_shelf = 3
 pub type Shelf = Int where 0 <= it <= top_shelf
 pub type Column = Int where 0 <= it < columns
 
-// A sling hangs between the pegs on either side of its column, so it can't be next to a wall.
+// A catapult hangs between pegs on either side of its column, so it can't be next to a wall.
 pub type Bay = Int where 1 <= it < columns - 1
 
 pub data Point { x: Int, y: Int }
@@ -33,9 +33,17 @@ pub fn bay_at(x: Int) -> Bay { ((x - left_wall) / column_width).clamp(1, columns
 // The shelf that's next below a height.
 pub fn shelf_at(y: Int) -> Shelf { ((floor - y) / shelf_spacing).clamp(0, top_shelf) }
 
-// Where a passenger waits, in a sling or on the cheese.
+// Where a passenger waits, in a catapult or on the cheese.
 pub fn pouch(shelf: Shelf, bay: Bay) -> Point {
   Point { x: column_x(bay), y: shelf_y(shelf) - 140 }
+}
+
+pub const catapult_span = 120
+
+// The peg on which a catapult's face goes, which is the one that's farther from a wall.
+pub fn inner_peg(shelf: Shelf, bay: Bay) -> Point {
+  middle = pouch(shelf, bay)
+  Point { ..middle, x: middle.x + (if bay > columns / 2 { -catapult_span } else { catapult_span }) }
 }
 
 pub table shelf_name(shelf: Shelf) -> Str {

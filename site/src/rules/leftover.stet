@@ -35,14 +35,14 @@ pub fn Leftover.is_dangling(self) -> Bool { @pose is :loaded(_) | :on_cheese(_) 
 
 pub fn Leftover.is_flying(self) -> Bool { @pose is :flying(_, _) }
 
-// Where its face is. A catapult's is on its right-hand peg.
+// Where its face is.
 pub fn Leftover.position(self) -> Point {
   match @pose {
     :resting => Point {
       x: fridge.column_x(@seat.column),
       y: fridge.shelf_y(@seat.shelf) - flight.reach,
     }
-    :hooked(bay) => Point { ..fridge.pouch(@seat.shelf, bay), x: fridge.column_x(bay + 1) }
+    :hooked(bay) => fridge.inner_peg(@seat.shelf, bay)
     :loaded(bay) | :on_cheese(bay) => fridge.pouch(@seat.shelf, bay)
     :flying(course, tick) => course.path.get(tick) else course.end()
   }

@@ -1,0 +1,57 @@
+// Things that catch the player's eye: warnings, a pointing arrow, and the footsteps.
+import browser
+import ../rules/countdown { Countdown, footsteps_time }
+import ./paper { Pen, Spot, at, card, cream, cut, faded, gold, ink, placed, red, write }
+import ../rules/flight
+
+pub const ticks_per_footstep = 42
+
+pub fn arrow(pen: Pen, target: Spot, time: F64) {
+  placed(pen, target.plus(0, -66.0 - 9.0 * (time * 4.0).sin().abs()), () => {
+    cut(pen, cream, "M0 12L-25-17H-12V-39H12V-17H25Z")
+    cut(pen, gold, "M0 6L-17-13H-8V-35H8V-13H17Z")
+  })
+}
+
+pub fn warning(pen: Pen, target: Spot, words: Str, time: F64) {
+  placed(pen, target.plus(0, -70), () => {
+    cut(pen, red, "M-41-13L41-14L40 12H8L0 21L-8 12H-40Z")
+    write(pen, "#ffffff", words, at(0, 0), 16)
+  }, turn: 0.06 * (time * 9.0).sin())
+}
+
+// How hard the jars shake, from 0 to 1. Each step is nearer than the last, and dies away.
+pub fn tremble(clock: Countdown) -> F64 {
+  if not clock.has_footsteps() or clock.left == 0 { return 0.0 }
+  (0.4 + 0.6 * nearness(clock)) * (1.0 - stride(clock))
+}
+
+pub fn nearness(clock: Countdown) -> F64 { F64(clock.footsteps_heard) / F64(footsteps_time) }
+
+fn stride(clock: Countdown) -> F64 {
+  F64(clock.footsteps_heard % ticks_per_footstep) / F64(ticks_per_footstep)
+}
+
+// This lies over the crisper, where it hides nobody. The prints cross it as the time runs out.
+pub fn footsteps(pen: Pen, clock: Countdown, words: Str) {
+  card(pen, red, at(30, 1018), 880, 48)
+  write(pen, "#ffffff", words, at(220, 1043), 25)
+  for step in 0..footsteps_time / ticks_per_footstep {
+    is_taken = step <= clock.footsteps_heard / ticks_per_footstep
+    place = at(440.0 + 48.0 * F64(step), if step % 2 == 0 { 1033.0 } else { 1051.0 })
+    faded(pen, if is_taken { 1.0 } else { 0.18 }, () => {
+      placed(pen, place, () => footprint(pen, if is_taken { cream } else { ink }))
+    })
+  }
+}
+
+fn footprint(pen: Pen, color: Str) {
+  cut(pen, color, "M-6-6L8-9L18-6L21 0L18 6L8 9L-6 6ZM-10-6V6H-18L-21 0L-18-6Z")
+}
+
+// A strip along the freezer's lip, which shortens through the night.
+pub fn fuse(pen: Pen, clock: Countdown, seconds: Int) {
+  length = 872.0 * F64(clock.left) / F64(seconds * flight.ticks_per_second)
+  pen.fill_style = if clock.has_footsteps() { red } else { "#e9a23b" }
+  pen.fill_rect(34, 137, length, 7)
+}

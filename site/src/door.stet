@@ -1,0 +1,86 @@
+// The notes on the fridge's door.
+import icons { Icon }
+import ./art/figure
+import ./game
+import ./rules/fridge
+import ./rules/inspection
+
+pub view Door() {
+  <div class="door">
+    <h1>
+      <span class="oldest">"Oldest"</span>
+      " "
+      <span class="to-the">"to the"</span>
+      " "
+      <span class="top-shelf">"Top Shelf"</span>
+    </h1>
+    <Magnets/>
+    <p class="hint" role="status">{game.hint}</p>
+    <Buttons/>
+    <PeckingOrder/>
+    <section class="note">
+      <h2>"House rules"</h2>
+      <p>
+        "The young throw the old, and nobody may settle above an elder. "
+        "When the door opens, a hand bins anything that's dangling or out of rank."
+      </p>
+    </section>
+  </div>
+}
+
+view Magnets() {
+  night = game.week.night
+
+  <dl class="magnets">
+    <div class="day"><dt>"Night {Int(night.day) + 1} of 7"</dt><dd>{night.day.label}</dd></div>
+    <div class="timer" class.urgent={night.clock.has_footsteps()}>
+      <dt>{timer_label()}</dt>
+      <dd>"{night.clock.seconds_left()} s"</dd>
+    </div>
+    <div class="score"><dt>"Score"</dt><dd>{game.week.score().with_commas()}</dd></div>
+  </dl>
+  <p class="sr-only" role="alert">
+    if night.clock.has_footsteps() and night.clock.left > 0 { "Footsteps! One last fling." }
+  </p>
+}
+
+fn timer_label() -> Text {
+  if not game.week.night.has_begun { return "From first fling" }
+  if game.week.night.clock.left == 0 { return "Door open!" }
+  if game.week.night.clock.has_footsteps() { "Footsteps!" } else { "Door opens in" }
+}
+
+view Buttons() {
+  <div class="buttons">
+    <button disabled={game.week.night.clock.has_footsteps()} on.click={game.call_footsteps()}>
+      <Icon name={icons.footprints}/>"End the night"
+    </button>
+  </div>
+}
+
+view PeckingOrder() {
+  crew = game.week.night.crew
+
+  <section class="note">
+    <h2>"Tonight's order"</h2>
+    <ol class="roll order">
+      for rank, member in crew.members {
+        <li>
+          <Tape age={member.age}/>
+          <b>{member.food.label}</b>
+          match inspection.fate_of(crew, rank) {
+            :dangling => <em class="at-risk">"dangling"</em>
+            :out_of_rank => <em class="at-risk">"out of rank"</em>
+            else => <em>{fridge.shelf_name(member.seat.shelf)}</em>
+          }
+        </li>
+      }
+    </ol>
+  </section>
+}
+
+pub view Tape(age: Int) {
+  <span class="tape" style.background-color={figure.tape_color(age)}>
+    {age.with_noun("day", "days")}
+  </span>
+}
