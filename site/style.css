@@ -118,6 +118,30 @@ h1 span { display: inline-block; padding: 0.05em 0.3em; box-shadow: var(--lift) 
   rotate: -2deg;
 }
 
+/* The cards that cover the game. */
+
+.card-of-paper {
+  width: min(480px, 100vw - 16px);
+  max-width: none;
+  padding: 24px min(26px, 4vw);
+  color: var(--ink);
+  background: #fffaf0;
+  border: 0;
+  border-top: 12px solid var(--red);
+  box-shadow: 7px 8px 0 var(--gold), 12px 14px 0 rgb(10 25 35 / 0.4);
+}
+
+.card-of-paper::backdrop { background: rgb(20 18 40 / 0.4); backdrop-filter: none }
+.card-of-paper h2 { font-size: 26px; font-weight: 800 }
+.card-of-paper p { font-size: 15px }
+.card-of-paper .primary { width: 100%; min-height: 46px; font-size: 17px; font-weight: 700 }
+.verdicts li { padding: 6px 0 }
+.points { flex: none; width: 46px; font-weight: 700; text-align: right }
+.roll .total { font-size: 17px; border-top: 2px solid var(--ink) }
+.ending { padding: 14px; text-align: center; background: #ffe680; box-shadow: var(--lift); rotate: -1deg }
+.ending h3 { margin: 4px 0; font-size: 26px; font-weight: 800 }
+.ending p { margin: 0 }
+
 /* On a tall screen there's no door, and its notes go above and below the fridge. */
 @media (max-aspect-ratio: 1) {
   .kitchen {

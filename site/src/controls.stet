@@ -9,10 +9,15 @@ var grip: Grip? = none
 var gripping_pointer = 0
 
 pub live plan: Plan? = if @grip is some(grip) { grip.plan(game.week.night) } else { none }
-pub live pointed_at: Size? = if @grip is none { game.suggestion.rank } else { none }
+
+pub live pointed_at: Size? = if game.is_playing and @grip is none {
+  game.suggestion.rank
+} else {
+  none
+}
 
 pub fn press(event: PointerEvent) {
-  if event.button != 0 or @grip is not none { return }
+  if not game.is_playing or event.button != 0 or @grip is not none { return }
   @grip = gesture.grab(game.week.night.crew, point_of(event))
   @gripping_pointer = event.id
 }
@@ -26,6 +31,12 @@ pub fn release(event: PointerEvent) {
   if event.id != @gripping_pointer { return }
   held = @grip.take() else return
   if held.move(game.week.night) is some(move) { game.play(held.rank, move) }
+}
+
+task let_go_when_play_stops {
+  restart on game.is_playing
+
+  cancel()
 }
 
 pub fn cancel() { @grip = none }

@@ -13,7 +13,14 @@ var refusal: Text? = none
 var ticks_due = 0.0
 
 pub live suggestion = advice.advise(@week.night.crew)
-pub live hint = @refusal else @suggestion.text
+pub live report = @week.report()
+pub live is_playing = @report is none
+
+pub live hint = if @report is none {
+  @refusal else @suggestion.text
+} else {
+  "The door is open. Nobody move."
+}
 
 pub fn play(rank: Size, move: Move) {
   @refusal = none
@@ -29,11 +36,20 @@ action explain(reason: Text) {
 }
 
 pub fn advance(seconds: F64) {
+  if not @is_playing { return }
   @ticks_due += seconds * F64(ticks_per_second)
   while @ticks_due >= 1.0 {
     @ticks_due -= 1.0
     @week.night.tick()
   }
+
+  @week.file_report()
 }
 
 pub fn call_footsteps() { @week.night.call_footsteps() }
+
+// Leaves the morning's report, for the next night or a new week.
+pub fn go_on() {
+  if @report is none { return }
+  if @week.next_day() is none { @week = Week() } else { @week.begin_next_night() }
+}

@@ -1,5 +1,5 @@
 // Plays the page as a person would. Positions are in the fridge's own units.
-import test_tabs { BrowserTab, TestColor, css, open_tab, wait }
+import test_tabs { BrowserTab, TestColor, becomes_true, css, open_tab, wait }
 
 pub const canvas = css("#fridge")
 
@@ -39,4 +39,8 @@ pub fn drag(tab: BrowserTab, x: F64, y: F64, right: F64, down: F64) {
 pub fn load_curry(tab: BrowserTab) {
   drag(tab, 630, 960, -240, -110)
   tap(tab, 310, 960)
+}
+
+pub fn await_report(tab: BrowserTab) {
+  expect becomes_true(30s, () => tab.count(css(".verdicts")) == 1)
 }

@@ -1,0 +1,80 @@
+import test_tabs { BrowserTab, css, wait }
+import ./play/advice
+import ./play/gesture
+import ./player { await_report, load_curry, start }
+import ./rules/flight { Pull }
+import ./rules/night { Night }
+
+with test_tabs
+
+test "a dangling curry is binned, and the others meet the jelly a day older" {
+  tab = start()
+  load_curry(tab)
+  tab.click("End the night")
+
+  // The pull is still held when the door opens, and letting go afterward does nothing.
+  player.hold(tab, 390, 850, 30, 90)
+  await_report(tab)
+  expect tab.is_visible("Farewell, curry")
+  expect tab.texts(css(".verdicts em"))
+    == ["binned, dangling", "bottom shelf", "bottom shelf", "Monday night"]
+  tab.press("enter")
+  tab.pointer_up()
+  expect tab.texts(css(".order li"))
+    == ["5 days dumpling bottom shelf", "2 days noodles bottom shelf", "1 day jelly bottom shelf"]
+  expect tab.texts(css(".magnets dd")) == ["Tuesday", "70 s", "0"]
+  expect player.hint(tab) == "Drag the jelly to the pegs under a gap, to make a catapult."
+}
+
+// Finds the pull that lands a leftover as high as its rank allows.
+fn best_pull(night: Night, rank: Size) -> Pull {
+  limit = if rank == 0 { 3 } else { night.crew.members[rank - 1].seat.shelf }
+  pulls = List.filled_by(91, i => Pull.toward(i % 13 * 10 - 60, 70 + i / 13 * 10))
+  pulls.max_by(pull => {
+    shelf = night.crew.aim(night.layout, rank, pull)?.shelf() else panic("it isn't loaded")
+    if shelf <= limit { shelf } else { 0 }
+  }) else panic("there are no pulls")
+}
+
+// Follows the page's hints. A second night is played beside the page's to find the pulls, so this
+// only gets to the top if the same pull gives the same flight in both.
+fn win_monday(tab: BrowserTab) {
+  var twin = week.Week().night
+  while not twin.crew.is_home() {
+    next = advice.advise(twin.crew)
+    expect player.hint(tab) == next.text
+    rank = next.rank else panic("nobody is pointed at")
+    from = twin.crew.members[rank].position()
+    if twin.crew.members[rank].is_dangling() {
+      pull = best_pull(twin, rank)
+      player.drag(tab, F64(from.x), F64(from.y), F64(pull.x), F64(pull.y))
+      twin.play(rank, :fling(pull))
+    } else {
+      player.tap(tab, F64(from.x), F64(from.y))
+      twin.play(rank, gesture.tap(twin, rank))
+    }
+
+    while twin.crew.members[rank].is_flying() { twin.tick() }
+    while player.hint(tab).starts_with("Make way") { wait(500ms) }
+  }
+}
+
+test "a clean sweep on Monday crowns the curry, and pays for the time to spare" {
+  set_time_limit(120s)
+  tab = start()
+  win_monday(tab)
+  await_report(tab)
+  rows = tab.texts(css(".verdicts li"))
+  spare = rows[3].cut(' ').0.to_int() else panic("there's no bonus")
+  expect 65 < spare < 80
+  total = (670 + 5 * spare).with_commas()
+  expect rows == [
+    "9 days curry crowned Maharaja of Mold 520",
+    "4 days dumpling won a rosette 120",
+    "1 day noodles won a rosette 30",
+    "{spare} s to spare {5 * spare}",
+    "Monday night {total}",
+  ]
+  tab.click("On to Tuesday")
+  expect tab.texts(css(".score dd")) == [total]
+}
