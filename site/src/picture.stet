@@ -19,9 +19,14 @@ fn animate(canvas: HTMLCanvasElement) {
     last_frame = now
 
     game.advance(seconds)
-    on_stage.advance(seconds, stage.direct(game.week.night, controls.plan, on_stage.time))
     easel.begin_frame(game.week.night.layout)
-    scene.draw(easel.pen, game.week.night, on_stage, controls.plan, controls.pointed_at)
+    if game.morning is some(morning) {
+      on_stage.advance(seconds, morning.direct(game.week, on_stage.time))
+      scene.by_morning(easel.pen, game.week, on_stage, morning)
+    } else {
+      on_stage.advance(seconds, stage.direct(game.week.night, controls.plan, on_stage.time))
+      scene.by_night(easel.pen, game.week, on_stage, controls.plan, controls.pointed_at)
+    }
   }
 }
 

@@ -2,6 +2,7 @@
 import browser
 import ../rules/leftover { Leftover }
 import ./figure { Mood }
+import ./honors
 import ./paper { Pen, Spot, placed, spot, wobble }
 
 // How a leftover looks in this frame.
@@ -13,6 +14,9 @@ pub data Actor {
   size: F64 = 1.0,
   // Above 0 it's short and wide, and below 0 it's tall and thin.
   squash: F64 = 0.0,
+  is_held: Bool = false,
+  is_crowned: Bool = false,
+  is_gone: Bool = false,
 }
 
 pub fn at_rest(member: Leftover, time: F64) -> Actor {
@@ -35,14 +39,18 @@ pub fn bodies(pen: Pen, actors: [Actor], time: F64) {
 // A tape stays upright, however its leftover tumbles.
 pub fn tapes(pen: Pen, actors: [Actor]) {
   for actor in actors {
+    if actor.is_gone { continue }
     tilt = 0.07 * wobble(F64(actor.member.age))
     placed(pen, actor.center.plus(0, 36), () => figure.tape(pen, actor.member.age), turn: tilt)
   }
 }
 
 fn body(pen: Pen, actor: Actor, time: F64) {
+  if actor.is_gone { return }
   placed(pen, actor.center.plus(0, 29.0 * actor.squash), () => {
     pen.scale(1.0 + actor.squash, 1.0 - actor.squash)
     figure.draw(pen, actor.member.food, actor.member.age, actor.mood, time)
+    if actor.member.rosettes > 0 { honors.rosette(pen, actor.member.rosettes) }
+    if actor.is_crowned { honors.crown(pen) }
   }, turn: actor.turn, size: actor.size)
 }

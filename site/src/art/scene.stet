@@ -1,23 +1,26 @@
-// Everything that moves during the night, from back to front.
+// Everything that moves, from back to front.
 import ../play/gesture { Plan }
 import ../rules/fridge { Bay }
 import ../rules/inspection
 import ../rules/night { Night }
+import ../rules/week { Week }
 import ./cast { Actor }
 import ./foods
 import ./groceries
+import ./hand
+import ./honors
+import ./morning { Morning }
 import ./paper { Pen, Spot, faded, spot }
 import ./rigging
 import ./signs
 import ./stage { Stage }
 
-pub fn draw(pen: Pen, night: Night, stage: Stage, plan: Plan?, pointed_at: Size?) {
+pub fn by_night(pen: Pen, week: Week, stage: Stage, plan: Plan?, pointed_at: Size?) {
+  night = week.night
+  honors.freezer(pen, week.crowned())
   groceries.draw(pen, night.layout, signs.tremble(night.clock), stage.time)
   cheese(pen, night, stage)
-  for actor in stage.actors {
-    if actor.member.pose is :hooked(bay) { catapult(pen, stage, actor, bay) }
-  }
-
+  catapults(pen, stage)
   if plan is some(planned) { preview(pen, night, stage.actors[planned.rank], planned) }
   cast.bodies(pen, stage.actors, stage.time)
   warnings(pen, night, stage)
@@ -25,6 +28,23 @@ pub fn draw(pen: Pen, night: Night, stage: Stage, plan: Plan?, pointed_at: Size?
 
   // The tapes go on last, so that every age can be read.
   cast.tapes(pen, stage.actors)
+}
+
+pub fn by_morning(pen: Pen, week: Week, stage: Stage, morning: Morning) {
+  on_the_way = morning.errands[morning.errands_done()..].count(errand => errand.purpose == :crown)
+  groceries.draw(pen, week.night.layout, 0, stage.time)
+  hand.light(pen, morning.openness())
+  honors.freezer(pen, week.crowned()[..week.crowned().size - on_the_way])
+  if stage.actors.any(actor => actor.member.pose is :on_cheese(_)) {
+    cheese(pen, week.night, stage)
+  }
+
+  catapults(pen, stage)
+  cast.bodies(pen, stage.actors, stage.time)
+  (grip, is_pinching) = morning.grip()
+  hand.arm(pen, grip, is_pinching)
+  cast.tapes(pen, stage.actors)
+  hand.bin(pen, morning.bin_height())
 }
 
 fn warnings(pen: Pen, night: Night, stage: Stage) {
@@ -51,6 +71,12 @@ fn warnings(pen: Pen, night: Night, stage: Stage) {
 
 fn pouch_of(actor: Actor, bay: Bay) -> Spot { spot(fridge.pouch(actor.member.seat.shelf, bay)) }
 
+fn catapults(pen: Pen, stage: Stage) {
+  for actor in stage.actors {
+    if actor.member.pose is :hooked(bay) { catapult(pen, stage, actor, bay) }
+  }
+}
+
 fn catapult(pen: Pen, stage: Stage, thrower: Actor, bay: Bay) {
   pouch = pouch_of(thrower, bay)
   var middle = pouch.plus(0, rigging.sag(thrower.member))
@@ -67,7 +93,7 @@ fn catapult(pen: Pen, stage: Stage, thrower: Actor, bay: Bay) {
 
 // The cheese is on offer as soon as the youngest is stranded.
 fn cheese(pen: Pen, night: Night, stage: Stage) {
-  rank = stage.actors.size - 1
+  rank = night.crew.members.size - 1
   if not night.crew.is_stranded(rank) { return }
   (youngest, holder) = (stage.actors[rank], stage.actors[rank - 1])
   bay = match youngest.member.pose {

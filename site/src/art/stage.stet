@@ -18,6 +18,7 @@ pub fn Stage.new() -> Stage { Stage {} }
 pub fn Stage.advance(edit self, seconds: F64, take targets: List<Actor>) {
   @time += seconds
   for edit actor in targets {
+    if actor.is_held { continue }
     before = @center_of(actor.member.food) else continue
     rate = if actor.member.is_flying() { 45.0 } else { 16.0 }
     actor.center = before.toward(actor.center, 1.0 - (-rate * seconds).exp())

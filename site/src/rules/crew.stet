@@ -147,13 +147,16 @@ fn Crew.unhook(edit self, shelf: Shelf) {
   }
 }
 
-// Sits a leftover in the free seat that's nearest to `x`.
+// The free seat that's nearest to `x`.
+pub fn Crew.free_seat(self, layout: Layout, shelf: Shelf, x: Int) -> Seat? {
+  seats = layout.seats(shelf).map(column => Seat { shelf, column })
+  free = seats.filter(seat => not @members.any(member => member.seat == seat))
+  free.min_by(seat => (fridge.column_x(seat.column) - x).abs())
+}
+
 fn Crew.settle(edit self, layout: Layout, rank: Size, shelf: Shelf, x: Int) {
-  free =
-    layout.seats(shelf).filter(column => not @members.any(it => it.seat == Seat { shelf, column }))
-  nearest = free.min_by(column => (fridge.column_x(column) - x).abs())
-    else panic("the calendar gives every shelf a seat for everyone")
-  @members[rank].seat = Seat { shelf, column: nearest }
+  seat = @free_seat(layout, shelf, x) else panic("every shelf has a seat for everyone")
+  @members[rank].seat = seat
   @members[rank].pose = :resting
 
   // The cheese is reeled in if an elder has come back down.

@@ -24,6 +24,11 @@ pub fn Verdict.points(self) -> Int {
   10 * @leftover.age * @leftover.seat.shelf + (if @fate == :crowned { crown_points } else { 0 })
 }
 
+// The leftover, with any rosette that it has just won.
+pub fn Verdict.decorated(self) -> Leftover {
+  Leftover { ..@leftover, rosettes: @leftover.rosettes + (if @fate == :rosette { 1 } else { 0 }) }
+}
+
 // Spare seconds count only after a clean sweep, in which everyone reached the top.
 pub data Report { day: Day, verdicts: List<Verdict>, spare_seconds: Int }
 
@@ -43,6 +48,10 @@ pub fn Report.binned(self) -> List<Leftover> {
 
 pub fn Report.crowned(self) -> List<Leftover> {
   @verdicts.filter(verdict => verdict.fate == :crowned).map(verdict => verdict.leftover)
+}
+
+pub fn Report.survivors(self) -> List<Leftover> {
+  @verdicts.filter(verdict => verdict.fate.stays).map(verdict => verdict.decorated())
 }
 
 pub fn inspect(night: Night) -> Report {

@@ -29,19 +29,12 @@ pub fn Week.file_report(edit self) {
 // There's no next day after Sunday, or if nobody is left to welcome a newcomer.
 pub fn Week.next_day(self) -> Day? {
   report = try @report()
-  if report.verdicts.any(verdict => verdict.fate.stays) { report.day.next() } else { none }
+  if report.survivors().is_empty() { none } else { report.day.next() }
 }
 
 pub fn Week.begin_next_night(edit self) {
   (some(day), some(report)) = (@next_day(), @report()) else return
-  @night = Night(day, restock(day, survivors(report)))
-}
-
-fn survivors(report: Report) -> List<Leftover> {
-  report.verdicts.filter(verdict => verdict.fate.stays).map(verdict => {
-    won = if verdict.fate == :rosette { 1 } else { 0 }
-    Leftover { ..verdict.leftover, rosettes: verdict.leftover.rosettes + won }
-  })
+  @night = Night(day, restock(day, report.survivors()))
 }
 
 // The hand moves the racks, so the survivors are shoved down to the floor beside the newcomer.

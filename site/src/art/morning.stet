@@ -1,0 +1,118 @@
+// The play that's put on when the door opens. Everything in it follows from the night's report, and
+// from how many seconds the door has been open.
+import ../rules/fridge { Seat }
+import ../rules/leftover { Leftover }
+import ../rules/week { Week }
+import ./cast { Actor }
+import ./figure
+import ./hand
+import ./honors
+import ./paper { Spot, at, ease, spot }
+
+const opening_time = 1.3
+const errand_time = 1.5
+const closing_time = 0.9
+const wings = at(1100, 560)
+
+pub type Purpose = bin | crown | deliver
+
+// The hand spends the first half of an errand reaching `from`, and the second carrying to `to`.
+pub data Errand { purpose: Purpose, leftover: Leftover, from: Spot, to: Spot }
+
+pub type Morning { pub readonly errands: List<Errand>, pub readonly seconds: F64 = 0.0 }
+
+pub fn Morning.after(week: Week) -> Morning? {
+  report = try week.report()
+  var errands = List<Errand>()
+  for leftover in report.binned().reversed() {
+    errands.push(Errand {
+      purpose: :bin,
+      leftover,
+      from: spot(leftover.position()),
+      to: hand.bin_mouth.plus(0, -90),
+    })
+  }
+
+  taken = week.crowned().size - report.crowned().size
+  for i, leftover in report.crowned() {
+    errands.push(Errand {
+      purpose: :crown,
+      leftover,
+      from: spot(leftover.position()),
+      to: honors.throne(taken + i),
+    })
+  }
+
+  if newcomer(week) is some(leftover) {
+    errands.push(Errand { purpose: :deliver, leftover, from: wings, to: spot(leftover.position()) })
+  }
+
+  Morning { errands }
+}
+
+fn newcomer(week: Week) -> Leftover? {
+  seat: Seat = try week.night.crew.free_seat(week.night.layout, 0, fridge.width / 2)
+  Leftover { food: (try week.next_day()).newcomer, age: 1, seat }
+}
+
+pub fn Morning.advance(edit self, seconds: F64) { @seconds += seconds }
+
+fn Morning.start_of(self, index: Int) -> F64 { opening_time + errand_time * F64(index) }
+
+// How far an errand has got. It's below 0 before it starts, and above 1 once it's done.
+fn Morning.progress(self, index: Int) -> F64 { (@seconds - @start_of(index)) / errand_time }
+
+pub fn Morning.errands_done(self) -> Size { @progress(0).floor().to_int_clamped(0, @errands.size) }
+pub fn Morning.is_over(self) -> Bool { @seconds >= @start_of(@errands.size) + closing_time }
+pub fn Morning.openness(self) -> F64 { ease(@seconds / opening_time) }
+
+pub fn Morning.bin_height(self) -> F64 {
+  binned = @errands.count(errand => errand.purpose == :bin)
+  if binned == 0 { 0.0 } else { @openness() - ease(2.0 * @progress(binned) - 0.7) }
+}
+
+// Where the hand is, and whether it's holding something.
+pub fn Morning.grip(self) -> (Spot, Bool) {
+  index = @errands_done()
+  part = 2.0 * @progress(index)
+  start = if index == 0 { wings } else { @errands[index - 1].to }
+  errand = @errands.get(index) else return (start.toward(wings, ease(part)), false)
+  if part < 1.0 { return (start.toward(errand.from, ease(part)), false) }
+  (errand.from.toward(errand.to, ease(part - 1.0)), true)
+}
+
+// The night's crew in order, and then any newcomer.
+pub fn Morning.direct(self, week: Week, time: F64) -> List<Actor> {
+  report = week.report() else panic("a morning comes after a report")
+  var actors = report.verdicts.map(verdict => {
+    mood = if verdict.fate.is_binned { figure.Mood.worried } else { :blinking }
+    Actor { ..cast.at_rest(verdict.decorated(), time), mood }
+  })
+
+  for index, errand in @errands {
+    if errand.purpose == :deliver {
+      actors.push(Actor { member: errand.leftover, center: wings })
+    }
+
+    for edit actor in actors {
+      if actor.member.food == errand.leftover.food { @carry(edit actor, index) }
+    }
+  }
+
+  actors
+}
+
+fn Morning.carry(self, edit actor: Actor, index: Int) {
+  (errand, progress) = (@errands[index], @progress(index))
+  if progress < 0.5 { return }
+  actor.member.pose = :resting
+  actor.is_held = true
+  actor.is_crowned = errand.purpose == :crown
+  actor.mood = if errand.purpose == :bin { :straining } else { :thrilled }
+  actor.center = if progress < 1.0 { @grip().0 } else { errand.to }
+  if progress < 1.0 { return }
+
+  // From here the binned fall out of the picture, and the freezer draws the crowned.
+  if errand.purpose == :bin { actor.center.y += 3000.0 * (progress - 1.0).powi(2) }
+  actor.is_gone = errand.purpose == :crown
+}

@@ -1,0 +1,20 @@
+import ../rules/fixtures { trio }
+import ../rules/night { Night }
+
+test "the hand bins, crowns and delivers just whom the report says" {
+  var week = Week()
+  week.night = Night(:monday, trio(3, 1, 2))
+  week.night.call_footsteps()
+  expect Morning.after(week) is none
+  while not week.night.is_over() { week.night.tick() }
+  week.file_report()
+
+  var morning = Morning.after(week) else panic("the door is still shut")
+  expect morning.errands.map(it => (it.purpose, it.leftover.food))
+    == [(:bin, :noodles), (:crown, :curry), (:deliver, :jelly)]
+  while not morning.is_over() { morning.advance(0.1) }
+  [curry, dumpling, noodles, jelly] = morning.direct(week, 0) else panic("someone is missing")
+  expect curry.center == honors.throne(0) and dumpling.center == at(230, 746)
+  expect noodles.center.y > 1200.0 and jelly.center == at(470, 961)
+  expect morning.grip() == (wings, false) and morning.bin_height() == 0.0
+}
