@@ -4,6 +4,7 @@ import ./art/figure
 import ./game
 import ./rules/fridge
 import ./rules/inspection
+import ./sound
 
 pub view Door() {
   <div class="door">
@@ -54,6 +55,9 @@ view Buttons() {
   <div class="buttons">
     <button disabled={game.week.night.clock.has_footsteps()} on.click={game.call_footsteps()}>
       <Icon name={icons.footprints}/>"End the night"
+    </button>
+    <button class="icon" aria-label="Sound" aria-pressed={sound.is_on} on.click={sound.toggle()}>
+      <Icon name={if sound.is_on { icons.volume_2 } else { icons.volume_x }}/>
     </button>
   </div>
 }

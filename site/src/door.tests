@@ -38,3 +38,11 @@ test "the whole fridge fits the window" {
     expect box.y + box.height <= F64(height) and not tab.overflows_horizontally(css("html"))
   }
 }
+
+test "turning the sound off is remembered" {
+  tab = start()
+  expect tab.attribute("Sound", "aria-pressed") == "true"
+  tab.click("Sound")
+  tab.reload()
+  expect tab.attribute("Sound", "aria-pressed") == "false"
+}

@@ -1,9 +1,11 @@
 // The week that's being played, and the loop that moves it on.
 import ./art/morning { Morning }
 import ./play/advice
+import ./play/cues { Cue }
 import ./rules/flight { ticks_per_second }
 import ./rules/leftover { Move }
 import ./rules/week { Week }
+import ./sound
 
 pub var week = Week()
 
@@ -15,6 +17,9 @@ var refusal: Text? = none
 
 // The part of a tick that the last frame left over.
 var ticks_due = 0.0
+
+// What has happened since the picture was last drawn.
+var unseen_cues: List<Cue> = []
 
 pub live suggestion = advice.advise(@week.night.crew)
 pub live report = if @morning?.is_over() == true { @week.report() } else { none }
@@ -28,7 +33,12 @@ pub live hint = if @morning is none {
 
 pub fn play(rank: Size, move: Move) {
   @refusal = none
-  @week.night.play(rank, move) catch refused { explain(refused.reason) }
+  @week.night.play(rank, move) catch refused {
+    explain(refused.reason)
+    return announce(:refused)
+  }
+
+  announce(if move is :fling(pull) { :twang(pull.length()) } else { :rustle })
 }
 
 action explain(reason: Text) {
@@ -40,18 +50,22 @@ action explain(reason: Text) {
 }
 
 pub fn advance(seconds: F64) {
-  if edit @morning is some(morning) { morning.advance(seconds) } else { advance_night(seconds) }
+  if @morning is none { return advance_night(seconds) }
+  var finished = List<Cue>()
+  if edit @morning is some(morning) { finished = morning.advance(seconds) }
+  for cue in finished { announce(cue) }
 }
 
 fn advance_night(seconds: F64) {
   @ticks_due += seconds * F64(ticks_per_second)
   while @ticks_due >= 1.0 {
     @ticks_due -= 1.0
-    @week.night.tick()
+    for cue in cues.tick(edit @week.night) { announce(cue) }
   }
 
   @week.file_report()
   @morning = Morning.after(@week)
+  if @morning is not none { announce(:door) }
 }
 
 pub fn call_footsteps() { @week.night.call_footsteps() }
@@ -62,3 +76,10 @@ pub fn go_on() {
   @morning = none
   if @week.next_day() is none { @week = Week() } else { @week.begin_next_night() }
 }
+
+fn announce(cue: Cue) {
+  sound.play(cue)
+  @unseen_cues.push(cue)
+}
+
+pub fn take_cues() -> List<Cue> { replace(edit @unseen_cues, []) }

@@ -19,6 +19,7 @@ fn animate(canvas: HTMLCanvasElement) {
     last_frame = now
 
     game.advance(seconds)
+    on_stage.react(game.take_cues())
     easel.begin_frame(game.week.night.layout)
     if game.morning is some(morning) {
       on_stage.advance(seconds, morning.direct(game.week, on_stage.time))

@@ -1,5 +1,6 @@
 // The play that's put on when the door opens. Everything in it follows from the night's report, and
 // from how many seconds the door has been open.
+import ../play/cues { Cue }
 import ../rules/fridge { Seat }
 import ../rules/leftover { Leftover }
 import ../rules/week { Week }
@@ -14,7 +15,12 @@ const errand_time = 1.5
 const closing_time = 0.9
 const wings = at(1100, 560)
 
-pub type Purpose = bin | crown | deliver
+// The cue is for the end of the errand.
+pub table Purpose | cue: Cue {
+  bin             | :binned
+  crown           | :crowned
+  deliver         | :delivered
+}
 
 // The hand spends the first half of an errand reaching `from`, and the second carrying to `to`.
 pub data Errand { purpose: Purpose, leftover: Leftover, from: Spot, to: Spot }
@@ -55,7 +61,11 @@ fn newcomer(week: Week) -> Leftover? {
   Leftover { food: (try week.next_day()).newcomer, age: 1, seat }
 }
 
-pub fn Morning.advance(edit self, seconds: F64) { @seconds += seconds }
+pub fn Morning.advance(edit self, seconds: F64) -> List<Cue> {
+  done_before = @errands_done()
+  @seconds += seconds
+  @errands[done_before..@errands_done()].map(errand => errand.purpose.cue)
+}
 
 fn Morning.start_of(self, index: Int) -> F64 { opening_time + errand_time * F64(index) }
 

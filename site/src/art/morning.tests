@@ -12,7 +12,9 @@ test "the hand bins, crowns and delivers just whom the report says" {
   var morning = Morning.after(week) else panic("the door is still shut")
   expect morning.errands.map(it => (it.purpose, it.leftover.food))
     == [(:bin, :noodles), (:crown, :curry), (:deliver, :jelly)]
-  while not morning.is_over() { morning.advance(0.1) }
+  var heard = List<Cue>()
+  while not morning.is_over() { heard += morning.advance(0.1) }
+  expect heard == [:binned, :crowned, :delivered]
   [curry, dumpling, noodles, jelly] = morning.direct(week, 0) else panic("someone is missing")
   expect curry.center == honors.throne(0) and dumpling.center == at(230, 746)
   expect noodles.center.y > 1200.0 and jelly.center == at(470, 961)

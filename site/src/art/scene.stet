@@ -12,6 +12,7 @@ import ./honors
 import ./morning { Morning }
 import ./paper { Pen, Spot, faded, spot }
 import ./rigging
+import ./scraps
 import ./signs
 import ./stage { Stage }
 
@@ -23,6 +24,7 @@ pub fn by_night(pen: Pen, week: Week, stage: Stage, plan: Plan?, pointed_at: Siz
   catapults(pen, stage)
   if plan is some(planned) { preview(pen, night, stage.actors[planned.rank], planned) }
   cast.bodies(pen, stage.actors, stage.time)
+  for burst in stage.bursts { scraps.draw(pen, burst, stage.time) }
   warnings(pen, night, stage)
   if pointed_at is some(rank) { signs.arrow(pen, stage.actors[rank].center, stage.time) }
 

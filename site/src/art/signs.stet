@@ -1,10 +1,9 @@
 // Things that catch the player's eye: warnings, a pointing arrow, and the footsteps.
 import browser
+import ../play/cues { ticks_per_footstep }
 import ../rules/countdown { Countdown, footsteps_time }
 import ./paper { Pen, Spot, at, card, cream, cut, faded, gold, ink, placed, red, write }
 import ../rules/flight
-
-pub const ticks_per_footstep = 42
 
 pub fn arrow(pen: Pen, target: Spot, time: F64) {
   placed(pen, target.plus(0, -66.0 - 9.0 * (time * 4.0).sin().abs()), () => {
@@ -26,7 +25,7 @@ pub fn tremble(clock: Countdown) -> F64 {
   (0.4 + 0.6 * nearness(clock)) * (1.0 - stride(clock))
 }
 
-pub fn nearness(clock: Countdown) -> F64 { F64(clock.footsteps_heard) / F64(footsteps_time) }
+fn nearness(clock: Countdown) -> F64 { F64(clock.footsteps_heard) / F64(footsteps_time) }
 
 fn stride(clock: Countdown) -> F64 {
   F64(clock.footsteps_heard % ticks_per_footstep) / F64(ticks_per_footstep)

@@ -1,4 +1,5 @@
 // What the picture remembers from one frame to the next. None of it affects the rules.
+import ../play/cues { Cue }
 import ../play/gesture { Plan }
 import ../rules/fridge
 import ../rules/leftover { Leftover }
@@ -6,17 +7,23 @@ import ../rules/menu { Food }
 import ../rules/night { Night }
 import ./cast { Actor }
 import ./paper { Spot, at, spot }
+import ./scraps { Burst }
 
 // The pouch moves less far than the pointer, which feels like tension.
 const give = 0.62
 
-pub type Stage { pub readonly time: F64 = 0.0, pub readonly actors: List<Actor> = [] }
+pub type Stage {
+  pub readonly time: F64 = 0.0,
+  pub readonly actors: List<Actor> = [],
+  pub readonly bursts: List<Burst> = [],
+}
 
 pub fn Stage.new() -> Stage { Stage {} }
 
 // The rules move a leftover at once, and here it catches up over a few frames.
 pub fn Stage.advance(edit self, seconds: F64, take targets: List<Actor>) {
   @time += seconds
+  @bursts.retain(burst => @time - burst.born < scraps.lifetime)
   for edit actor in targets {
     if actor.is_held { continue }
     before = @center_of(actor.member.food) else continue
@@ -25,6 +32,10 @@ pub fn Stage.advance(edit self, seconds: F64, take targets: List<Actor>) {
   }
 
   @actors = targets
+}
+
+pub fn Stage.react(edit self, cues: [Cue]) {
+  @bursts += cues.filter_map(cue => scraps.burst_for(cue, @time))
 }
 
 fn Stage.center_of(self, food: Food) -> Spot? {
