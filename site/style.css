@@ -102,6 +102,8 @@ h1 span { display: inline-block; padding: 0.05em 0.3em; box-shadow: var(--lift) 
   box-shadow: var(--lift);
 }
 
+.best { margin: 0; padding: 4px 14px; align-self: center; font-weight: 700; text-align: center; background: var(--gold); box-shadow: var(--lift); rotate: -1.5deg }
+
 .roll { margin: 0; padding: 0; list-style: none; font-size: 15px }
 .roll li { display: flex; align-items: center; gap: 10px; margin: 0; padding: 3px 0; border-top: 1px solid #cfe0e6 }
 .roll b { text-transform: capitalize }
@@ -138,6 +140,9 @@ h1 span { display: inline-block; padding: 0.05em 0.3em; box-shadow: var(--lift) 
 .verdicts li { padding: 6px 0 }
 .points { flex: none; width: 46px; font-weight: 700; text-align: right }
 .roll .total { font-size: 17px; border-top: 2px solid var(--ink) }
+.steps { display: grid; grid-template-columns: auto 1fr; gap: 6px 12px; font-size: 15px }
+.steps dt { font-weight: 700; color: var(--red) }
+.steps dd { margin: 0 }
 .ending { padding: 14px; text-align: center; background: #ffe680; box-shadow: var(--lift); rotate: -1deg }
 .ending h3 { margin: 4px 0; font-size: 26px; font-weight: 800 }
 .ending p { margin: 0 }

@@ -1,5 +1,6 @@
 import ./door { Door }
 import ./game
+import ./help { HelpCard }
 import ./picture { Picture }
 import ./report { ReportCard }
 
@@ -7,6 +8,7 @@ view Page() {
   <main class="kitchen light">
     <Picture/>
     <Door/>
+    if game.is_paused { <HelpCard/> }
     if game.report is some(filed) { <ReportCard report={filed}/> }
   </main>
 }

@@ -26,6 +26,9 @@ pub view Door() {
         "When the door opens, a hand bins anything that's dangling or out of rank."
       </p>
     </section>
+    if game.best_score > 0 {
+      <p class="best">"Best week: {game.best_score.with_commas()}"</p>
+    }
   </div>
 }
 
@@ -55,6 +58,9 @@ view Buttons() {
   <div class="buttons">
     <button disabled={game.week.night.clock.has_footsteps()} on.click={game.call_footsteps()}>
       <Icon name={icons.footprints}/>"End the night"
+    </button>
+    <button disabled={not game.is_playing} on.click={game.pause()}>
+      <Icon name={icons.book_open}/>"Help"
     </button>
     <button class="icon" aria-label="Sound" aria-pressed={sound.is_on} on.click={sound.toggle()}>
       <Icon name={if sound.is_on { icons.volume_2 } else { icons.volume_x }}/>

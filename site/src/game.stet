@@ -1,4 +1,5 @@
 // The week that's being played, and the loop that moves it on.
+import storage
 import ./art/morning { Morning }
 import ./play/advice
 import ./play/cues { Cue }
@@ -12,6 +13,8 @@ pub var week = Week()
 // This is none while the door is shut.
 pub var morning: Morning? = none
 
+pub var is_paused = false
+
 // Why the last move was refused.
 var refusal: Text? = none
 
@@ -21,9 +24,12 @@ var ticks_due = 0.0
 // What has happened since the picture was last drawn.
 var unseen_cues: List<Cue> = []
 
+live best = storage.slot("best-score", 0)
+
+pub live best_score = @best.value
 pub live suggestion = advice.advise(@week.night.crew)
 pub live report = if @morning?.is_over() == true { @week.report() } else { none }
-pub live is_playing = @morning is none
+pub live is_playing = @morning is none and not @is_paused
 
 pub live hint = if @morning is none {
   @refusal else @suggestion.text
@@ -50,6 +56,7 @@ action explain(reason: Text) {
 }
 
 pub fn advance(seconds: F64) {
+  if @is_paused { return }
   if @morning is none { return advance_night(seconds) }
   var finished = List<Cue>()
   if edit @morning is some(morning) { finished = morning.advance(seconds) }
@@ -63,9 +70,15 @@ fn advance_night(seconds: F64) {
     for cue in cues.tick(edit @week.night) { announce(cue) }
   }
 
+  if @week.night.is_over() { open_door() }
+}
+
+fn open_door() {
   @week.file_report()
   @morning = Morning.after(@week)
-  if @morning is not none { announce(:door) }
+  announce(:door)
+  score = @week.score()
+  @best.change(it => it = max(it, score))
 }
 
 pub fn call_footsteps() { @week.night.call_footsteps() }
@@ -75,6 +88,21 @@ pub fn go_on() {
   if @report is none { return }
   @morning = none
   if @week.next_day() is none { @week = Week() } else { @week.begin_next_night() }
+}
+
+pub fn pause() { @is_paused = @morning is none }
+pub fn resume() { @is_paused = false }
+
+pub fn start_over() {
+  @week = Week()
+  resume()
+}
+
+task pause_when_left {
+  loop {
+    await Window.wait_for(["blur"])
+    if @week.night.has_begun { pause() }
+  }
 }
 
 fn announce(cue: Cue) {

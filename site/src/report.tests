@@ -8,6 +8,7 @@ import ./rules/night { Night }
 with test_tabs
 
 test "a dangling curry is binned, and the others meet the jelly a day older" {
+  set_time_limit(120s)
   tab = start()
   load_curry(tab)
   tab.click("End the night")

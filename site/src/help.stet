@@ -1,0 +1,28 @@
+// The card that shows while the game is paused.
+import widgets/dialog
+import ./game
+import ./rules/inspection
+
+pub view HelpCard() {
+  <dialog.Dialog class="card-of-paper" aria-label="How to play" on.close={game.resume()}>
+    <h2>"Paused, and keeping cool"</h2>
+    <button class="primary" autofocus on.click={game.resume()}>"Carry on"</button>
+    <dl class="steps">
+      <dt>"Hook"</dt>
+      <dd>"Drag a young leftover to the pegs. The fresher it is, the harder it throws."</dd>
+      <dt>"Fling"</dt>
+      <dd>"Tap an elder on the same shelf to load it. Pull it back, and let go."</dd>
+      <dt>"Rescue"</dt>
+      <dd>"When the youngest is stranded, tap it for cheese, and pull that back too."</dd>
+      <dt>"Retreat"</dt>
+      <dd>"Tap anything that's dangling or out of rank, and it climbs down."</dd>
+    </dl>
+    <p>
+      "Each survivor scores 10 × its age for every shelf that it has climbed. The top shelf wins a "
+      "rosette, or at {inspection.crowning_age} days old, a crown, {inspection.crown_points} points "
+      "and eternity in the freezer. Get everyone up there, and each second to spare is worth "
+      "{inspection.points_per_spare_second}."
+    </p>
+    <button on.click={game.start_over()}>"Throw it all out and start again"</button>
+  </dialog.Dialog>
+}

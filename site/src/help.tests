@@ -1,0 +1,35 @@
+import test_tabs { css, wait }
+import ./player { drag, load_curry, start }
+
+with test_tabs
+
+test "neither a pause nor a hidden tab uses up the footsteps" {
+  tab = start()
+  tab.click("End the night")
+  tab.click("Help")
+  wait(2s)
+  tab.click("Carry on")
+  tab.hide()
+  wait(1m)
+  tab.show()
+  wait(300ms)
+  expect tab.texts(css(".timer")) == ["Footsteps! 7 s"]
+}
+
+test "starting again clears the week, but keeps the best score" {
+  set_time_limit(120s)
+  tab = start()
+  load_curry(tab)
+  drag(tab, 390, 850, 30, 90)
+  tab.click("End the night")
+  player.await_report(tab)
+  tab.click("On to Tuesday")
+  expect tab.texts(css(".magnets dd")) == ["Tuesday", "70 s", "90"]
+  tab.click("Help")
+  tab.click("Throw it all out and start again")
+  expect tab.texts(css(".magnets dd")) == ["Monday", "90 s", "0"]
+  tab.click("End the night")
+  player.await_report(tab)
+  tab.reload()
+  expect tab.texts(css(".best")) == ["Best week: 90"]
+}
