@@ -30,10 +30,14 @@
   flex: none;
   width: var(--fridge-width);
   aspect-ratio: 940 / 1080;
+  cursor: grab;
   touch-action: none;
   user-select: none;
   -webkit-tap-highlight-color: transparent;
 }
+
+#fridge:active { cursor: grabbing }
+#fridge:focus-visible { outline: none; box-shadow: 0 6px 0 -2px var(--gold) }
 
 /* The door, and what's stuck to it. */
 

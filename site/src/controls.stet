@@ -1,5 +1,6 @@
 // What the player is in the middle of doing.
 import ./game
+import ./play/cursor { Cursor, Key }
 import ./play/gesture { Grip, Plan }
 import ./rules/fridge { Point }
 
@@ -8,16 +9,26 @@ var grip: Grip? = none
 // Only the pointer that took hold counts, so a second finger can't spoil an aim.
 var gripping_pointer = 0
 
-pub live plan: Plan? = if @grip is some(grip) { grip.plan(game.week.night) } else { none }
+// This is none unless the keyboard was used last.
+var cursor: Cursor? = none
 
-pub live pointed_at: Size? = if game.is_playing and @grip is none {
-  game.suggestion.rank
-} else {
-  none
+pub fn plan() -> Plan? {
+  if @grip is some(grip) {
+    grip.plan(game.week.night)
+  } else {
+    (try @cursor).plan(game.week.night.crew)
+  }
+}
+
+pub fn pointed_at() -> Size? {
+  if not game.is_playing or @grip is not none or plan() is not none { return none }
+  if @cursor is some(keyed) { keyed.rank(game.week.night.crew) } else { game.suggestion.rank }
 }
 
 pub fn press(event: PointerEvent) {
-  if not game.is_playing or event.button != 0 or @grip is not none { return }
+  if not game.is_playing or event.button != 0 { return }
+  if @grip is not none and event.id != @gripping_pointer { return }
+  @cursor = none
   @grip = gesture.grab(game.week.night.crew, point_of(event))
   @gripping_pointer = event.id
 }
@@ -33,13 +44,26 @@ pub fn release(event: PointerEvent) {
   if held.move(game.week.night) is some(move) { game.play(held.rank, move) }
 }
 
-task let_go_when_play_stops {
+pub fn cancel() { @grip = none }
+
+pub fn steer(key: Key) {
+  if not game.is_playing { return }
+  cancel()
+  var moved = @cursor else Cursor()
+  for next in moved.press(game.week.night, key) { game.play(next.rank, next.move) }
+  @cursor = moved
+}
+
+// No gesture outlasts a pause or a night. Afterward the keys go to the fridge again, and not to
+// whichever button was pressed last.
+task start_afresh {
   restart on game.is_playing
 
   cancel()
+  @cursor = none
+  await next_draw()
+  if game.is_playing { Window.focus("fridge") }
 }
-
-pub fn cancel() { @grip = none }
 
 fn point_of(event: PointerEvent) -> Point {
   scale = F64(fridge.width) / event.width

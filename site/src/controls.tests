@@ -1,4 +1,4 @@
-import test_tabs { wait }
+import test_tabs { css, wait }
 import ./player { canvas, hint, hold, load_curry, start, tap }
 
 with test_tabs
@@ -38,4 +38,40 @@ test "neither a second finger nor an interrupted touch lets go" {
   expect hint(tab) == aiming
   player.drag(tab, 390, 850, 30, 90)
   expect hint(tab) == "Make way for the curry!"
+}
+
+test "the keys hook, load, slide, aim and fling" {
+  tab = start()
+  for key in ["space", "space", "a", "a", "a"] { tab.press(key) }
+  expect hint(tab) == aiming
+  tab.key_down("right")
+  for _ in 0..4 { tab.key_repeat("right") }
+  tab.key_up("right")
+  tab.press("space")
+  wait(2s)
+  expect tab.texts(css(".order em")) == ["second shelf", "bottom shelf", "bottom shelf"]
+}
+
+test "the keys can choose another passenger and put it back, and a held Space acts once" {
+  tab = start()
+  tab.key_down("space")
+  for _ in 0..3 { tab.key_repeat("space") }
+  tab.key_up("space")
+  for key in ["right", "space"] { tab.press(key) }
+  expect tab.texts(css(".order em")) == ["bottom shelf", "dangling", "bottom shelf"]
+  tab.click("Help")
+  tab.press("escape")
+  tab.press("s")
+  expect tab.count(css(".at-risk")) == 0
+}
+
+test "a pause in the middle of a pull calls the pull off" {
+  tab = start()
+  load_curry(tab)
+  hold(tab, 390, 850, 30, 90)
+  tab.press("p")
+  expect tab.is_visible("Carry on")
+  tab.press("escape")
+  tab.pointer_up()
+  expect hint(tab) == aiming
 }

@@ -55,8 +55,13 @@ fn timer_label() -> Text {
 }
 
 view Buttons() {
+  fn end_night() {
+    game.call_footsteps()
+    Window.focus("fridge")
+  }
+
   <div class="buttons">
-    <button disabled={game.week.night.clock.has_footsteps()} on.click={game.call_footsteps()}>
+    <button disabled={game.week.night.clock.has_footsteps()} on.click={end_night()}>
       <Icon name={icons.footprints}/>"End the night"
     </button>
     <button disabled={not game.is_playing} on.click={game.pause()}>

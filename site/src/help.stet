@@ -1,6 +1,8 @@
 // The card that shows while the game is paused.
 import widgets/dialog
+import widgets/shortcuts
 import ./game
+import ./keys
 import ./rules/inspection
 
 pub view HelpCard() {
@@ -23,6 +25,7 @@ pub view HelpCard() {
       "and eternity in the freezer. Get everyone up there, and each second to spare is worth "
       "{inspection.points_per_spare_second}."
     </p>
+    <details><summary>"Keys"</summary><shortcuts.Sheet commands={keys.commands}/></details>
     <button on.click={game.start_over()}>"Throw it all out and start again"</button>
   </dialog.Dialog>
 }

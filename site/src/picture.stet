@@ -5,6 +5,7 @@ import ./art/scene
 import ./art/stage { Stage }
 import ./controls
 import ./game
+import ./keys
 
 // A slow frame counts as no more than this, so that a stall can't swallow the footsteps.
 const longest_frame = 0.1
@@ -25,8 +26,8 @@ fn animate(canvas: HTMLCanvasElement) {
       on_stage.advance(seconds, morning.direct(game.week, on_stage.time))
       scene.by_morning(easel.pen, game.week, on_stage, morning)
     } else {
-      on_stage.advance(seconds, stage.direct(game.week.night, controls.plan, on_stage.time))
-      scene.by_night(easel.pen, game.week, on_stage, controls.plan, controls.pointed_at)
+      on_stage.advance(seconds, stage.direct(game.week.night, controls.plan(), on_stage.time))
+      scene.by_night(easel.pen, game.week, on_stage, controls.plan(), controls.pointed_at())
     }
   }
 }
@@ -34,9 +35,11 @@ fn animate(canvas: HTMLCanvasElement) {
 pub view Picture() {
   <canvas
     id="fridge"
-    role="img"
-    aria-label="The fridge"
+    role="application"
+    aria-label="The fridge. Press Space to follow the hint, or P for all the keys."
+    tabindex="0"
     on.mount={await animate(element)}
+    on.keydown={keys.press(event)}
     on.pointerdown={controls.press(event)}
     on.pointermove={controls.drag(event)}
     on.pointerup={controls.release(event)}

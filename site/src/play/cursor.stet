@@ -1,0 +1,66 @@
+// Turns keys into moves.
+import ../rules/crew { Crew }
+import ../rules/flight { Pull }
+import ../rules/fridge { Bay }
+import ../rules/night { Night }
+import ./advice
+import ./gesture { Plan }
+
+const nudge = 6
+
+pub type Key = left | right | up | down | act | get_down | slide(step: Int)
+
+// The cursor follows the advice unless someone else has been chosen. The pull is kept from one
+// fling to the next.
+pub type Cursor { chosen: Size? = none, pull: Pull = Pull { x: 0, y: 90 } }
+
+pub fn Cursor.new() -> Cursor { Cursor {} }
+
+pub fn Cursor.rank(self, crew: Crew) -> Size {
+  @chosen else advice.advise(crew).rank else (crew.members.size - 1)
+}
+
+pub fn Cursor.plan(self, crew: Crew) -> Plan? {
+  rank = @rank(crew)
+  if crew.members[rank].is_dangling() { Plan { rank, move: :fling(@pull) } } else { none }
+}
+
+// Returns the moves to make.
+pub fn Cursor.press(edit self, night: Night, key: Key) -> List<Plan> {
+  (rank, aim) = (@rank(night.crew), @plan(night.crew))
+  match key {
+    :left => @step(night.crew, -1, 0)
+    :right => @step(night.crew, 1, 0)
+    :up => @step(night.crew, 0, -1)
+    :down => @step(night.crew, 0, 1)
+    :get_down => return [Plan { rank, move: :rest }]
+    :slide(step) => return slide(night.crew, rank, step) else []
+    :act => {
+      @chosen = none
+      return [aim else Plan { rank, move: gesture.tap(night, rank) }]
+    }
+  }
+
+  []
+}
+
+fn Cursor.step(edit self, crew: Crew, x: Int, y: Int) {
+  if @plan(crew) is not none {
+    @pull = Pull.toward(@pull.x + nudge * x, @pull.y + nudge * y)
+  } else {
+    @chosen = (@rank(crew) + x).floor_mod(crew.members.size)
+  }
+}
+
+// Moves the cheese or the catapult along the shelf, with whoever is on it.
+fn slide(crew: Crew, rank: Size, step: Int) -> List<Plan>? {
+  pose = crew.members[rank].pose
+  if pose is :on_cheese(own) {
+    return [Plan { rank, move: :grab_cheese(try Bay.of(own + step)) }]
+  }
+
+  (thrower, bay) = if pose is :hooked(own) { (rank, own) } else { try crew.catapult_for(rank) }
+  var plans: List<Plan> = [Plan { rank: thrower, move: :hook(try Bay.of(bay + step)) }]
+  if pose is :loaded(_) { plans.push(Plan { rank, move: :load }) }
+  plans
+}
