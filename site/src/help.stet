@@ -23,7 +23,7 @@ pub view HelpCard() {
       "Each survivor scores 10 × its age for every shelf that it has climbed. The top shelf wins a "
       "rosette, or at {inspection.crowning_age} days old, a crown, {inspection.crown_points} points "
       "and eternity in the freezer. Get everyone up there, and each second to spare is worth "
-      "{inspection.points_per_spare_second}."
+      "{inspection.points_per_spare_second}. A gold star is worth {inspection.star_points}."
     </p>
     <details><summary>"Keys"</summary><shortcuts.Sheet commands={keys.commands}/></details>
     <button on.click={game.start_over()}>"Throw it all out and start again"</button>

@@ -25,6 +25,12 @@ pub view ReportCard(report: Report) {
           <span class="points">{report.time_bonus()}</span>
         </li>
       }
+      if report.stars > 0 {
+        <li>
+          <em>{report.stars.with_noun("gold star", "gold stars")}</em>
+          <span class="points">{report.star_bonus()}</span>
+        </li>
+      }
       <li class="total">
         <em>"{report.day.label} night"</em>
         <span class="points">{report.points().with_commas()}</span>

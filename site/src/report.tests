@@ -68,14 +68,29 @@ test "a clean sweep on Monday crowns the curry, and pays for the time to spare" 
   rows = tab.texts(css(".verdicts li"))
   spare = rows[3].cut(' ').0.to_int() else panic("there's no bonus")
   expect 65 < spare < 80
-  total = (670 + 5 * spare).with_commas()
+  total = (710 + 5 * spare).with_commas()
   expect rows == [
     "9 days curry crowned Maharaja of Mold 520",
     "4 days dumpling won a rosette 120",
     "1 day noodles won a rosette 30",
     "{spare} s to spare {5 * spare}",
+    "1 gold star 40",
     "Monday night {total}",
   ]
   tab.click("On to Tuesday")
   expect tab.texts(css(".score dd")) == [total]
+}
+
+test "a gold star that's caught leaves the picture, and is scored once" {
+  set_time_limit(120s)
+  tab = start()
+  expect player.color(tab, 710, 685).r == 0xf6
+  load_curry(tab)
+  player.drag(tab, 390, 850, -60, 85)
+  wait(3s)
+  expect player.color(tab, 710, 685).r < 0x40
+  tab.click("End the night")
+  await_report(tab)
+  expect tab.texts(css(".verdicts .points")) == ["90", "0", "0", "40", "130"]
+  expect tab.is_visible("1 gold star")
 }

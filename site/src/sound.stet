@@ -19,6 +19,7 @@ pub fn play(cue: Cue) {
     :twang(pull) => tone(:triangle, 90, 200.0 + 5.0 * F64(pull), 0.4, volume: 0.3)
     :bump(member) => tone(:sine, 130.0 + 320.0 / F64(member.age), 70, 0.14, volume: 0.3)
     :promoted(member) => tune([523.0, 659.0, 784.0, 1047.0][..member.seat.shelf + 1], 0.07)
+    :star(_) => tune([1319.0, 1976.0], 0.08)
     :outranked => tune([392.0, 277.0], 0.16)
     :footstep(nearness) => footstep(0.3 + 0.7 * nearness)
     :door => tone(:sawtooth, 70, 240, 1.2, volume: 0.07)

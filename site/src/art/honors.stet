@@ -1,4 +1,4 @@
-// Crowns, rosettes, and the freezer in which the crowned are kept forever.
+// Crowns, rosettes, gold stars, and the freezer in which the crowned are kept forever.
 import ../rules/leftover { Leftover }
 import ./figure
 import ./paper { Pen, Spot, at, cream, cut, disc, faded, gold, ink, placed, red, write }
@@ -41,6 +41,18 @@ fn vacancy(pen: Pen) {
 fn ice_cube(pen: Pen) {
   cut(pen, "#6fb5d2", "M-40-56L41-55L49-46L48 27L41 35H-42L-49 27L-48-47Z")
   cut(pen, "#92cde3", "M-37-50L38-49L43-43L42 24L38 29H-38L-43 24L-42-44Z")
+}
+
+pub fn sticker(pen: Pen, center: Spot, time: F64) {
+  placed(
+    pen,
+    center,
+    () => {
+      paper.star(pen, cream, at(0, 0), 5, 13, 25)
+      paper.star(pen, gold, at(0, 0), 5, 9, 19)
+    },
+    turn: 0.2 * (time * 2.0 + center.x).sin(),
+  )
 }
 
 // This and the rosette are placed to be worn by a figure.

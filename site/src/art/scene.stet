@@ -20,6 +20,7 @@ pub fn by_night(pen: Pen, week: Week, stage: Stage, plan: Plan?, pointed_at: Siz
   night = week.night
   honors.freezer(pen, week.crowned())
   groceries.draw(pen, night.layout, signs.tremble(night.clock), stage.time)
+  for star in night.stars_left { honors.sticker(pen, spot(star), stage.time) }
   cheese(pen, night, stage)
   catapults(pen, stage)
   if plan is some(planned) { preview(pen, night, stage.actors[planned.rank], planned) }

@@ -17,6 +17,7 @@ pub fn burst_for(cue: Cue, time: F64) -> Burst? {
       count = 9 * member.seat.shelf
       Burst { center: spot(member.position()), colors: [gold, cream, red], count, born: time }
     }
+    :star(point) => Burst { center: spot(point), colors: [gold, cream], count: 12, born: time }
     else => none
   }
 }

@@ -1,5 +1,6 @@
 // Moments that are worth a sound, or a shower of paper.
 import ../rules/countdown { footsteps_time }
+import ../rules/fridge { Point }
 import ../rules/leftover { Leftover }
 import ../rules/night { Night }
 
@@ -11,6 +12,7 @@ pub type Cue =
   | twang(pull: Int)
   | bump(Leftover)
   | promoted(Leftover)
+  | star(Point)
   | outranked
   | footstep(nearness: F64)
   | door
@@ -22,9 +24,10 @@ pub type Cue =
 pub fn tick(edit night: Night) -> List<Cue> {
   shelves_before = night.crew.members.map(member => member.seat.shelf)
   heard = night.clock.footsteps_heard
+  stars_before = copy night.stars_left
   night.tick()
 
-  var cues = List<Cue>()
+  var cues = stars_before.filter(star => not night.stars_left.has(star)).map(star => Cue.star(star))
   if night.clock.footsteps_heard > heard and heard % ticks_per_footstep == 0 {
     cues.push(:footstep(F64(heard) / F64(footsteps_time)))
   }

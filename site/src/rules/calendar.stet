@@ -1,5 +1,5 @@
 // The seven nights: how long each lasts, how its racks are set, and who's new.
-import ./fridge { Layout }
+import ./fridge { Layout, Point }
 import ./menu { Food }
 
 pub table Day | label: Str  | seconds: Int | newcomer: Food {
@@ -24,6 +24,26 @@ pub fn Day.layout(self) -> Layout {
     :saturday => racks("=======   =", "=====  =J==", "=   =======", "=====J====J")
     :sunday => racks("====  =====", "======  ===", "===  ======", "J=========J")
   }
+}
+
+// A gold star is stuck over each rack, to be caught in flight.
+pub fn Day.stars(self) -> List<Point> {
+  (second, third, top) = star_columns(self)
+  [star(1, second), star(2, third), star(3, top)]
+}
+
+table star_columns(day: Day) -> (Int, Int, Int) {
+  :monday    => (8, 2, 7)
+  :tuesday   => (1, 8, 3)
+  :wednesday => (8, 5, 1)
+  :thursday  => (3, 6, 8)
+  :friday    => (5, 0, 9)
+  :saturday  => (7, 9, 3)
+  :sunday    => (8, 2, 10)
+}
+
+fn star(shelf: fridge.Shelf, column: fridge.Column) -> Point {
+  Point { x: fridge.column_x(column), y: fridge.shelf_y(shelf) - 90 }
 }
 
 fn racks(top: Str, third: Str, second: Str, bottom: Str) -> Layout {

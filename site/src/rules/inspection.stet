@@ -7,6 +7,7 @@ import ./night { Night }
 
 pub const crowning_age = 7
 pub const crown_points = 250
+pub const star_points = 40
 pub const points_per_spare_second = 5
 
 pub table Fate | is_binned: Bool | stays: Bool {
@@ -30,7 +31,7 @@ pub fn Verdict.decorated(self) -> Leftover {
 }
 
 // Spare seconds count only after a clean sweep, in which everyone reached the top.
-pub data Report { day: Day, verdicts: List<Verdict>, spare_seconds: Int }
+pub data Report { day: Day, verdicts: List<Verdict>, spare_seconds: Int, stars: Int = 0 }
 
 pub fn Report.is_clean_sweep(self) -> Bool {
   @verdicts.all(verdict => verdict.fate is :rosette | :crowned)
@@ -40,7 +41,11 @@ pub fn Report.time_bonus(self) -> Int {
   if @is_clean_sweep() { @spare_seconds * points_per_spare_second } else { 0 }
 }
 
-pub fn Report.points(self) -> Int { @verdicts.sum(verdict => verdict.points()) + @time_bonus() }
+pub fn Report.star_bonus(self) -> Int { @stars * star_points }
+
+pub fn Report.points(self) -> Int {
+  @verdicts.sum(verdict => verdict.points()) + @time_bonus() + @star_bonus()
+}
 
 pub fn Report.binned(self) -> List<Leftover> {
   @verdicts.filter(verdict => verdict.fate.is_binned).map(verdict => verdict.leftover)
@@ -55,7 +60,12 @@ pub fn Report.survivors(self) -> List<Leftover> {
 }
 
 pub fn inspect(night: Night) -> Report {
-  Report { day: night.day, verdicts: judge(night.crew), spare_seconds: night.spare_seconds }
+  Report {
+    day: night.day,
+    verdicts: judge(night.crew),
+    spare_seconds: night.spare_seconds,
+    stars: night.stars_caught(),
+  }
 }
 
 pub fn judge(crew: Crew) -> List<Verdict> {

@@ -2,21 +2,24 @@
 import ./calendar { Day }
 import ./countdown { Countdown }
 import ./crew { Crew }
-import ./fridge { Layout }
+import ./fridge { Layout, Point }
 import ./leftover { Move, Refusal }
+
+const star_reach = 48
 
 pub type Night {
   pub readonly day: Day,
   pub readonly layout: Layout,
   pub readonly crew: Crew,
   pub readonly clock: Countdown,
+  pub readonly stars_left: List<Point>,
   // The clock waits for the first fling, so that there's time to study the racks.
   pub readonly has_begun: Bool = false,
   pub readonly spare_seconds: Size = 0,
 }
 
 pub fn Night.new(day: Day, take crew: Crew) -> Night {
-  Night { day, layout: day.layout(), crew, clock: Countdown(day.seconds) }
+  Night { day, layout: day.layout(), crew, clock: Countdown(day.seconds), stars_left: day.stars() }
 }
 
 pub fn Night.is_over(self) -> Bool {
@@ -48,8 +51,16 @@ pub fn Night.tick(edit self) {
   if not @has_begun { return }
   @crew.tick(@layout)
   @clock.tick()
+  @catch_stars()
   if @crew.is_home() { @call_footsteps() }
 }
+
+fn Night.catch_stars(edit self) {
+  fliers = @crew.members.filter(member => member.is_flying()).map(member => member.position())
+  @stars_left.retain(star => fliers.all(flier => flier.distance(star) > star_reach))
+}
+
+pub fn Night.stars_caught(self) -> Int { @day.stars().size - @stars_left.size }
 
 pub fn Night.call_footsteps(edit self) {
   @has_begun = true
