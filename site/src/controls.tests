@@ -42,7 +42,7 @@ test "neither a second finger nor an interrupted touch lets go" {
 
 test "the keys hook, load, slide, aim and fling" {
   tab = start()
-  for key in ["space", "space", "a", "a", "a"] { tab.press(key) }
+  for key in ["space", "space", "a", "a"] { tab.press(key) }
   expect hint(tab) == aiming
   tab.key_down("right")
   for _ in 0..4 { tab.key_repeat("right") }

@@ -10,8 +10,8 @@ fn dragged(night: Night, rank: Size, x: Int, y: Int) -> Move? {
 }
 
 expect grab(trio(0, 0, 0), Point { x: 470, y: 500 }) is none
-expect tap(Night(:monday, trio(0, 0, 0)), noodles) == :hook(7)
-expect tap(Night(:monday, trio(1, 1, 0)), noodles) == :grab_cheese(7)
+expect tap(Night(:monday, trio(0, 0, 0)), noodles) == :hook(6)
+expect tap(Night(:monday, trio(1, 1, 0)), noodles) == :grab_cheese(6)
 expect tap(Night(:monday, trio(0, 1, 0)), dumpling) == :climb_down
 expect dragged(Night(:monday, trio(1, 1, 0)), noodles, 310, 800) == :grab_cheese(3)
 expect dragged(Night(:monday, trio(1, 1, 0)), curry, 310, 900) == :climb_down

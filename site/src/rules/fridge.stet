@@ -97,12 +97,20 @@ pub fn Layout.obstacles(self) -> List<Block> {
   blocks
 }
 
-// The nearest bay to a column that has a gap overhead, if any has.
+// The bay with the most room overhead. Of those that tie, it's the nearest to a seat.
 pub fn Layout.open_bay(self, from: Seat) -> Bay {
-  var bays = List<Bay>()
-  for bay in 1..columns - 1 {
-    if from.shelf == top_shelf or @cell(from.shelf + 1, bay) == :gap { bays.push(bay) }
+  var best: Bay = 1
+  for bay in 2..columns - 1 {
+    if @appeal(bay, from) > @appeal(best, from) { best = bay }
   }
 
-  bays.min_by(bay => (bay - from.column).abs()) else bay_at(column_x(from.column))
+  best
+}
+
+fn Layout.appeal(self, bay: Bay, from: Seat) -> (Int, Int) {
+  gaps = [bay - 1, bay, bay + 1].count(column => {
+    from.shelf < top_shelf and @cell(from.shelf + 1, column) == :gap
+  })
+
+  (gaps, -(bay - from.column).abs())
 }
