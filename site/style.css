@@ -23,8 +23,11 @@
   min-height: 100dvh;
   padding: 10px;
   color: var(--ink);
-  background: repeating-conic-gradient(#1d1c33 0 25%, #23223d 0 50%) 50% 0 / 128px 128px;
+  background: #1d1c33 repeating-conic-gradient(#fff0 0 25%, #ffffff09 0 50%) 50% 0 / 128px 128px;
+  transition: background-color 1.2s;
 }
+
+.kitchen.lit { background-color: #d9a050 }
 
 #fridge {
   flex: none;
@@ -138,17 +141,17 @@ h1 span { display: inline-block; padding: 0.05em 0.3em; box-shadow: var(--lift) 
 }
 
 .card-of-paper::backdrop { background: rgb(20 18 40 / 0.4); backdrop-filter: none }
-.card-of-paper h2 { font-size: 26px; font-weight: 800 }
+.card-of-paper h2 { font: 800 25px var(--font-heading) }
 .card-of-paper p { font-size: 15px }
 .card-of-paper .primary { width: 100%; min-height: 46px; font-size: 17px; font-weight: 700 }
 .verdicts li { padding: 6px 0 }
 .points { flex: none; width: 46px; font-weight: 700; text-align: right }
 .roll .total { font-size: 17px; border-top: 2px solid var(--ink) }
 .steps { display: grid; grid-template-columns: auto 1fr; gap: 6px 12px; font-size: 15px }
-.steps dt { font-weight: 700; color: var(--red) }
+.steps dt { font-size: inherit; font-weight: 700; color: var(--red) }
 .steps dd { margin: 0 }
 .ending { padding: 14px; text-align: center; background: #ffe680; box-shadow: var(--lift); rotate: -1deg }
-.ending h3 { margin: 4px 0; font-size: 26px; font-weight: 800 }
+.ending h3 { margin: 4px 0; font: 800 25px var(--font-heading) }
 .ending p { margin: 0 }
 
 /* On a tall screen there's no door, and its notes go above and below the fridge. */

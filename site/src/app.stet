@@ -5,7 +5,7 @@ import ./picture { Picture }
 import ./report { ReportCard }
 
 view Page() {
-  <main class="kitchen light">
+  <main class="kitchen light" class.lit={game.morning is not none}>
     <Picture/>
     <Door/>
     if game.is_paused { <HelpCard/> }

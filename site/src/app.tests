@@ -1,4 +1,5 @@
 import test_tabs { css, open_tab, wait }
+import ./player { color, start }
 
 test "the racks are drawn where the rules have them" with test_tabs {
   tab = open_tab("/")
@@ -6,4 +7,52 @@ test "the racks are drawn where the rules have them" with test_tabs {
   scale = tab.bounding_box(css("#fridge")).width / 940.0
   expect tab.color_at(css("#fridge"), 260.0 * scale, 779.0 * scale).r > 230
   expect tab.color_at(css("#fridge"), 280.0 * scale, 779.0 * scale).r < 60
+}
+
+test "age shows in the tape and the mold" with test_tabs {
+  tab = start()
+  expect [310.0, 470.0, 630.0].map(x => color(tab, x + 2.0, 987).b) == [0x6c, 0x95, 0xff]
+
+  // This counts pale paper along a line just over each one's head.
+  fringes = [310.0, 470.0, 630.0].map(x => {
+    List.filled_by(24, i => color(tab, x - 18.0 + 1.5 * F64(i), 920)).count(it => it.g > 140)
+  })
+
+  expect fringes[0] > 8 and fringes[1] > 8 and fringes[2] == 0
+}
+
+test "the aim ends where the flight will first touch, and the curry is drawn there" with test_tabs {
+  tab = start()
+  player.load_curry(tab)
+  player.hold(tab, 390, 850, 24, 86)
+  wait(500ms)
+
+  // By hand: it leaves at 1.009 across and 3.616 up, in units a step, and gravity is 0.034. So it's
+  // 104 higher and falling after 178 steps, by when it has gone 179 to the left.
+  expect color(tab, 211, 746).r > 200
+  tab.pointer_up()
+  wait(3s)
+  expect color(tab, 232, 772).b == 0x6c
+}
+
+test "an idle week ends on Sunday, and another can begin" with test_tabs {
+  set_time_limit(180s)
+  tab = start()
+  player.load_curry(tab)
+  tab.resize(320, 640)
+  for day in ["Monday", "Tuesday", "Wednesday", "Thursday", "Friday", "Saturday", "Sunday"] {
+    if day != "Monday" { tab.click("On to {day}") }
+    tab.click("End the night")
+    player.await_report(tab)
+  }
+
+  expect tab.texts(css(".ending"))
+    == ["The week is over. Compost Heap 0 points, 0 of 3 crowned, 1 binned"]
+  tab.click("Cook up a new week")
+  expect tab.texts(css(".order b")) == ["curry", "dumpling", "noodles"]
+}
+
+test "random steps don't break the page" with test_tabs {
+  set_time_limit(180s)
+  start().run_random_steps(30)
 }

@@ -19,13 +19,10 @@ pub view Door() {
     <p class="hint" role="status">{game.hint}</p>
     <Buttons/>
     <PeckingOrder/>
-    <section class="note">
-      <h2>"House rules"</h2>
-      <p>
-        "The young throw the old, and nobody may settle above an elder. "
-        "When the door opens, a hand bins anything that's dangling or out of rank."
-      </p>
-    </section>
+    // Later in the week, the order needs the room.
+    if Int(game.week.night.day) < 3 {
+      <section class="note"><h2>"House rules"</h2><HouseRules/></section>
+    }
     if game.best_score > 0 {
       <p class="best">"Best week: {game.best_score.with_commas()}"</p>
     }
@@ -77,7 +74,9 @@ view PeckingOrder() {
   crew = game.week.night.crew
 
   <section class="note">
-    <h2>"Tonight's order"</h2>
+    <h2>
+      if game.morning is none { "Tonight's order" } else { "Last night's order" }
+    </h2>
     <ol class="roll order">
       for rank, member in crew.members {
         <li>
@@ -98,4 +97,11 @@ pub view Tape(age: Int) {
   <span class="tape" style.background-color={figure.tape_color(age)}>
     {age.with_noun("day", "days")}
   </span>
+}
+
+pub view HouseRules() {
+  <p>
+    "The young throw the old, and nobody may settle above an elder. "
+    "When the door opens, a hand bins anything that's dangling or out of rank."
+  </p>
 }

@@ -1,6 +1,7 @@
 // The card that shows while the game is paused.
 import widgets/dialog
 import widgets/shortcuts
+import ./door { HouseRules }
 import ./game
 import ./keys
 import ./rules/inspection
@@ -9,6 +10,7 @@ pub view HelpCard() {
   <dialog.Dialog class="card-of-paper" aria-label="How to play" on.close={game.resume()}>
     <h2>"Paused, and keeping cool"</h2>
     <button class="primary" autofocus on.click={game.resume()}>"Carry on"</button>
+    <HouseRules/>
     <dl class="steps">
       <dt>"Hook"</dt>
       <dd>"Drag a young leftover to the pegs. The fresher it is, the harder it throws."</dd>
@@ -22,8 +24,9 @@ pub view HelpCard() {
     <p>
       "Each survivor scores 10 × its age for every shelf that it has climbed. The top shelf wins a "
       "rosette, or at {inspection.crowning_age} days old, a crown, {inspection.crown_points} points "
-      "and eternity in the freezer. Get everyone up there, and each second to spare is worth "
-      "{inspection.points_per_spare_second}. A gold star is worth {inspection.star_points}."
+      "and eternity in the freezer. Getting everyone up there is worth {inspection.sweep_points}, "
+      "plus {inspection.points_per_spare_second} for each second to spare. "
+      "A gold star is worth {inspection.star_points}."
     </p>
     <details><summary>"Keys"</summary><shortcuts.Sheet commands={keys.commands}/></details>
     <button on.click={game.start_over()}>"Throw it all out and start again"</button>

@@ -19,10 +19,10 @@ pub view ReportCard(report: Report) {
           <span class="points">{verdict.points()}</span>
         </li>
       }
-      if report.time_bonus() > 0 {
+      if report.sweep_bonus() > 0 {
         <li>
-          <em>"{report.spare_seconds} s to spare"</em>
-          <span class="points">{report.time_bonus()}</span>
+          <em>"{report.spare_seconds} s to spare, and a clean sweep"</em>
+          <span class="points">{report.sweep_bonus()}</span>
         </li>
       }
       if report.stars > 0 {

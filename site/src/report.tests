@@ -68,12 +68,12 @@ test "a clean sweep on Monday crowns the curry, and pays for the time to spare" 
   rows = tab.texts(css(".verdicts li"))
   spare = rows[3].cut(' ').0.to_int() else panic("there's no bonus")
   expect 65 < spare < 80
-  total = (710 + 5 * spare).with_commas()
+  total = (1010 + 5 * spare).with_commas()
   expect rows == [
     "9 days curry crowned Maharaja of Mold 520",
     "4 days dumpling won a rosette 120",
     "1 day noodles won a rosette 30",
-    "{spare} s to spare {5 * spare}",
+    "{spare} s to spare, and a clean sweep {300 + 5 * spare}",
     "1 gold star 40",
     "Monday night {total}",
   ]

@@ -91,12 +91,14 @@ pub fn Morning.grip(self) -> (Spot, Bool) {
   (errand.from.toward(errand.to, ease(part - 1.0)), true)
 }
 
-// The night's crew in order, and then any newcomer.
+// The night's crew in order, and then any newcomer. The survivors age once the light is on them.
 pub fn Morning.direct(self, week: Week, time: F64) -> List<Actor> {
   report = week.report() else panic("a morning comes after a report")
   var actors = report.verdicts.map(verdict => {
     mood = if verdict.fate.is_binned { figure.Mood.worried } else { :blinking }
-    Actor { ..cast.at_rest(verdict.decorated(), time), mood }
+    var member = verdict.decorated()
+    if verdict.fate.stays and @seconds >= opening_time { member.age += 1 }
+    Actor { ..cast.at_rest(member, time), mood }
   })
 
   for index, errand in @errands {

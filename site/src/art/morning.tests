@@ -18,5 +18,6 @@ test "the hand bins, crowns and delivers just whom the report says" {
   [curry, dumpling, noodles, jelly] = morning.direct(week, 0) else panic("someone is missing")
   expect curry.center == honors.throne(0) and dumpling.center == at(230, 746)
   expect noodles.center.y > 1200.0 and jelly.center == at(470, 961)
+  expect dumpling.member.age == 5 and curry.member.age == 9
   expect morning.grip() == (wings, false) and morning.bin_height() == 0.0
 }

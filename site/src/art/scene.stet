@@ -1,4 +1,5 @@
 // Everything that moves, from back to front.
+import browser
 import ../play/gesture { Plan }
 import ../rules/fridge { Bay }
 import ../rules/inspection
@@ -27,7 +28,7 @@ pub fn by_night(pen: Pen, week: Week, stage: Stage, plan: Plan?, pointed_at: Siz
   cast.bodies(pen, stage.actors, stage.time)
   for burst in stage.bursts { scraps.draw(pen, burst, stage.time) }
   warnings(pen, night, stage)
-  if pointed_at is some(rank) { signs.arrow(pen, stage.actors[rank].center, stage.time) }
+  if pointed_at is some(rank) { point_out(pen, stage.actors[rank], stage.time) }
 
   // The tapes go on last, so that every age can be read.
   cast.tapes(pen, stage.actors)
@@ -35,19 +36,29 @@ pub fn by_night(pen: Pen, week: Week, stage: Stage, plan: Plan?, pointed_at: Siz
 
 pub fn by_morning(pen: Pen, week: Week, stage: Stage, morning: Morning) {
   on_the_way = morning.errands[morning.errands_done()..].count(errand => errand.purpose == :crown)
-  groceries.draw(pen, week.night.layout, 0, stage.time)
   hand.light(pen, morning.openness())
+  groceries.draw(pen, week.night.layout, 0, stage.time)
   honors.freezer(pen, week.crowned()[..week.crowned().size - on_the_way])
   if stage.actors.any(actor => actor.member.pose is :on_cheese(_)) {
     cheese(pen, week.night, stage)
   }
 
+  // Yellow food needs a harder shadow to stand out in yellow light.
+  pen.shadow_color = "rgb(70 30 10 / 0.55)"
   catapults(pen, stage)
   cast.bodies(pen, stage.actors, stage.time)
   (grip, is_pinching) = morning.grip()
   hand.arm(pen, grip, is_pinching)
   cast.tapes(pen, stage.actors)
   hand.bin(pen, morning.bin_height())
+}
+
+fn point_out(pen: Pen, actor: Actor, time: F64) {
+  if actor.member.is_dangling() {
+    signs.pull_me(pen, actor.center, time)
+  } else {
+    signs.arrow(pen, actor.center, time)
+  }
 }
 
 fn warnings(pen: Pen, night: Night, stage: Stage) {

@@ -6,10 +6,23 @@ import ./paper { Pen, Spot, at, card, cream, cut, faded, gold, ink, placed, red,
 import ../rules/flight
 
 pub fn arrow(pen: Pen, target: Spot, time: F64) {
-  placed(pen, target.plus(0, -66.0 - 9.0 * (time * 4.0).sin().abs()), () => {
-    cut(pen, cream, "M0 12L-25-17H-12V-39H12V-17H25Z")
-    cut(pen, gold, "M0 6L-17-13H-8V-35H8V-13H17Z")
-  })
+  placed(pen, target.plus(0, -66.0 - 9.0 * (time * 4.0).sin().abs()), () => arrowhead(pen))
+}
+
+// Shows a dangling leftover being pulled down and aside, over and over.
+pub fn pull_me(pen: Pen, target: Spot, time: F64) {
+  part = (time * 0.8).floor_mod(1.0)
+  tip = target.plus(14, 76).toward(target.plus(34, 130), paper.ease(part))
+  faded(
+    pen,
+    4.0 * (1.0 - part),
+    () => placed(pen, tip, () => arrowhead(pen), turn: -0.35, size: 0.8),
+  )
+}
+
+fn arrowhead(pen: Pen) {
+  cut(pen, cream, "M0 12L-25-17H-12V-39H12V-17H25Z")
+  cut(pen, "#ef7f62", "M0 6L-17-13H-8V-35H8V-13H17Z")
 }
 
 pub fn warning(pen: Pen, target: Spot, words: Str, time: F64) {

@@ -8,7 +8,7 @@ import ./gesture { Plan }
 
 const nudge = 6
 
-pub type Key = left | right | up | down | act | get_down | slide(step: Int)
+pub type Key = left | right | up | down | act | get_down | slide(step: i8)
 
 // The cursor follows the advice unless someone else has been chosen. The pull is kept from one
 // fling to the next.

@@ -165,3 +165,24 @@ fn Crew.settle(edit self, layout: Layout, rank: Size, shelf: Shelf, x: Int) {
     @members[youngest].pose = :resting
   }
 }
+
+// Two crews may differ in every other way: who else is there, where they sit, and what came before.
+pub proof fn the_same_pull_gives_the_same_flight(
+  layout: Layout,
+  pull: Pull,
+  a: Crew,
+  i: Size,
+  b: Crew,
+  j: Size,
+) {
+  require i < a.members.size and j < b.members.size and are_alike(a.members[i], b.members[j])
+  require a.members[i].pose is :on_cheese(_)
+    or (a.catapult_for(i) is some((first, _))
+      and b.catapult_for(j) is some((second, _))
+      and are_alike(a.members[first], b.members[second]))
+  claim a.aim(layout, i, pull) == b.aim(layout, j, pull)
+}
+
+spec fn are_alike(a: Leftover, b: Leftover) -> Bool {
+  a.food == b.food and a.age == b.age and a.pose == b.pose and a.seat.shelf == b.seat.shelf
+}

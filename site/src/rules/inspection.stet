@@ -10,6 +10,9 @@ pub const crown_points = 250
 pub const star_points = 40
 pub const points_per_spare_second = 5
 
+// Without this, it would pay to keep the curry off the top shelf and score its age all week.
+pub const sweep_points = 300
+
 pub table Fate | is_binned: Bool | stays: Bool {
   dangling     | true            | false
   out_of_rank  | true            | false
@@ -37,14 +40,14 @@ pub fn Report.is_clean_sweep(self) -> Bool {
   @verdicts.all(verdict => verdict.fate is :rosette | :crowned)
 }
 
-pub fn Report.time_bonus(self) -> Int {
-  if @is_clean_sweep() { @spare_seconds * points_per_spare_second } else { 0 }
+pub fn Report.sweep_bonus(self) -> Int {
+  if @is_clean_sweep() { sweep_points + @spare_seconds * points_per_spare_second } else { 0 }
 }
 
 pub fn Report.star_bonus(self) -> Int { @stars * star_points }
 
 pub fn Report.points(self) -> Int {
-  @verdicts.sum(verdict => verdict.points()) + @time_bonus() + @star_bonus()
+  @verdicts.sum(verdict => verdict.points()) + @sweep_bonus() + @star_bonus()
 }
 
 pub fn Report.binned(self) -> List<Leftover> {

@@ -23,5 +23,5 @@ test "points are ten times age times shelves climbed, with extra for a crown or 
   expect report_on(trio(0, 0, 0)).points() == 0
   expect report_on(trio(2, 3, 1)).points() == 180 + 0 + 10
   expect report_on(trio(3, 3, 2)).points() == 520 + 120 + 20
-  expect report_on(trio(3, 3, 3)).points() == 520 + 120 + 30 + 100
+  expect report_on(trio(3, 3, 3)).points() == 520 + 120 + 30 + 300 + 100
 }

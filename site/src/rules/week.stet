@@ -60,8 +60,8 @@ fn restock(day: Day, elders: [Leftover]) -> Crew {
 
 pub table standing(score: Int) -> Str {
   0..=999     => "Compost Heap"
-  1000..=2499 => "Passed the Sniff Test"
-  2500..=3799 => "Well Preserved"
-  3800..=4999 => "Vintage Reserve"
+  1000..=2999 => "Passed the Sniff Test"
+  3000..=4999 => "Well Preserved"
+  5000..=6999 => "Vintage Reserve"
   else        => "Legend of the Cold Chain"
 }

@@ -84,7 +84,7 @@ test "every night can be won in time, and Monday's catapult is crowned on Sunday
   expect week.night.crew.members.map(it => it.rosettes) == [6, 5, 4, 3, 2, 1, 0]
 
   // The seven crews' ages add up to 14, 8, 12, 17, 15, 21 and 28.
-  expect week.score() - week.reports.sum(report => report.time_bonus() + report.star_bonus())
+  expect week.score() - week.reports.sum(report => report.sweep_bonus() + report.star_bonus())
     == 115 * 30 + 3 * 250
 }
 

@@ -1,0 +1,19 @@
+import ../rules/fixtures { trio }
+import ../rules/fridge { Shelf }
+
+test "whatever keys are pressed, someone who's dangling can be flung" (
+  shelf: Shelf,
+  presses: List<(Key, u8)>,
+) {
+  var night = Night(:monday, trio(shelf, shelf, 0)), cursor = Cursor()
+  for (key, ticks) in presses {
+    for plan in cursor.press(night, key) {
+      night.play(plan.rank, plan.move) catch _ { continue }
+    }
+
+    for _ in 0..ticks { night.tick() }
+    if cursor.plan(night.crew) is some(plan) {
+      expect night.crew.aim(night.layout, plan.rank, cursor.pull) is not none
+    }
+  }
+}
