@@ -57,7 +57,8 @@ pub fn Morning.after(week: Week) -> Morning? {
 }
 
 fn newcomer(week: Week) -> Leftover? {
-  seat: Seat = try week.night.crew.free_seat(week.night.layout, 0, fridge.width / 2)
+  rank = week.night.crew.members.size
+  seat: Seat = try week.night.crew.free_seat(week.night.layout, rank, 0, fridge.width / 2)
   Leftover { food: (try week.next_day()).newcomer, age: 1, seat }
 }
 

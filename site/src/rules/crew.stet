@@ -147,15 +147,23 @@ fn Crew.unhook(edit self, shelf: Shelf) {
   }
 }
 
-// The free seat that's nearest to `x`.
-pub fn Crew.free_seat(self, layout: Layout, shelf: Shelf, x: Int) -> Seat? {
+// The free seat that's nearest to `x`. The sitter's own seat counts as free.
+pub fn Crew.free_seat(self, layout: Layout, sitter: Size, shelf: Shelf, x: Int) -> Seat? {
   seats = layout.seats(shelf).map(column => Seat { shelf, column })
-  free = seats.filter(seat => not @members.any(member => member.seat == seat))
+  free = seats.filter(seat => not @is_taken(seat, sitter))
   free.min_by(seat => (fridge.column_x(seat.column) - x).abs())
 }
 
+fn Crew.is_taken(self, seat: Seat, sitter: Size) -> Bool {
+  for rank, member in @members {
+    if rank != sitter and member.seat == seat { return true }
+  }
+
+  false
+}
+
 fn Crew.settle(edit self, layout: Layout, rank: Size, shelf: Shelf, x: Int) {
-  seat = @free_seat(layout, shelf, x) else panic("every shelf has a seat for everyone")
+  seat = @free_seat(layout, rank, shelf, x) else panic("every shelf has a seat for everyone")
   @members[rank].seat = seat
   @members[rank].pose = :resting
 

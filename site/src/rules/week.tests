@@ -98,3 +98,16 @@ test "the week ends early if nobody is left" {
   wait_for_morning(edit week)
   expect week.report() is not none and week.next_day() is none
 }
+
+test "a fling that falls back onto a full shelf returns to its own seat" {
+  var week = Week()
+  for _ in 0..6 {
+    wait_for_morning(edit week)
+    week.begin_next_night()
+  }
+
+  play_slowly(edit week.night, 8, :hook(7))
+  play_slowly(edit week.night, 0, :load)
+  play_slowly(edit week.night, 0, :fling(Pull { x: 0, y: 40 }))
+  expect week.night.crew.members[0].seat == Seat { shelf: 0, column: 1 }
+}
