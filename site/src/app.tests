@@ -1,4 +1,4 @@
-import test_tabs { css, open_tab, wait }
+import test_tabs { BrowserTab, becomes_true, css, open_tab, wait }
 import ./player { color, start }
 
 test "the racks are drawn where the rules have them" with test_tabs {
@@ -55,4 +55,17 @@ test "an idle week ends on Sunday, and another can begin" with test_tabs {
 test "random steps don't break the page" with test_tabs {
   set_time_limit(180s)
   start().run_random_steps(30)
+}
+
+test "the footsteps show on the canvas, and shake the jars" with test_tabs {
+  tab = start()
+  expect color(tab, 40, 1040).r < 150 and not jar_shakes(tab)
+  tab.click("End the night")
+  expect jar_shakes(tab) and color(tab, 40, 1040).r == 0xdd
+}
+
+// Watches the edge of a lid for a second.
+fn jar_shakes(tab: BrowserTab) -> Bool {
+  before = color(tab, 70, 905)
+  becomes_true(1s, () => color(tab, 70, 905) != before)
 }

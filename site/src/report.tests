@@ -46,6 +46,12 @@ fn win_monday(tab: BrowserTab) {
     expect player.hint(tab) == next.text
     rank = next.rank else panic("nobody is pointed at")
     from = twin.crew.members[rank].position()
+    if twin.crew.members[rank].pose is :on_cheese(_) {
+      // The string zigzags, so at any one height it may be to either side of the middle.
+      wait(400ms)
+      expect [-3, 0, 3].any(x => player.color(tab, F64(from.x + x), F64(from.y - 120)).r > 200)
+    }
+
     if twin.crew.members[rank].is_dangling() {
       pull = best_pull(twin, rank)
       player.drag(tab, F64(from.x), F64(from.y), F64(pull.x), F64(pull.y))
@@ -79,6 +85,10 @@ test "a clean sweep on Monday crowns the curry, and pays for the time to spare" 
   ]
   tab.click("On to Tuesday")
   expect tab.texts(css(".score dd")) == [total]
+
+  // Only the first throne in the freezer has a gold banner.
+  wait(200ms)
+  expect [300.0, 590.0].map(x => player.color(tab, x, 65).r == 0xf6) == [true, false]
 }
 
 test "a gold star that's caught leaves the picture, and is scored once" {
