@@ -1,0 +1,56 @@
+// The rules count in ticks. These tests time the same rules by the player's own clock.
+import test_tabs { BrowserTab, css, wait }
+import ./player { hint, load_curry, start }
+
+with test_tabs
+
+fn timer(tab: BrowserTab) -> Text { tab.texts(css(".timer")).join("") }
+
+test "the footsteps last seven seconds on any screen, and a fling at the end of them lands" {
+  set_time_limit(120s)
+  tab = start()
+  tab.resize(320, 640)
+  tab.set_frame_rate(each(10, 60, 144))
+  wait(200ms)
+  load_curry(tab)
+  tab.click("End the night")
+  player.hold(tab, 390, 850, 30, 90)
+  wait(6850ms)
+  expect timer(tab) == "Footsteps! 1 s"
+
+  tab.pointer_up()
+  wait(300ms)
+  expect timer(tab) == "Door open! 0 s" and hint(tab) == "Make way for the curry!"
+  wait(2s)
+  expect hint(tab) == "The door is open. Nobody move."
+  expect tab.texts(css(".order em")) == ["second shelf", "bottom shelf", "bottom shelf"]
+}
+
+test "a night that runs out by itself ends with seven seconds of footsteps too" {
+  set_time_limit(120s)
+  tab = start()
+  tab.resize(320, 640)
+  load_curry(tab)
+  player.drag(tab, 390, 850, 30, 90)
+  wait(82850ms)
+  expect timer(tab) == "Door opens in 8 s"
+  wait(300ms)
+  expect timer(tab) == "Footsteps! 7 s"
+  wait(6700ms)
+  expect timer(tab) == "Footsteps! 1 s"
+  wait(300ms)
+  expect timer(tab) == "Door open! 0 s"
+}
+
+test "a stalled frame takes only a tenth of a second from the footsteps" {
+  tab = start()
+  tab.set_frame_rate(1)
+  wait(1500ms)
+  tab.click("End the night")
+
+  // Seventy frames use them up. The test's browser draws one more at the end of each wait.
+  wait(68s)
+  expect timer(tab) == "Footsteps! 1 s"
+  wait(1s)
+  expect timer(tab) == "Door open! 0 s"
+}
