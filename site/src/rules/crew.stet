@@ -2,7 +2,7 @@
 import ./flight { Flight, Launch, Pull }
 import ./fridge { Bay, Layout, Seat, Shelf }
 import ./leftover { Leftover, Move, Pose, Refusal }
-import ./menu
+import ./menu { Percent }
 
 // A leftover's rank is its index here.
 pub type Crew { pub readonly members: List<Leftover> }
@@ -14,11 +14,43 @@ pub type Crew { pub readonly members: List<Leftover> }
   claim every younger in 0..@members.size {
     every elder in 0..younger { @members[elder].seat != @members[younger].seat }
   }
+  // A shelf has at most one catapult, and at most one leftover that's dangling.
+  claim every younger in 0..@members.size {
+    every elder in 0..younger { not are_tangled(@members[elder], @members[younger]) }
+  }
+  // Whoever is loaded is in the pouch of someone younger.
+  claim every passenger in @members {
+    if passenger.pose is :loaded(_) {
+      any thrower in @members { holds(thrower, passenger) }
+    }
+  }
+  // Only the youngest hangs from the cheese, and only while everyone else is above it.
+  claim every hanger in @members {
+    if hanger.pose is :on_cheese(_) {
+      every other in @members {
+        other.age == hanger.age or (other.age > hanger.age and other.seat.shelf > hanger.seat.shelf)
+      }
+    }
+  }
+
+spec fn are_tangled(a: Leftover, b: Leftover) -> Bool {
+  a.seat.shelf == b.seat.shelf
+    and ((a.pose is :hooked(_) and b.pose is :hooked(_))
+      or (a.pose is :loaded(_) | :on_cheese(_) and b.pose is :loaded(_) | :on_cheese(_)))
+}
+
+spec fn holds(thrower: Leftover, passenger: Leftover) -> Bool {
+  thrower.age < passenger.age
+    and thrower.seat.shelf == passenger.seat.shelf
+    and passenger.pose is :loaded(bay)
+    and thrower.pose == :hooked(bay)
+}
 
 pub fn Crew.new() -> Crew { Crew { members: [] } }
 
 pub fn Crew.join(edit self, newcomer: Leftover) {
   require every member in @members { member.age > newcomer.age and member.seat != newcomer.seat }
+  proved require newcomer.pose is :resting and every member in @members { member.pose is :resting }
   claim @members == old @members + [newcomer]
 
   @members.push(newcomer)
@@ -70,6 +102,19 @@ pub fn Crew.catapult_for(self, rank: Size) -> (Size, Bay)? {
 pub fn Crew.aim(self, layout: Layout, rank: Size, pull: Pull) -> Flight? {
   require rank < @members.size
 
+  // Anything that's dangling can be flung.
+  claim (result is not none) == (@members[rank].pose is :loaded(_) | :on_cheese(_))
+
+  // The fling goes by today's ages, the catapult's as well as the passenger's.
+  claim if @members[rank].pose is :loaded(bay) and @catapult_for(rank) is some((thrower, _)) {
+    force = menu.spring(@members[thrower].food, @members[thrower].age)
+    result == flight.fly(layout, launch_of(@members[rank], bay, pull, force))
+  }
+
+  claim if @members[rank].pose is :on_cheese(bay) {
+    result == flight.fly(layout, launch_of(@members[rank], bay, pull, menu.cheese_spring))
+  }
+
   passenger = @members[rank]
   spring = match passenger.pose {
     :on_cheese(_) => menu.cheese_spring
@@ -82,6 +127,11 @@ pub fn Crew.aim(self, layout: Layout, rank: Size, pull: Pull) -> Flight? {
 
   body = menu.body(passenger.food, passenger.age)
   flight.fly(layout, Launch { from: passenger.position(), pull, spring, body })
+}
+
+spec fn launch_of(passenger: Leftover, bay: Bay, pull: Pull, spring: Percent) -> Launch {
+  body = menu.body(passenger.food, passenger.age)
+  Launch { from: fridge.pouch(passenger.seat.shelf, bay), pull, spring, body }
 }
 
 pub fn Crew.play(edit self, layout: Layout, rank: Size, move: Move) {
@@ -163,13 +213,15 @@ fn Crew.is_taken(self, seat: Seat, sitter: Size) -> Bool {
 }
 
 fn Crew.settle(edit self, layout: Layout, rank: Size, shelf: Shelf, x: Int) {
+  proved require rank < @members.size and @members[rank].pose is not :hooked(_)
+
   seat = @free_seat(layout, rank, shelf, x) else panic("every shelf has a seat for everyone")
   @members[rank].seat = seat
   @members[rank].pose = :resting
 
   // The cheese is reeled in if an elder has come back down.
   youngest = @members.size - 1
-  if @members[youngest].pose is :on_cheese(_) and not @is_stranded(youngest) {
+  if @members[youngest].pose is :on_cheese(_) and shelf <= @members[youngest].seat.shelf {
     @members[youngest].pose = :resting
   }
 }

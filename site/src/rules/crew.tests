@@ -1,5 +1,6 @@
 import ./calendar { Day }
 import ./fixtures { curry, dumpling, noodles, trio }
+import ./menu { Age, Food }
 
 const monday = Day.monday.layout()
 const lob = Pull { x: 30, y: 85 }
@@ -61,6 +62,47 @@ test "the same pull gives the same flight, wherever the others are" (
   }
 
   expect crews[0].members[dumpling].pose == crews[1].members[dumpling].pose
+}
+
+// The flight of a curry that's thrown straight from the floor, as a player would throw it.
+fn thrown(thrower: Food, thrower_age: Age, age: Age, bay: Bay, pull: Pull) -> Flight {
+  var pair = Crew()
+  pair.join(Leftover { food: :curry, age, seat: Seat { shelf: 0, column: 1 } })
+  pair.join(Leftover { food: thrower, age: thrower_age, seat: Seat { shelf: 0, column: 2 } })
+  pair.play(monday, 1, :hook(bay))
+  pair.play(monday, 0, :load)
+  pair.play(monday, 0, :fling(pull))
+  :flying(course, _) = pair.members[0].pose else panic("it wasn't flung")
+  course
+}
+
+fn height(course: Flight) -> Int {
+  course.path.map(point => course.path[0].y - point.y).max() else panic("no path")
+}
+
+test "each day, a catapult throws the same passenger less high" {
+  (thrower, age, pull) = (each(Food.all[1..]), each(1..14), Pull { x: 0, y: 110 })
+  expect height(thrown(thrower, age + 1, 15, 5, pull)) < height(thrown(thrower, age, 15, 5, pull))
+}
+
+// By hand: a spring of 104 or 69 starts it at 4.624 or 3.068 units a step, and gravity is 0.034.
+// So it rises by 312.1 or 136.9, and a path's points are rounded upward.
+test "fresh noodles throw the curry 313 high, and week-old ones 137" {
+  expect [1, 7].map(age => height(thrown(:noodles, age, 9, 5, Pull { x: 0, y: 110 }))) == [313, 137]
+}
+
+test "each day, a passenger sticks under a rack for a tick longer" {
+  age = each(2..15)
+  (today, tomorrow) = (
+    thrown(:noodles, 1, age, 1, Pull { x: 0, y: 130 }),
+    thrown(:noodles, 1, age + 1, 1, Pull { x: 0, y: 130 }),
+  )
+
+  expect ticks_stuck(tomorrow) == ticks_stuck(today) + 1
+}
+
+fn ticks_stuck(course: Flight) -> Int {
+  course.path.count(point => point == course.path[course.bumps[0]])
 }
 
 type Rank = Int where 0 <= it < 3

@@ -1,7 +1,7 @@
 // A whole flight is worked out at the moment of release, in whole numbers. So it can't depend on
 // the frame rate, the browser or the other leftovers, which are on other layers of the paper.
-import ./fridge { Block, Layout, Point, Shelf }
-import ./menu { Body, Percent }
+import ./fridge { Bay, Block, Layout, Point, Shelf }
+import ./menu { Age, Body, Food, Percent }
 
 pub const ticks_per_second = 60
 pub const longest_flight = 5 * ticks_per_second
@@ -114,4 +114,37 @@ fn is_clear(obstacles: [Block], x: Int, y: Int) -> Bool {
   not obstacles.any(
     it => top < it.bottom and bottom > it.top and left < it.right and right > it.left
   )
+}
+
+// A day later, a catapult starts the same passenger off more slowly. Only a pull of a unit or two
+// is so short that the difference can be rounded away.
+pub proof fn a_day_makes_the_throw_slower(
+  shelf: Shelf,
+  bay: Bay,
+  pull: Pull,
+  thrower: Food,
+  age: Age,
+  passenger: Food,
+  passenger_age: Age,
+) {
+  require age <= 15
+
+  spec from = fridge.pouch(shelf, bay)
+  spec body = menu.body(passenger, passenger_age)
+  spec today = Motion(Launch { from, pull, spring: menu.spring(thrower, age), body })
+  spec tomorrow = Motion(Launch { from, pull, spring: menu.spring(thrower, age + 1), body })
+  claim if pull.x.abs() >= 3 { tomorrow.dx.abs() < today.dx.abs() }
+  claim if pull.y.abs() >= 3 { tomorrow.dy.abs() < today.dy.abs() }
+
+  menu.a_day_makes_it_slacker_and_stickier(thrower, age)
+  (weak, strong) = (menu.spring(thrower, age + 1), menu.spring(thrower, age))
+  less_force_is_less_speed(pull.x, weak * body.lightness, strong * body.lightness)
+  less_force_is_less_speed(pull.y, weak * body.lightness, strong * body.lightness)
+}
+
+proof fn less_force_is_less_speed(offset: Offset, weak: Int, strong: Int) {
+  require 0 <= weak <= strong - 95
+  claim if offset.abs() >= 3 {
+    (-offset * weak / 235).abs() < (-offset * strong / 235).abs()
+  }
 }
