@@ -38,6 +38,8 @@ pub fn bodies(pen: Pen, actors: [Actor], time: F64) {
 
 // A tape stays upright, however its leftover tumbles.
 pub fn tapes(pen: Pen, actors: [Actor]) {
+  claim every actor in actors { actor.is_gone or figure.tape(age: actor.member.age) called }
+
   for actor in actors {
     if actor.is_gone { continue }
     tilt = 0.07 * wobble(F64(actor.member.age))
@@ -46,6 +48,8 @@ pub fn tapes(pen: Pen, actors: [Actor]) {
 }
 
 fn body(pen: Pen, actor: Actor, time: F64) {
+  claim actor.is_gone or figure.draw(age: actor.member.age) called
+
   if actor.is_gone { return }
   placed(pen, actor.center.plus(0, 29.0 * actor.squash), () => {
     pen.scale(1.0 + actor.squash, 1.0 - actor.squash)

@@ -7,6 +7,8 @@ import ./paper { Pen, at, cream, cut, disc, faded, flat, ink, placed, scribble, 
 pub type Mood = calm | blinking | straining | thrilled | worried
 
 pub fn draw(pen: Pen, food: Food, age: Age, mood: Mood, time: F64) {
+  claim mold(age: age) called
+
   mold(pen, age, time)
   foods.draw(pen, food)
   mold_spots(pen, age)
@@ -17,6 +19,8 @@ pub fn draw(pen: Pen, food: Food, age: Age, mood: Mood, time: F64) {
 
 // There's a tuft for each day after the first, and all of them lengthen as the days go by.
 fn mold(pen: Pen, age: Age, time: F64) {
+  claim cut.calls.size == age - 1
+
   colors = ["#a5cf6b", "#dcebc8", "#6fbf9a"]
   tufts = age - 1
   spacing = min(0.55, 1.15 * pi / F64(age))
@@ -88,6 +92,9 @@ pub table tape_color(age: Age) -> Literal {
 }
 
 pub fn tape(pen: Pen, age: Age) {
+  claim write(words: "{age}") called
+  claim before write(_, _, words, _, _) { words == "{age}" or words is "day" | "days" }
+
   cut(
     pen,
     tape_color(age),

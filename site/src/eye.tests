@@ -1,0 +1,71 @@
+// Reads a leftover's age from the canvas's pixels, as a player would. `x` and `y` are its middle.
+import test_tabs { BrowserTab, TestColor }
+import ./player { canvas }
+
+// Rough shapes, of no one font. A digit is read as whichever it's most like.
+const numerals = [
+  ".###. .##.. .###. .###. ...#. ##### .###. ##### .###. .###.",
+  "##.## ###.. ##.## ##.## ..##. ##... ##..# ...## ##.## ##.##",
+  "#...# ..#.. ...## ...## .###. ####. ##... ...#. ##.## #...#",
+  "#...# ..#.. ..##. ..##. .#.#. ##.## ##### ..##. .###. #####",
+  "#...# ..#.. .##.. ...## ##### ....# #...# ..#.. #...# ...##",
+  "##.## ..#.. ##... #..## ##### #..## ##.## .##.. ##.## #..##",
+  ".###. ##### ##### .###. ...#. .###. .###. .##.. .###. .###.",
+]
+
+const mold_colors = [(0xa5, 0xcf, 0x6b), (0xdc, 0xeb, 0xc8), (0x6f, 0xbf, 0x9a)]
+
+// The number on its tape, or "?" if there's no ink there.
+pub fn read_tape(tab: BrowserTab, x: F64, y: F64) -> Text {
+  scale = player.scale(tab)
+  var ink = List<(Int, Int)>()
+  for across in -31..-3 {
+    for down in 24..50 {
+      seen = tab.color_at(canvas, (x + F64(across)) * scale, (y + F64(down)) * scale)
+      if is_ink(seen) { ink.push((across, down)) }
+    }
+  }
+
+  if ink.is_empty() { return "?" }
+  if ink.all(dot => dot.0 > -28) { return "{read_digit(ink)}" }
+  "{read_digit(ink.filter(dot => dot.0 < -17))}{read_digit(ink.filter(dot => dot.0 >= -17))}"
+}
+
+// It's a dark brown, which sets it apart from the blue wall and from a tape's blurred edge.
+fn is_ink(color: TestColor) -> Bool { color.b < color.g < color.r < 110 }
+
+fn read_digit(ink: [(Int, Int)]) -> Int {
+  (columns, rows) = (ink.map(dot => dot.0).sorted(), ink.map(dot => dot.1).sorted())
+  (width, height) = (columns[ink.size - 1] - columns[0] + 1, rows[ink.size - 1] - rows[0] + 1)
+  var mismatches = [0; 10]
+  for across in 0..width {
+    for down in 0..height {
+      is_inked = ink.has((columns[0] + across, rows[0] + down))
+      for digit in 0..10 {
+        mark = numerals[down * 7 / height][digit * 6 + across * 5 / width]
+        if is_inked != (mark == '#') { mismatches[digit] += 1 }
+      }
+    }
+  }
+
+  List.filled_by(10, digit => digit).sorted_by(digit => mismatches[digit])[0]
+}
+
+// Follows a few arcs over its head, since a bun or a topping can be in the way of one.
+pub fn count_tufts(tab: BrowserTab, x: F64, y: F64) -> Int {
+  [41.0, 44.0, 48.0].map(radius => tufts_along(tab, x, y, radius)).max() else panic("no arcs")
+}
+
+// The tufts take their three colors in turn. Neighbors interlace, so a step back is taken off.
+fn tufts_along(tab: BrowserTab, x: F64, y: F64, radius: F64) -> Int {
+  scale = player.scale(tab)
+  shades = List.filled_by(140, i => F64(i - 70) * 0.03).filter_map(angle => {
+    (across, up) = (radius * angle.sin(), radius * angle.cos())
+    seen = tab.color_at(canvas, (x + across) * scale, (y - up) * scale)
+    mold_colors.find((Int(seen.r), Int(seen.g), Int(seen.b)))
+  })
+
+  var tufts = min(shades.size, 1)
+  for i in 1..shades.size { tufts += (shades[i] - shades[i - 1] + 1).floor_mod(3) - 1 }
+  tufts
+}

@@ -1,0 +1,52 @@
+// "Age is always readable at a glance, from tape labels and fringes of paper mold."
+import test_tabs { BrowserTab, wait }
+import ./eye { count_tufts, read_tape }
+import ./player { start }
+
+with test_tabs
+
+// The fridge is then drawn at a pixel to a unit.
+fn look_closely(tab: BrowserTab) {
+  tab.resize(1400, 1100)
+  wait(500ms)
+}
+
+// All nine sit on the floor, 80 apart, from the curry at 150 to the mochi at 790.
+fn idle_until_sunday() -> BrowserTab {
+  tab = start()
+  tab.resize(320, 640)
+  for day in ["Tuesday", "Wednesday", "Thursday", "Friday", "Saturday", "Sunday"] {
+    tab.click("End the night")
+    player.await_report(tab)
+    tab.click("On to {day}")
+  }
+
+  look_closely(tab)
+  tab
+}
+
+test "Monday's tapes give the ages, and there's a tuft of mold for each day after the first" {
+  set_time_limit(120s)
+  tab = start()
+  look_closely(tab)
+  seats = [310.0, 470.0, 630.0]
+  expect seats.map(x => read_tape(tab, x, 961)) == ["9", "4", "1"]
+  expect seats.map(x => count_tufts(tab, x, 961)) == [8, 3, 0]
+}
+
+test "on Sunday, the tapes and the mold have kept up with the days" {
+  set_time_limit(300s)
+  tab = idle_until_sunday()
+  player.drag(tab, 790, 961, -400, -110)
+
+  // Each is loaded in turn, to set its fringe apart from its neighbors'.
+  var tapes = List<Text>(), tufts = List<Int>()
+  for x in 150..=710 by 80 {
+    player.tap(tab, F64(x), 961)
+    wait(700ms)
+    tapes.push(read_tape(tab, 390, 850))
+    tufts.push(count_tufts(tab, 390, 850))
+  }
+
+  expect (tapes, tufts) == (["15", "10", "7", "6", "5", "4", "3", "2"], [14, 9, 6, 5, 4, 3, 2, 1])
+}
