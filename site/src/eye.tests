@@ -19,22 +19,24 @@ const mold_colors = [(0xa5, 0xcf, 0x6b), (0xdc, 0xeb, 0xc8), (0x6f, 0xbf, 0x9a)]
 pub fn read_tape(tab: BrowserTab, x: F64, y: F64) -> Text {
   scale = player.scale(tab)
   var ink = List<(Int, Int)>()
-  for across in -31..-3 {
-    for down in 24..50 {
+
+  // This keeps inside the torn edges, whose shadow is as brown as ink in the morning.
+  for across in -29..-3 {
+    for down in 25..49 {
       seen = tab.color_at(canvas, (x + F64(across)) * scale, (y + F64(down)) * scale)
       if is_ink(seen) { ink.push((across, down)) }
     }
   }
 
-  if ink.is_empty() { return "?" }
-  if ink.all(dot => dot.0 > -28) { return "{read_digit(ink)}" }
-  "{read_digit(ink.filter(dot => dot.0 < -17))}{read_digit(ink.filter(dot => dot.0 >= -17))}"
+  if ink.all(dot => dot.0 > -28) { return read_digit(ink) }
+  read_digit(ink.filter(dot => dot.0 < -17)) + read_digit(ink.filter(dot => dot.0 >= -17))
 }
 
 // It's a dark brown, which sets it apart from the blue wall and from a tape's blurred edge.
 fn is_ink(color: TestColor) -> Bool { color.b < color.g < color.r < 110 }
 
-fn read_digit(ink: [(Int, Int)]) -> Int {
+fn read_digit(ink: [(Int, Int)]) -> Text {
+  if ink.is_empty() { return "?" }
   (columns, rows) = (ink.map(dot => dot.0).sorted(), ink.map(dot => dot.1).sorted())
   (width, height) = (columns[ink.size - 1] - columns[0] + 1, rows[ink.size - 1] - rows[0] + 1)
   var mismatches = [0; 10]
@@ -48,7 +50,8 @@ fn read_digit(ink: [(Int, Int)]) -> Int {
     }
   }
 
-  List.filled_by(10, digit => digit).sorted_by(digit => mismatches[digit])[0]
+  likeliest_first = List.filled_by(10, digit => digit).sorted_by(digit => mismatches[digit])
+  "{likeliest_first[0]}"
 }
 
 // Follows a few arcs over its head, since a bun or a topping can be in the way of one.

@@ -50,3 +50,16 @@ test "on Sunday, the tapes and the mold have kept up with the days" {
 
   expect (tapes, tufts) == (["15", "10", "7", "6", "5", "4", "3", "2"], [14, 9, 6, 5, 4, 3, 2, 1])
 }
+
+test "the bin hides neither the tape nor the mold of a survivor that's in its way" {
+  set_time_limit(300s)
+  tab = idle_until_sunday()
+  player.drag(tab, 790, 961, -400, -110)
+  player.tap(tab, 150, 961)
+  tab.click("End the night")
+  wait(8500ms)
+
+  // The bin's rim is up, and the light has made the maki three days old.
+  expect player.color(tab, 800, 917).r == 0xc5
+  expect (read_tape(tab, 710, 961), count_tufts(tab, 710, 961)) == ("3", 2)
+}

@@ -15,6 +15,8 @@ pub data Actor {
   // Above 0 it's short and wide, and below 0 it's tall and thin.
   squash: F64 = 0.0,
   is_held: Bool = false,
+  // The hand has let go of it over the bin.
+  is_dropped: Bool = false,
   is_crowned: Bool = false,
   is_gone: Bool = false,
 }

@@ -126,6 +126,7 @@ fn Morning.carry(self, edit actor: Actor, index: Int) {
   if progress < 1.0 { return }
 
   // From here the binned fall out of the picture, and the freezer draws the crowned.
-  if errand.purpose == :bin { actor.center.y += 3000.0 * (progress - 1.0).powi(2) }
+  actor.is_dropped = errand.purpose == :bin
+  if actor.is_dropped { actor.center.y += 3000.0 * (progress - 1.0).powi(2) }
   actor.is_gone = errand.purpose == :crown
 }

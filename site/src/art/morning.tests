@@ -13,7 +13,16 @@ test "the hand bins, crowns and delivers just whom the report says" {
   expect morning.errands.map(it => (it.purpose, it.leftover.food))
     == [(:bin, :noodles), (:crown, :curry), (:deliver, :jelly)]
   var heard = List<Cue>()
-  while not morning.is_over() { heard += morning.advance(0.1) }
+  while not morning.is_over() {
+    heard += morning.advance(0.1)
+
+    // Only these two marks take a tape out of the top layer.
+    for actor in morning.direct(week, 0) {
+      expect actor.is_dropped == (actor.member.food == :noodles and heard.has(:binned))
+      expect actor.is_gone == (actor.member.food == :curry and heard.has(:crowned))
+    }
+  }
+
   expect heard == [:binned, :crowned, :delivered]
   [curry, dumpling, noodles, jelly] = morning.direct(week, 0) else panic("someone is missing")
   expect curry.center == honors.throne(0) and dumpling.center == at(230, 746)

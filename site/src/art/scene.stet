@@ -18,6 +18,30 @@ import ./signs
 import ./stage { Stage }
 
 pub fn by_night(pen: Pen, week: Week, stage: Stage, plan: Plan?, pointed_at: Size?) {
+  // The tapes go on last, so that every age can be read.
+  claim never uses paper.cut except [night_scenery, cast.tapes]
+  claim never uses paper.polygon except [night_scenery, cast.tapes]
+  claim before night_scenery { cast.tapes never called }
+  claim cast.tapes(actors: stage.actors) called
+
+  night_scenery(pen, week, stage, plan, pointed_at)
+  cast.tapes(pen, stage.actors)
+}
+
+pub fn by_morning(pen: Pen, week: Week, stage: Stage, morning: Morning) {
+  // So they do here, apart from those that are falling into the bin.
+  claim never uses paper.cut except [morning_scenery, cast.tapes]
+  claim never uses paper.polygon except [morning_scenery, cast.tapes]
+  claim before morning_scenery { cast.tapes never called }
+  claim after morning_scenery returned _ {
+    cast.tapes(actors: stage.actors.filter(actor => not actor.is_dropped)) called
+  }
+
+  morning_scenery(pen, week, stage, morning)
+  cast.tapes(pen, stage.actors.filter(actor => not actor.is_dropped))
+}
+
+fn night_scenery(pen: Pen, week: Week, stage: Stage, plan: Plan?, pointed_at: Size?) {
   night = week.night
   honors.freezer(pen, week.crowned())
   groceries.draw(pen, night.layout, signs.tremble(night.clock), stage.time)
@@ -29,12 +53,9 @@ pub fn by_night(pen: Pen, week: Week, stage: Stage, plan: Plan?, pointed_at: Siz
   for burst in stage.bursts { scraps.draw(pen, burst, stage.time) }
   warnings(pen, night, stage)
   if pointed_at is some(rank) { point_out(pen, stage.actors[rank], stage.time) }
-
-  // The tapes go on last, so that every age can be read.
-  cast.tapes(pen, stage.actors)
 }
 
-pub fn by_morning(pen: Pen, week: Week, stage: Stage, morning: Morning) {
+fn morning_scenery(pen: Pen, week: Week, stage: Stage, morning: Morning) {
   on_the_way = morning.errands[morning.errands_done()..].count(errand => errand.purpose == :crown)
   hand.light(pen, morning.openness())
   groceries.draw(pen, week.night.layout, 0, stage.time)
@@ -45,12 +66,17 @@ pub fn by_morning(pen: Pen, week: Week, stage: Stage, morning: Morning) {
 
   // Yellow food needs a harder shadow to stand out in yellow light.
   pen.shadow_color = "rgb(70 30 10 / 0.55)"
+
+  // The bin hides what's dropped into it, and stands behind everyone else.
+  dropped = stage.actors.filter(actor => actor.is_dropped)
+  cast.bodies(pen, dropped, stage.time)
+  cast.tapes(pen, dropped)
+  hand.bin(pen, morning.bin_height())
+
   catapults(pen, stage)
-  cast.bodies(pen, stage.actors, stage.time)
+  cast.bodies(pen, stage.actors.filter(actor => not actor.is_dropped), stage.time)
   (grip, is_pinching) = morning.grip()
   hand.arm(pen, grip, is_pinching)
-  cast.tapes(pen, stage.actors)
-  hand.bin(pen, morning.bin_height())
 }
 
 fn point_out(pen: Pen, actor: Actor, time: F64) {

@@ -226,6 +226,15 @@ fn Crew.settle(edit self, layout: Layout, rank: Size, shelf: Shelf, x: Int) {
   }
 }
 
+// A tape is 72 wide and 30 high, so those of leftovers that are keeping still can't overlap.
+pub proof fn nobody_is_crowded(crew: Crew, elder: Size, younger: Size) {
+  require elder < younger < crew.members.size
+  require not crew.members[elder].is_flying() and not crew.members[younger].is_flying()
+  spec a = crew.members[elder].position()
+  spec b = crew.members[younger].position()
+  claim (a.x - b.x).abs() >= 80 or (a.y - b.y).abs() >= 100
+}
+
 // Two crews may differ in every other way: who else is there, where they sit, and what came before.
 pub proof fn the_same_pull_gives_the_same_flight(
   layout: Layout,
