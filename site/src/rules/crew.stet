@@ -143,6 +143,14 @@ pub fn Crew.play(edit self, layout: Layout, rank: Size, move: Move) {
     (old self).aim(layout, rank, pull) is some(course) and @members[rank].pose == :flying(course, 0)
   }
 
+  // No move changes anyone's age, or disturbs a flight.
+  claim @members.size == old @members.size
+  claim every i, was in old @members {
+    @members[i].food == was.food
+      and @members[i].age == was.age
+      and (was.pose is not :flying(_, _) or @members[i] == was)
+  }
+
   seat = @members[rank].seat
   if @members[rank].is_flying() { fail Refusal.in_the_air }
   match move {
@@ -175,12 +183,35 @@ pub fn Crew.play(edit self, layout: Layout, rank: Size, move: Move) {
 
 // Moves everyone who's in the air on by a tick.
 pub fn Crew.tick(edit self, layout: Layout) {
+  claim @members.size == old @members.size
+  claim every rank in 0..@members.size { keeps_its_course((old @members)[rank], @members[rank]) }
+
   for rank in 0..@members.size {
+    invariant @members.size == old @members.size
+    invariant every i in 0..rank { keeps_its_course((old @members)[i], @members[i]) }
+    invariant every i in rank..@members.size { is_unmoved((old @members)[i], @members[i]) }
+
     if edit @members[rank].pose is :flying(_, elapsed) { elapsed += 1 }
     if @members[rank].pose is :flying(course, tick) and tick >= course.path.size {
       @settle(layout, rank, course.shelf(), course.end().x)
     }
   }
+}
+
+// A flier goes one point along its path, or lands on the shelf where that ends. Nobody else moves.
+spec fn keeps_its_course(was: Leftover, now: Leftover) -> Bool {
+  if now.food != was.food or now.age != was.age { return false }
+  :flying(course, tick) =
+    was.pose else return now.seat == was.seat and now.pose is not :flying(_, _)
+  if tick + 1 < course.path.size {
+    now.pose is :flying(same, next) and same == course and next == tick + 1
+  } else {
+    now.pose is :resting and now.seat.shelf == course.shelf()
+  }
+}
+
+spec fn is_unmoved(was: Leftover, now: Leftover) -> Bool {
+  now == was or (was.pose is :on_cheese(_) and now == Leftover { ..was, pose: :resting })
 }
 
 fn Crew.rest(edit self, rank: Size) {
@@ -214,6 +245,10 @@ fn Crew.is_taken(self, seat: Seat, sitter: Size) -> Bool {
 
 fn Crew.settle(edit self, layout: Layout, rank: Size, shelf: Shelf, x: Int) {
   proved require rank < @members.size and @members[rank].pose is not :hooked(_)
+  claim @members.size == old @members.size and @members[rank].seat.shelf == shelf
+  claim @members[rank]
+    == Leftover { ..(old @members)[rank], seat: @members[rank].seat, pose: :resting }
+  claim every i in 0..@members.size { i == rank or is_unmoved((old @members)[i], @members[i]) }
 
   seat = @free_seat(layout, rank, shelf, x) else panic("every shelf has a seat for everyone")
   @members[rank].seat = seat
@@ -230,6 +265,7 @@ fn Crew.settle(edit self, layout: Layout, rank: Size, shelf: Shelf, x: Int) {
 pub proof fn nobody_is_crowded(crew: Crew, elder: Size, younger: Size) {
   require elder < younger < crew.members.size
   require not crew.members[elder].is_flying() and not crew.members[younger].is_flying()
+
   spec a = crew.members[elder].position()
   spec b = crew.members[younger].position()
   claim (a.x - b.x).abs() >= 80 or (a.y - b.y).abs() >= 100

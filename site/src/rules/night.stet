@@ -19,6 +19,8 @@ pub type Night {
 }
 
 pub fn Night.new(day: Day, take crew: Crew) -> Night {
+  claim result.clock.footsteps_heard == 0
+
   Night { day, layout: day.layout(), crew, clock: Countdown(day.seconds), stars_left: day.stars() }
 }
 
@@ -48,6 +50,10 @@ pub fn Night.play(edit self, rank: Size, move: Move) {
 }
 
 pub fn Night.tick(edit self) {
+  // The footsteps can't be hurried, and none is counted while the page says that all is quiet.
+  claim @clock.footsteps_heard
+    <= old @clock.footsteps_heard + (if old @clock.has_footsteps() { 1 } else { 0 })
+
   if not @has_begun { return }
   @crew.tick(@layout)
   @clock.tick()
@@ -63,6 +69,8 @@ fn Night.catch_stars(edit self) {
 pub fn Night.stars_caught(self) -> Int { @day.stars().size - @stars_left.size }
 
 pub fn Night.call_footsteps(edit self) {
+  claim @clock.footsteps_heard == old @clock.footsteps_heard
+
   @has_begun = true
   @spare_seconds += @clock.hurry()
 }
