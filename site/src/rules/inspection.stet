@@ -59,6 +59,13 @@ pub fn Report.crowned(self) -> List<Leftover> {
 }
 
 pub fn Report.survivors(self) -> List<Leftover> {
+  // They're all of those who were neither binned nor crowned, and nobody else.
+  spec spared = @verdicts.filter(verdict => verdict.fate is :kept | :rosette)
+  claim result.size == spared.size
+  claim every i, verdict in spared {
+    result[i].food == verdict.leftover.food and result[i].age == verdict.leftover.age
+  }
+
   @verdicts.filter(verdict => verdict.fate.stays).map(verdict => verdict.decorated())
 }
 
@@ -92,6 +99,13 @@ pub fn judge(crew: Crew) -> List<Verdict> {
   // Honors are given only on the top shelf.
   claim every verdict in result {
     if verdict.fate is :rosette | :crowned { verdict.leftover.seat.shelf == 3 }
+  }
+
+  // Everyone who's spared there gets one, and it's the crown at seven days old.
+  claim every verdict in result {
+    if verdict.leftover.seat.shelf == 3 and not verdict.fate.is_binned {
+      verdict.fate == (if verdict.leftover.age >= 7 { Fate.crowned } else { Fate.rosette })
+    }
   }
 
   var verdicts = List<Verdict>()

@@ -23,6 +23,13 @@ pub fn Week.crowned(self) -> List<Leftover> { @reports.flat_map(report => report
 pub fn Week.report(self) -> Report? { @reports.first_where(report => report.day == @night.day) }
 
 pub fn Week.file_report(edit self) {
+  // The hand comes just once, when the night is over, and judges the crew as it then is.
+  claim if @night.is_over() and old @report() is none {
+    @report() is some(filed) and filed.verdicts == inspection.judge(@night.crew)
+  } else {
+    @reports == old @reports
+  }
+
   if @night.is_over() and @report() is none { @reports.push(inspection.inspect(@night)) }
 }
 
@@ -33,6 +40,18 @@ pub fn Week.next_day(self) -> Day? {
 }
 
 pub fn Week.begin_next_night(edit self) {
+  // The report's survivors come back a day older, with just one fresh newcomer.
+  claim if old @next_day() is some(day) and old @report() is some(report) {
+    (survivors, members) = (report.survivors(), @night.crew.members)
+    @night.day == day
+      and members.size == survivors.size + 1
+      and members[survivors.size].food == day.newcomer
+      and members[survivors.size].age == 1
+      and every rank, survivor in survivors {
+        members[rank].food == survivor.food and members[rank].age == survivor.age + 1
+      }
+  }
+
   (some(day), some(report)) = (@next_day(), @report()) else return
   @night = Night(day, restock(day, report.survivors()))
 }

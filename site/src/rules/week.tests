@@ -1,6 +1,7 @@
 import ./flight { Pull }
 import ./fridge { Bay }
 import ./leftover { Move }
+import ./menu { Food }
 
 fn wait_for_morning(edit week: Week) {
   week.night.call_footsteps()
@@ -110,4 +111,62 @@ test "a fling that falls back onto a full shelf returns to its own seat" {
   play_slowly(edit week.night, 0, :load)
   play_slowly(edit week.night, 0, :fling(Pull { x: 0, y: 40 }))
   expect week.night.crew.members[0].seat == Seat { shelf: 0, column: 1 }
+}
+
+// A number picks a leftover, counting around the crew as often as it takes.
+type Antic = throw(passenger: u8, thrower: u8, Bay, Pull) | rescue(Bay, Pull) | fidget(u8, Move)
+type Evening = List<(Antic, u8)> where it.size <= 16
+type Evenings = List<Evening> where it.size <= 7
+
+fn moves_of(antic: Antic, size: Size) -> List<(Size, Move)> {
+  match antic {
+    :throw(first, second, bay, pull) => {
+      (a, b) = (Int(first) % size, Int(second) % size)
+      [(max(a, b), :hook(bay)), (min(a, b), :load), (min(a, b), :fling(pull))]
+    }
+    :rescue(bay, pull) => [(size - 1, :grab_cheese(bay)), (size - 1, :fling(pull))]
+    :fidget(who, move) => [(Int(who) % size, move)]
+  }
+}
+
+// Who should be there tomorrow, and how old, from the README alone.
+fn model_of_the_hand(members: [Leftover]) -> List<(Food, Int)> {
+  var spared = List<(Food, Int)>()
+  for member in members {
+    shelf = member.seat.shelf
+    if member.pose is :loaded(_) | :on_cheese(_) { continue }
+    if members.any(other => other.age > member.age and other.seat.shelf < shelf) { continue }
+    if shelf == 3 and member.age >= 7 { continue }
+    spared.push((member.food, member.age + 1))
+  }
+
+  spared
+}
+
+// The nights before `first_played` are idle, so that some of the crews are as large as can be.
+test "however a week is played, everyone sits on a rack, and the right ones come back" (
+  first_played: Day,
+  evenings: Evenings,
+) {
+  var week = Week()
+  for day in Day.all {
+    for (antic, ticks) in evenings.get(Int(day) - Int(first_played)) else [] {
+      for (rank, move) in moves_of(antic, week.night.crew.members.size) {
+        week.night.play(rank, move) catch _ { continue }
+      }
+
+      for _ in 0..ticks { week.night.tick() }
+      for member in week.night.crew.members {
+        expect day.layout().cell(member.seat.shelf, member.seat.column) == :rack
+      }
+    }
+
+    wait_for_morning(edit week)
+    spared = model_of_the_hand(week.night.crew.members)
+    expect (week.next_day() is none) == (day == :sunday or spared.is_empty())
+    tomorrow = week.next_day() else return
+    week.begin_next_night()
+    expect week.night.crew.members.map(it => (it.food, Int(it.age)))
+      == spared + [(tomorrow.newcomer, 1)]
+  }
 }
