@@ -26,6 +26,20 @@ test "the footsteps last seven seconds on any screen, and a fling at the end of 
   expect tab.texts(css(".order em")) == ["second shelf", "bottom shelf", "bottom shelf"]
 }
 
+test "a whole fling can be made from scratch in the last second, by pointer or by keys" {
+  tab = start()
+  tab.click("End the night")
+  wait(6800ms)
+  if each(true, false) {
+    load_curry(tab)
+    player.drag(tab, 390, 850, 30, 90)
+  } else {
+    for _ in 0..3 { tab.press("space") }
+  }
+
+  expect timer(tab) == "Footsteps! 1 s" and hint(tab) == "Make way for the curry!"
+}
+
 test "a night that runs out by itself ends with seven seconds of footsteps too" {
   set_time_limit(120s)
   tab = start()

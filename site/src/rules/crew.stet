@@ -67,6 +67,12 @@ pub fn Crew.is_out_of_rank(self, rank: Size) -> Bool {
 
 // Whether this is the youngest, and all its elders have gone up without it.
 pub fn Crew.is_stranded(self, rank: Size) -> Bool {
+  claim if 0 < rank < @members.size {
+    result == every i, other in @members {
+      i == rank or (other.age > @members[rank].age and other.seat.shelf > @members[rank].seat.shelf)
+    }
+  }
+
   rank > 0
     and rank == @members.size - 1
     and @members[..rank].all(elder => elder.seat.shelf > @members[rank].seat.shelf)
@@ -86,6 +92,12 @@ pub fn Crew.catapult_for(self, rank: Size) -> (Size, Bay)? {
       and @members[thrower].age < @members[rank].age
       and @members[thrower].seat.shelf == @members[rank].seat.shelf
       and @members[thrower].pose == :hooked(bay)
+  }
+
+  claim (result is not none) == any other in @members {
+    other.age < @members[rank].age
+      and other.seat.shelf == @members[rank].seat.shelf
+      and other.pose is :hooked(_)
   }
 
   for younger in rank + 1..@members.size {

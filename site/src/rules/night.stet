@@ -44,6 +44,16 @@ pub fn Night.play(edit self, rank: Size, move: Move) {
     succeeds == (old @crew.aim(@layout, rank, pull) is not none)
   }
 
+  // So there is for the moves that get one ready.
+  claim if @clock.left > 0 and not old @crew.members[rank].is_flying() {
+    match move {
+      :hook(_) => succeeds
+      :load => succeeds == (old @crew.catapult_for(rank) is not none)
+      :grab_cheese(_) => succeeds == old @crew.is_stranded(rank)
+      else => true
+    }
+  }
+
   if @clock.left == 0 { fail Refusal.door_open }
   @crew.play(@layout, rank, move)
   if move is :fling(_) { @has_begun = true }
