@@ -4,8 +4,10 @@ import ./fridge { Bay, Block, Layout, Point, Shelf }
 import ./menu { Age, Body, Food, Percent }
 
 pub const ticks_per_second = 60
-pub const longest_flight = 5 * ticks_per_second
 pub const longest_pull = 130
+
+// This only makes sure that a flight ends. A fresh jelly can bounce for over six seconds.
+pub const longest_flight = 10 * ticks_per_second
 
 // A leftover collides as a square that reaches this far from its middle.
 pub const reach = 29

@@ -76,3 +76,26 @@ test "a flight that stops on the very edge of a jar doesn't creep off it" {
   // The jar's lid begins at x = 684, and is at y = 476.
   expect fly(Day.saturday.layout(), launch).end() == Point { x: 685 - reach, y: 476 - reach }
 }
+
+test "a fresh jelly that bounces all the way down isn't cut off in mid-air" {
+  body = menu.body(:jelly, 1)
+
+  // This is the longest flight that a search of millions found, at 6.3 seconds.
+  rescue = Launch {
+    from: fridge.pouch(2, 5),
+    pull: Pull { x: -58, y: 99 },
+    spring: menu.cheese_spring,
+    body,
+  }
+
+  expect fly(Day.tuesday.layout(), rescue).end().y == fridge.floor - reach
+
+  throw = Launch {
+    from: fridge.pouch(3, 1),
+    pull: Pull { x: -127, y: 2 },
+    spring: menu.spring(:dumpling, 1),
+    body,
+  }
+
+  expect fly(Day.saturday.layout(), throw).end().y == fridge.floor - reach
+}
