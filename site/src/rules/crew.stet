@@ -199,7 +199,6 @@ pub fn Crew.tick(edit self, layout: Layout) {
   claim every rank in 0..@members.size { keeps_its_course((old @members)[rank], @members[rank]) }
 
   for rank in 0..@members.size {
-    invariant @members.size == old @members.size
     invariant every i in 0..rank { keeps_its_course((old @members)[i], @members[i]) }
     invariant every i in rank..@members.size { is_unmoved((old @members)[i], @members[i]) }
 

@@ -138,6 +138,7 @@ pub proof fn a_day_makes_the_throw_slower(
   claim if pull.x.abs() >= 3 { tomorrow.dx.abs() < today.dx.abs() }
   claim if pull.y.abs() >= 3 { tomorrow.dy.abs() < today.dy.abs() }
 
+  // A day takes at least one point of spring, and no passenger has a lightness under 95.
   menu.a_day_makes_it_slacker_and_stickier(thrower, age)
   (weak, strong) = (menu.spring(thrower, age + 1), menu.spring(thrower, age))
   less_force_is_less_speed(pull.x, weak * body.lightness, strong * body.lightness)
