@@ -38,33 +38,59 @@ to spare. The best score and the sound setting are saved, but a reload starts a 
 
 These are **proved**, of the code in site/src/rules:
 
-- The hand bins everything that's dangling or above an elder, and nothing else. So no survivor is
-  above an elder. Honors are given only on the top shelf.
+- The hand comes once a night, and bins everything that's dangling or above an elder, and nothing
+  else. So no survivor is above an elder. Everyone who's spared on the top shelf is honored, with a
+  crown from seven days old, and nobody else is.
+- Whoever was neither binned nor crowned comes back one day older, with one newcomer aged one day.
+  Whether there's another night is only tested.
 - No two leftovers have the same age, or the same seat.
-- A leftover's catapult is always younger than it, and hooked across its own shelf.
+- A passenger always has a catapult, which is younger than it, and hooked across its own shelf. Only
+  the youngest can be on the cheese, and only while everyone else is above it.
 - The same pull on the same food at the same age gives the same flight, given the same racks, the
-  same spot and a catapult of the same food and age (or the cheese). What's flown is what was aimed.
-- A night can't end before its clock has counted seven seconds of footsteps, or while anything is in
-  the air. A fling that can be aimed is accepted up to the last tick.
-- Restocking the fridge makes each survivor one day older, and adds one newcomer aged one day.
-  Picking the survivors out of the report is only tested.
-- At every age that a week can reach, another day gives a food less spring, less slip, more cling
-  and no more bounce.
+  same spot and a catapult of the same food and age (or the cheese). What's flown is what was aimed:
+  no move disturbs it, and it lands on the shelf where its path ends.
+- A night can't end before its clock has counted 420 ticks of footsteps, or while anything is in the
+  air. Up to the last tick, you can hook, load, grab the cheese, and fling anything that's dangling.
+  That those ticks last seven seconds is only tested.
+- Up to 16 days old, each day gives a food less spring, less slip, more cling and no more bounce.
+  The fling that you get goes by today's ages of both the catapult and the passenger, and an older
+  catapult starts it off more slowly, for a pull of three units or more across or down. The rest of
+  the flight is only tested, as is that nobody is flung at over 15 days old.
+- Leftovers that aren't in the air are at least 80 units apart across, or 100 up and down, which is
+  more than a tape's size.
 
-A proof says nothing about a call that panics. A newcomer's age and seat are checked each time one
-joins.
+These are **proved** of the calls that site/src/art makes. What reaches the screen is only tested.
+
+- A tape is lettered with its own leftover's age and no other number, and a figure's mold has a tuft
+  for each day after the first.
+- By night and by morning, everyone on the stage gets a tape after the rest of the scene is drawn,
+  except those that have been dropped in the bin or put in the freezer. Who's on the stage, where,
+  at what age, and who counts as dropped or frozen are only tested.
+
+A proof says nothing about a call that panics. Two things are **checked at run time**: a newcomer's
+age and seat, each time one joins, and that there's a free seat, each time someone lands or climbs
+down.
 
 These are **only tested**:
 
-- Flights stay inside the fridge and come to rest. Older catapults throw lower, and older passengers
-  stop sooner.
-- Only the stranded youngest gets the cheese, and anything that's dangling can be flung.
-- Every shelf has room for everyone, and every star can be reached. A player who never misses, and
-  takes two seconds to load and aim, sweeps all seven nights in time.
-- The score, the hints, the pointer, touch, the keys, pausing and saving.
-- What's drawn. Tests read pixels of the racks, tape, mold, aim, cheese, stars, freezer and
-  footsteps. The lettering and the rest of the art were only checked by eye. Tapes are drawn upright
-  and over the food, though one can pass over another while it's moving or being dragged.
+- The footsteps last seven seconds by the player's clock, give or take 0.15 s, at 10, 60 and 144
+  frames a second. A stalled frame takes only a tenth of a second from them.
+- Flights stay inside the fridge and come to rest. One would be cut off at ten seconds, but the
+  longest that's been found takes 6.3. Older catapults throw lower, and older passengers stick for
+  longer and stop sooner.
+- Every shelf has room for everyone, and weeks of random play seat everyone on a rack. Every star
+  can be reached. A player who never misses, and takes two seconds to load and aim, sweeps all seven
+  nights in time.
+- The score, the hints, the pointer, touch, the keys, pausing and saving, and that the page calls on
+  each rule when it should.
+- What's drawn. From the canvas's pixels, tests read the number on a tape and count the tufts, on
+  Monday, on Sunday and in front of the bin. They've only read Liberation Sans. Others look at the
+  racks, aim, cheese, stars, freezer and footsteps. The other lettering, including the ages in the
+  freezer, and the rest of the art were only checked by eye.
+
+An age can still be hidden for a while. One tape can pass over another while its food is moving,
+dragged, pulled back or carried. The hand, a sign or other food can cover some mold. The help card
+and the morning's report cover part of the fridge, though the report lists that night's ages.
 
 Nobody has listened to the sounds, and the difficulty has been tuned against a scripted player only.
 
