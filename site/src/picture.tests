@@ -63,3 +63,12 @@ test "the bin hides neither the tape nor the mold of a survivor that's in its wa
   expect player.color(tab, 800, 917).r == 0xc5
   expect (read_tape(tab, 710, 961), count_tufts(tab, 710, 961)) == ("3", 2)
 }
+
+test "a leftover that's held in front of another hides neither of their tapes" {
+  set_time_limit(120s)
+  tab = start()
+  look_closely(tab)
+  player.hold(tab, 630, 961, -320, 0)
+  wait(1s)
+  expect [961.0, 925.0].map(y => read_tape(tab, 310, y)) == ["9", "1"]
+}
