@@ -1,4 +1,5 @@
 // What the player is in the middle of doing.
+import ./art/paper
 import ./game
 import ./play/cursor { Cursor, Key }
 import ./play/gesture { Grip, Plan }
@@ -67,7 +68,5 @@ task start_afresh {
 
 fn point_of(event: PointerEvent) -> Point {
   scale = F64(fridge.width) / event.width
-  Point { x: nearest_unit(event.x * scale), y: nearest_unit(event.y * scale) }
+  paper.at(event.x * scale, event.y * scale).point()
 }
-
-fn nearest_unit(length: F64) -> Int { length.round().to_int_clamped(-100_000, 100_000) }

@@ -3,7 +3,7 @@ import browser
 import ../rules/leftover { Leftover }
 import ./figure { Mood }
 import ./honors
-import ./paper { Pen, Spot, placed, spot, wobble }
+import ./paper { Pen, Spot, placed, spot }
 
 // How a leftover looks in this frame.
 pub data Actor {
@@ -42,10 +42,16 @@ pub fn bodies(pen: Pen, actors: [Actor], time: F64) {
 pub fn tapes(pen: Pen, actors: [Actor]) {
   claim every actor in actors { actor.is_gone or figure.tape(age: actor.member.age) called }
 
+  // No tape covers any part of another, wherever their leftovers are.
+  claim before figure.tape(_, _, center) {
+    every figure.tape(_, _, earlier) returned _ {
+      (earlier.x - center.x).abs() >= 76 or (earlier.y - center.y).abs() >= 36
+    }
+  }
+
   for actor in actors {
     if actor.is_gone { continue }
-    tilt = 0.07 * wobble(F64(actor.member.age))
-    placed(pen, actor.center.plus(0, 36), () => figure.tape(pen, actor.member.age), turn: tilt)
+    figure.tape(pen, actor.member.age, actor.center.plus(0, 36).point())
   }
 }
 

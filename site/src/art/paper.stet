@@ -18,6 +18,9 @@ pub fn Spot.plus(self, x: F64, y: F64) -> Spot { at(@x + x, @y + y) }
 pub fn Spot.distance(self, to: Spot) -> F64 { (to.x - @x).hypot(to.y - @y) }
 pub fn Spot.angle(self, to: Spot) -> F64 { (to.y - @y).atan2(to.x - @x) }
 
+pub fn Spot.point(self) -> Point { Point { x: nearest_unit(@x), y: nearest_unit(@y) } }
+fn nearest_unit(length: F64) -> Int { length.round().to_int_clamped(-100_000, 100_000) }
+
 pub fn Spot.toward(self, to: Spot, part: F64) -> Spot {
   @plus((to.x - @x) * part, (to.y - @y) * part)
 }
