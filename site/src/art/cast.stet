@@ -1,5 +1,6 @@
 // The leftovers, in whatever poses they're in.
 import browser
+import ../rules/fridge { Point }
 import ../rules/leftover { Leftover }
 import ./figure { Mood }
 import ./honors
@@ -49,10 +50,34 @@ pub fn tapes(pen: Pen, actors: [Actor]) {
     }
   }
 
-  for actor in actors {
+  var taken = List<Point>()
+  for actor in actors.sorted_by(it => restlessness(it)) {
+    invariant every figure.tape(_, _, earlier) returned _ { taken.has(earlier) }
+
     if actor.is_gone { continue }
-    figure.tape(pen, actor.member.age, actor.center.plus(0, 36).point())
+    center = room_for_tape(taken, actor.center.plus(0, 36).point())
+    figure.tape(pen, actor.member.age, center)
+    taken.push(center)
   }
+}
+
+// Whoever is keeping still has first choice, so that it's the mover's tape that gives way.
+fn restlessness(actor: Actor) -> (Bool, Int) {
+  (actor.member.is_flying(), actor.center.point().distance(actor.member.position()))
+}
+
+// A tape gives way by sliding up, which keeps it on its own leftover.
+fn room_for_tape(taken: [Point], wanted: Point) -> Point {
+  claim result.x == wanted.x and is_clear(taken, result)
+  claim if is_clear(taken, wanted) { result == wanted }
+
+  var center = wanted
+  while not is_clear(taken, center) { center.y -= 1 }
+  center
+}
+
+fn is_clear(taken: [Point], center: Point) -> Bool {
+  taken.all(other => (other.x - center.x).abs() >= 76 or (other.y - center.y).abs() >= 36)
 }
 
 fn body(pen: Pen, actor: Actor, time: F64) {
