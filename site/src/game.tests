@@ -68,3 +68,26 @@ test "a stalled frame takes only a tenth of a second from the footsteps" {
   wait(1s)
   expect timer(tab) == "Door open! 0 s"
 }
+
+test "once time is up, no fling is on offer while the last one lands" {
+  set_time_limit(120s)
+  tab = start()
+  load_curry(tab)
+  tab.click("End the night")
+  wait(6400ms)
+  player.drag(tab, 390, 850, 14, 128)
+  wait(200ms)
+  player.tap(tab, 470, 960)
+  if each(true, false) {
+    player.hold(tab, 390, 850, 30, 90)
+  } else {
+    for _ in 0..5 { tab.press("right") }
+  }
+
+  // These are the star at the end of the aim, and the banner that says "One last fling!"
+  wait(200ms)
+  expect player.color(tab, 117, 746).r > 200 and player.color(tab, 40, 1040).r == 0xdd
+  wait(400ms)
+  expect timer(tab) == "Door open! 0 s" and hint(tab) == "Make way for the curry!"
+  expect player.color(tab, 117, 746).r < 100 and player.color(tab, 40, 1040).r < 150
+}
