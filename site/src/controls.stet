@@ -13,6 +13,10 @@ var gripping_pointer = 0
 // This is none unless the keyboard was used last.
 var cursor: Cursor? = none
 
+// The page lines up a move, or suggests one, only while the rules would take it.
+tested claim game.week.night.clock.left > 0
+  or (plan() is none and pointed_at() is none and game.suggestion.rank is none)
+
 pub fn plan() -> Plan? {
   if @grip is some(grip) {
     grip.plan(game.week.night)
