@@ -18,6 +18,7 @@ tested claim game.week.night.clock.left > 0
   or (plan() is none and pointed_at() is none and game.suggestion.rank is none)
 
 pub fn plan() -> Plan? {
+  if not game.is_playing { return none }
   if @grip is some(grip) {
     grip.plan(game.week.night)
   } else {

@@ -27,15 +27,19 @@ var unseen_cues: List<Cue> = []
 live best = storage.slot("best-score", 0)
 
 pub live best_score = @best.value
-pub live suggestion = advice.advise(@week.night.crew)
 pub live report = if @morning?.is_over() == true { @week.report() } else { none }
-pub live is_playing = @morning is none and not @is_paused
 
-pub live hint = if @morning is none {
-  @refusal else @suggestion.text
+// The clock can run out before the morning, which waits for anyone who's in the air.
+live has_time = @week.night.clock.left > 0
+pub live is_playing = @has_time and not @is_paused
+
+pub live suggestion = if @has_time {
+  advice.advise(@week.night.crew)
 } else {
-  "The door is open. Nobody move."
+  advice.stand_by(@week.night.crew)
 }
+
+pub live hint = if @has_time { @refusal else @suggestion.text } else { @suggestion.text }
 
 pub fn play(rank: Size, move: Move) {
   @refusal = none

@@ -89,7 +89,7 @@ fn point_out(pen: Pen, actor: Actor, time: F64) {
 
 fn warnings(pen: Pen, night: Night, stage: Stage) {
   signs.fuse(pen, night.clock, night.day.seconds)
-  if night.clock.has_footsteps() {
+  if night.clock.has_footsteps() and night.clock.left > 0 {
     words = if night.crew.is_home() {
       "Footsteps! Act natural."
     } else {

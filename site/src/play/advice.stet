@@ -9,9 +9,7 @@ pub fn advise(crew: Crew) -> Advice {
     return Advice { text: "Pull the {name(crew, rank)} back, aim for a gap, and let go.", rank }
   }
 
-  if crew.members.find_where(member => member.is_flying()) is some(rank) {
-    return Advice { text: "Make way for the {name(crew, rank)}!" }
-  }
+  if crew.members.any(member => member.is_flying()) { return stand_by(crew) }
 
   for rank in 0..crew.members.size {
     if crew.is_out_of_rank(rank) {
@@ -22,6 +20,15 @@ pub fn advise(crew: Crew) -> Advice {
   }
 
   if crew.is_home() { Advice { text: "Everyone's on top. Act natural." } } else { next_lift(crew) }
+}
+
+// For when there's nothing to do but watch.
+pub fn stand_by(crew: Crew) -> Advice {
+  if crew.members.first_where(member => member.is_flying()) is some(flier) {
+    return Advice { text: "Make way for the {flier.food.label}!" }
+  }
+
+  Advice { text: "The door is open. Nobody move." }
 }
 
 // Everyone is in rank, so the youngest is on the lowest shelf that's in use.
