@@ -75,3 +75,14 @@ test "a pause in the middle of a pull calls the pull off" {
   tab.pointer_up()
   expect hint(tab) == aiming
 }
+
+test "Space follows the hint when someone is out of rank" {
+  tab = start()
+  player.drag(tab, 630, 960, -240, -110)
+  tap(tab, 470, 960)
+  player.drag(tab, 390, 850, 30, 85)
+  wait(2s)
+  expect hint(tab) == "Out of rank! Send its elders up, or tap the dumpling to climb down."
+  tab.press("space")
+  expect tab.texts(css(".order em")) == ["bottom shelf", "bottom shelf", "bottom shelf"]
+}
