@@ -1,10 +1,18 @@
 // What to try next.
 import ../rules/crew { Crew }
+import ../rules/inspection
 
 // `rank` is whom to point at.
 pub data Advice { text: Text, rank: Size? = none }
 
 pub fn advise(crew: Crew) -> Advice {
+  // Space acts on whoever is pointed at. Once all have landed, those in danger come first.
+  claim if every member in crew.members { not member.is_flying() } {
+    every rank in 0..crew.members.size {
+      if is_in_danger(crew, rank) { result.rank is some(pointed) and is_in_danger(crew, pointed) }
+    }
+  }
+
   if crew.members.find_where(member => member.is_dangling()) is some(rank) {
     return Advice { text: "Pull the {name(crew, rank)} back, aim for a gap, and let go.", rank }
   }
@@ -20,6 +28,10 @@ pub fn advise(crew: Crew) -> Advice {
   }
 
   if crew.is_home() { Advice { text: "Everyone's on top. Act natural." } } else { next_lift(crew) }
+}
+
+spec fn is_in_danger(crew: Crew, rank: Size) -> Bool {
+  rank < crew.members.size and inspection.fate_of(crew, rank).is_binned
 }
 
 // For when there's nothing to do but watch.
