@@ -52,7 +52,7 @@ fn night_scenery(pen: Pen, week: Week, stage: Stage, plan: Plan?, pointed_at: Si
   cast.bodies(pen, stage.actors, stage.time)
   for burst in stage.bursts { scraps.draw(pen, burst, stage.time) }
   warnings(pen, night, stage)
-  if pointed_at is some(rank) { point_out(pen, stage.actors[rank], stage.time) }
+  if pointed_at is some(rank) { point_out(pen, night, stage, rank) }
 }
 
 fn morning_scenery(pen: Pen, week: Week, stage: Stage, morning: Morning) {
@@ -79,12 +79,11 @@ fn morning_scenery(pen: Pen, week: Week, stage: Stage, morning: Morning) {
   hand.arm(pen, grip, is_pinching)
 }
 
-fn point_out(pen: Pen, actor: Actor, time: F64) {
-  if actor.member.is_dangling() {
-    signs.pull_me(pen, actor.center, time)
-  } else {
-    signs.arrow(pen, actor.center, time)
-  }
+fn point_out(pen: Pen, night: Night, stage: Stage, rank: Size) {
+  actor = stage.actors[rank]
+  if actor.member.is_dangling() { return signs.pull_me(pen, actor.center, stage.time) }
+  over_warning = if night.crew.is_out_of_rank(rank) { 30.0 } else { 0.0 }
+  signs.arrow(pen, actor.center.plus(0, -over_warning), stage.time)
 }
 
 fn warnings(pen: Pen, night: Night, stage: Stage) {

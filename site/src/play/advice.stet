@@ -23,6 +23,7 @@ pub fn advise(crew: Crew) -> Advice {
     if crew.is_out_of_rank(rank) {
       return Advice {
         text: "Out of rank! Send its elders up, or tap the {name(crew, rank)} to climb down.",
+        rank,
       }
     }
   }
