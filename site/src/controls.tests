@@ -86,3 +86,16 @@ test "Space follows the hint when someone is out of rank" {
   tab.press("space")
   expect tab.texts(css(".order em")) == ["bottom shelf", "bottom shelf", "bottom shelf"]
 }
+
+test "the keys can bring down someone who's in rank, a shelf for each press" {
+  tab = start()
+  load_curry(tab)
+  player.drag(tab, 390, 850, 16, 128)
+  wait(3s)
+  expect tab.texts(css(".order em"))[0] == "third shelf"
+  tab.press("left")
+  tab.key_down("x")
+  tab.key_repeat("x")
+  tab.key_up("x")
+  expect tab.texts(css(".order em"))[0] == "second shelf"
+}
