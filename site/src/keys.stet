@@ -14,7 +14,9 @@ pub const commands: List<Command<Order>> = [
   Command { id: :steer(:up), label: "Ease up", keys: "up" },
   Command { id: :steer(:slide(-1)), label: "Slide the catapult or cheese left", keys: "a" },
   Command { id: :steer(:slide(1)), label: "Slide it right", keys: "d" },
+  Command { id: :steer(:get_up), label: "Hook or load, even if out of rank", keys: "w" },
   Command { id: :steer(:get_down), label: "Get back on the rack", keys: "s" },
+  Command { id: :steer(:climb_down), label: "Climb down a shelf", keys: "x" },
   Command { id: :pause, label: "Pause", keys: "p" },
 ]
 
@@ -22,7 +24,7 @@ var listener = shortcuts.Listener()
 
 pub fn press(event: KeyEvent) {
   order = @listener.press(event, commands) else return
-  if event.repeat and order == :steer(:act) { return }
+  if event.repeat and order is :steer(:act | :get_up | :climb_down) { return }
   match order {
     :steer(key) => controls.steer(key)
     :pause => game.pause()

@@ -9,7 +9,7 @@ fn arrangement(night: Night) -> List<(Int, Pose)> {
   night.crew.members.map(member => (Int(member.seat.shelf), member.pose))
 }
 
-fn choose_and_press(take night: Night, steps_right: Int, key: Key) -> Night {
+fn choose_and_press(take night: Night, steps_right: u8, key: Key) -> Night {
   var keyed = Cursor()
   for _ in 0..steps_right { _ = keyed.press(night, :right) }
   for plan in keyed.press(night, key) {
@@ -26,7 +26,7 @@ fn reachable_by_keys(start: Night) -> Map<List<(Int, Pose)>, Night> {
     if reached.has(arrangement(night)) or night.crew.members.any(it => it.is_flying()) { continue }
     for command in commands {
       :steer(key) = command.id else continue
-      for steps in 0..3 { waiting.push(choose_and_press(night, steps, key)) }
+      for steps in 0..3 { waiting.push(choose_and_press(night, u8(steps), key)) }
     }
 
     reached[arrangement(night)] = night
@@ -37,6 +37,7 @@ fn reachable_by_keys(start: Night) -> Map<List<(Int, Pose)>, Night> {
 
 // While someone is dangling, the arrows aim, so the keys have to deal with that one first.
 test "whatever a drag can do while nobody is dangling, the keys can do too" {
+  set_time_limit(120s)
   reached = reachable_by_keys(Night(:monday, trio(each(0, 1, 3), each(0, 1, 3), each(0, 1, 3))))
   for _, night in reached {
     if night.crew.members.any(it => it.is_dangling()) { continue }

@@ -8,7 +8,7 @@ import ./gesture { Plan }
 
 const nudge = 6
 
-pub type Key = left | right | up | down | act | get_down | slide(step: i8)
+pub type Key = left | right | up | down | act | get_up | get_down | climb_down | slide(step: i8)
 
 // The cursor follows the advice unless someone else has been chosen. The pull is kept from one
 // fling to the next.
@@ -33,7 +33,9 @@ pub fn Cursor.press(edit self, night: Night, key: Key) -> List<Plan> {
     :right => @step(night.crew, 1, 0)
     :up => @step(night.crew, 0, -1)
     :down => @step(night.crew, 0, 1)
+    :get_up => return [Plan { rank, move: gesture.get_up(night, rank) }]
     :get_down => return [Plan { rank, move: :rest }]
+    :climb_down => return [Plan { rank, move: :climb_down }]
     :slide(step) => return slide(night.crew, rank, step) else []
     :act => {
       @chosen = none

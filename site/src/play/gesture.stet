@@ -51,14 +51,23 @@ pub fn Grip.plan(self, night: Night) -> Plan? {
   if @has_moved { Plan { rank: @rank, move: try @move(night), pointer: @to } } else { none }
 }
 
-// A tap does the likeliest thing. If nothing fits it asks to load, whose refusal explains why.
+// A tap does the likeliest thing.
 pub fn tap(night: Night, rank: Size) -> Move {
   (crew, member) = (night.crew, night.crew.members[rank])
-  bay = if member.pose is :hooked(hooked) { hooked } else { night.layout.open_bay(member.seat) }
   if member.is_dangling() { return :rest }
-  if crew.is_stranded(rank) { return :grab_cheese(bay) }
   if crew.is_out_of_rank(rank) { return :climb_down }
-  if member.pose is :hooked(_) { return :rest }
+  if member.pose is :hooked(_) and not crew.is_stranded(rank) { :rest } else { get_up(night, rank) }
+}
+
+// Takes a leftover off the rack. If nothing fits it asks to load, whose refusal explains why.
+pub fn get_up(night: Night, rank: Size) -> Move {
+  (crew, member) = (night.crew, night.crew.members[rank])
+  bay = match member.pose {
+    :hooked(own) | :on_cheese(own) => own
+    else => night.layout.open_bay(member.seat)
+  }
+
+  if crew.is_stranded(rank) { return :grab_cheese(bay) }
   if crew.catapult_for(rank) is none and has_passenger(crew, rank) { :hook(bay) } else { :load }
 }
 
