@@ -99,3 +99,13 @@ test "the keys can bring down someone who's in rank, a shelf for each press" {
   tab.key_up("x")
   expect tab.texts(css(".order em"))[0] == "second shelf"
 }
+
+test "a palm that the screen rejects doesn't spoil an aim" {
+  tab = start()
+  load_curry(tab)
+  hold(tab, 390, 850, 30, 90)
+  tab.finger_down(canvas, 100, 100)
+  tab.cancel_touch()
+  tab.pointer_up()
+  expect hint(tab) == "Make way for the curry!"
+}
