@@ -100,12 +100,25 @@ test "the keys can bring down someone who's in rank, a shelf for each press" {
   expect tab.texts(css(".order em"))[0] == "second shelf"
 }
 
-test "a palm that the screen rejects doesn't spoil an aim" {
+test "whatever another pointer does, the fling goes where it was aimed" {
+  set_time_limit(120s)
   tab = start()
   load_curry(tab)
   hold(tab, 390, 850, 30, 90)
-  tab.finger_down(canvas, 100, 100)
-  tab.cancel_touch()
+
+  // It touches nothing, the passenger or the catapult.
+  scale = player.scale(tab)
+  for (x, y) in [(140.0, 140.0), (390.0, 850.0), (510.0, 850.0)] {
+    for (moves, is_canceled) in [(false, false), (false, true), (true, false), (true, true)] {
+      tab.finger_down(canvas, x * scale, y * scale)
+      if moves { tab.finger_move(canvas, 300.0 * scale, 900.0 * scale) }
+      if is_canceled { tab.cancel_touch() } else { tab.finger_up() }
+      expect hint(tab) == aiming
+    }
+  }
+
   tab.pointer_up()
   expect hint(tab) == "Make way for the curry!"
+  wait(2s)
+  expect player.color(tab, 152, 772).b == 0x6c
 }
