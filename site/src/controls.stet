@@ -50,11 +50,13 @@ pub fn release(event: PointerEvent) {
   if held.move(game.week.night) is some(move) { game.play(held.rank, move) }
 }
 
-pub fn cancel() { @grip = none }
+pub fn cancel(event: PointerEvent) {
+  if event.id == @gripping_pointer { @grip = none }
+}
 
 pub fn steer(key: Key) {
   if not game.is_playing { return }
-  cancel()
+  @grip = none
   var moved = @cursor else Cursor()
   for next in moved.press(game.week.night, key) { game.play(next.rank, next.move) }
   @cursor = moved
@@ -65,7 +67,7 @@ pub fn steer(key: Key) {
 task start_afresh {
   restart on game.is_playing
 
-  cancel()
+  @grip = none
   @cursor = none
   await next_draw()
   if game.is_playing { Window.focus("fridge") }

@@ -43,6 +43,6 @@ pub view Picture() {
     on.pointerdown={controls.press(event)}
     on.pointermove={controls.drag(event)}
     on.pointerup={controls.release(event)}
-    on.pointercancel={controls.cancel()}
+    on.pointercancel={controls.cancel(event)}
   ></canvas>
 }
