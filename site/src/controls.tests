@@ -122,3 +122,10 @@ test "whatever another pointer does, the fling goes where it was aimed" {
   wait(2s)
   expect player.color(tab, 152, 772).b == 0x6c
 }
+
+test "the keys still play after a click on Sound" {
+  tab = start()
+  tab.click("Sound")
+  for _ in 0..2 { tab.press("space") }
+  expect hint(tab) == aiming
+}
