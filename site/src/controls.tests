@@ -123,9 +123,24 @@ test "whatever another pointer does, the fling goes where it was aimed" {
   expect player.color(tab, 152, 772).b == 0x6c
 }
 
-test "the keys still play after a click on Sound" {
+test "the keys still play, whatever was clicked last" {
+  set_time_limit(120s)
   tab = start()
-  tab.click("Sound")
-  for _ in 0..2 { tab.press("space") }
-  expect hint(tab) == aiming
+  tab.press("space")
+  notes = [css("h1"), css(".magnets"), css(".hint"), css(".order")]
+  for target in notes[..] + ["Sound", "End the night", canvas] {
+    tab.click(target)
+    tab.press("space")
+    expect hint(tab) == aiming
+    tab.press("s")
+    expect hint(tab) != aiming
+  }
+}
+
+test "Space presses a button that has the focus, and makes no move" {
+  tab = start()
+  before = hint(tab)
+  tab.press_in("Sound", "space")
+  expect tab.attribute("Sound", "aria-pressed") == "false" and tab.is_focused("Sound")
+  expect hint(tab) == before
 }
