@@ -57,6 +57,12 @@ view Buttons() {
     Window.focus("fridge")
   }
 
+  // Someone who tabbed here expects the focus to stay, and someone who clicked wants the keys back.
+  fn toggle_sound(event: PointerEvent) {
+    sound.toggle()
+    if event.click_count > 0 and not event.touch { Window.focus("fridge") }
+  }
+
   <div class="buttons">
     <button disabled={game.week.night.clock.has_footsteps()} on.click={end_night()}>
       <Icon name={icons.footprints}/>"End the night"
@@ -64,7 +70,7 @@ view Buttons() {
     <button disabled={not game.is_playing} on.click={game.pause()}>
       <Icon name={icons.book_open}/>"Help"
     </button>
-    <button class="icon" aria-label="Sound" aria-pressed={sound.is_on} on.click={sound.toggle()}>
+    <button class="icon" aria-label="Sound" aria-pressed={sound.is_on} on.click={toggle_sound(event)}>
       <Icon name={if sound.is_on { icons.volume_2 } else { icons.volume_x }}/>
     </button>
   </div>
