@@ -70,7 +70,12 @@ view Buttons() {
     <button disabled={not game.is_playing} on.click={game.pause()}>
       <Icon name={icons.book_open}/>"Help"
     </button>
-    <button class="icon" aria-label="Sound" aria-pressed={sound.is_on} on.click={toggle_sound(event)}>
+    <button
+      class="icon"
+      aria-label="Sound"
+      aria-pressed={sound.is_on}
+      on.click={toggle_sound(event)}
+    >
       <Icon name={if sound.is_on { icons.volume_2 } else { icons.volume_x }}/>
     </button>
   </div>

@@ -39,6 +39,12 @@ test "the whole fridge fits the window" {
   }
 }
 
+test "the fridge is large enough to read on half of a phone's screen" {
+  tab = start()
+  tab.resize(412, 400)
+  expect tab.bounding_box(player.canvas).width >= 300.0
+}
+
 test "turning the sound off is remembered" {
   tab = start()
   expect tab.attribute("Sound", "aria-pressed") == "true"
