@@ -39,10 +39,17 @@ test "the whole fridge fits the window" {
   }
 }
 
-test "the fridge is large enough to read on half of a phone's screen" {
+test "in a window of any shape, the fridge is as large as on a small phone, or nearly fills it" {
+  set_time_limit(120s)
   tab = start()
-  tab.resize(412, 400)
-  expect tab.bounding_box(player.canvas).width >= 300.0
+  for width in [320, 412, 568, 630, 640, 900] {
+    for height in [200, 320, 400, 480, 620, 900] {
+      tab.resize(width, height)
+      box = tab.bounding_box(player.canvas)
+      expect box.width >= 300.0 or box.height >= 0.85 * F64(height)
+      expect box.height <= F64(height) and not tab.overflows_horizontally(css("html"))
+    }
+  }
 }
 
 test "turning the sound off is remembered" {
