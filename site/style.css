@@ -15,7 +15,8 @@
 }
 
 .kitchen {
-  --fridge-width: min((100dvh - 20px) * 940 / 1080, 100vw - 330px);
+  --tallest-fit: calc((100dvh - 20px) * 940 / 1080);
+  --fridge-width: min(var(--tallest-fit), 100vw - 330px);
   display: flex;
   justify-content: center;
   align-items: center;
@@ -154,10 +155,11 @@ h1 span { display: inline-block; padding: 0.05em 0.3em; box-shadow: var(--lift) 
 .ending h3 { margin: 4px 0; font: 800 25px var(--font-heading) }
 .ending p { margin: 0 }
 
-/* On a tall screen there's no door, and its notes go above and below the fridge. */
-@media (max-aspect-ratio: 1) {
+/* On a tall or narrow screen there's no door, and its notes go above and below the fridge. Sooner
+   than make the tapes too small to read, it lets the notes scroll out of sight. */
+@media (max-aspect-ratio: 1), (max-width: 630px) {
   .kitchen {
-    --fridge-width: min(100vw - 8px, (100dvh - 190px) * 940 / 1080);
+    --fridge-width: min(100vw - 8px, var(--tallest-fit), max((100dvh - 190px) * 940 / 1080, 300px));
     flex-direction: column;
     justify-content: start;
     gap: 12px;
