@@ -27,7 +27,7 @@ pub fn Countdown.tick(edit self) {
 
 // Skips to the first footstep, and returns how many whole seconds that saved.
 pub fn Countdown.hurry(edit self) -> Size {
-  claim @footsteps_heard == old @footsteps_heard
+  claim @footsteps_heard == old @footsteps_heard and @left == min(old @left, 7 * 60)
 
   skipped = max(@left - footsteps_time, 0)
   @left -= skipped

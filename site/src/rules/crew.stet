@@ -150,18 +150,9 @@ pub fn Crew.play(edit self, layout: Layout, rank: Size, move: Move) {
   require rank < @members.size
   claim if fails { identical(self, old self) }
 
-  // What's flown is just what was aimed.
-  claim if succeeds and move is :fling(pull) {
-    (old self).aim(layout, rank, pull) is some(course) and @members[rank].pose == :flying(course, 0)
-  }
-
-  // No move changes anyone's age, or disturbs a flight.
   claim @members.size == old @members.size
-  claim every i, was in old @members {
-    @members[i].food == was.food
-      and @members[i].age == was.age
-      and (was.pose is not :flying(_, _) or @members[i] == was)
-  }
+  claim if succeeds { has_made(old self, self, layout, rank, move) }
+  claim every i, was in old @members { is_undisturbed(was, @members[i], i == rank) }
 
   seat = @members[rank].seat
   if @members[rank].is_flying() { fail Refusal.in_the_air }
@@ -193,6 +184,29 @@ pub fn Crew.play(edit self, layout: Layout, rank: Size, move: Move) {
   }
 }
 
+// A move does what it says, and what's flown is just what was aimed. Only a flight can go up.
+pub spec fn has_made(was: Crew, now: Crew, layout: Layout, rank: Size, move: Move) -> Bool {
+  if rank >= was.members.size or rank >= now.members.size { return false }
+  mover = now.members[rank]
+  descent = if move is :climb_down { 1 } else { 0 }
+  if mover.seat.shelf != was.members[rank].seat.shelf - descent { return false }
+  match move {
+    :hook(bay) => mover.pose == :hooked(bay)
+    :load => mover.pose is :loaded(_)
+    :grab_cheese(bay) => mover.pose == :on_cheese(bay)
+    :fling(pull) => was.aim(layout, rank, pull) is some(course) and mover.pose == :flying(course, 0)
+    :rest | :climb_down => mover.pose is :resting
+  }
+}
+
+// No move changes anyone's age, disturbs a flight, or unseats a bystander.
+pub spec fn is_undisturbed(was: Leftover, now: Leftover, is_mover: Bool) -> Bool {
+  now.food == was.food
+    and now.age == was.age
+    and (was.pose is not :flying(_, _) or now == was)
+    and (is_mover or now.seat == was.seat)
+}
+
 // Moves everyone who's in the air on by a tick.
 pub fn Crew.tick(edit self, layout: Layout) {
   claim @members.size == old @members.size
@@ -210,7 +224,7 @@ pub fn Crew.tick(edit self, layout: Layout) {
 }
 
 // A flier goes one point along its path, or lands on the shelf where that ends. Nobody else moves.
-spec fn keeps_its_course(was: Leftover, now: Leftover) -> Bool {
+pub spec fn keeps_its_course(was: Leftover, now: Leftover) -> Bool {
   if now.food != was.food or now.age != was.age { return false }
   :flying(course, tick) =
     was.pose else return now.seat == was.seat and now.pose is not :flying(_, _)
@@ -272,7 +286,7 @@ fn Crew.settle(edit self, layout: Layout, rank: Size, shelf: Shelf, x: Int) {
   }
 }
 
-// A tape is 72 wide and 30 high, so those of leftovers that are keeping still can't overlap.
+// A tape is 72 wide and 30 high, so leftovers that are keeping still have room for theirs.
 pub proof fn nobody_is_crowded(crew: Crew, elder: Size, younger: Size) {
   require elder < younger < crew.members.size
   require not crew.members[elder].is_flying() and not crew.members[younger].is_flying()

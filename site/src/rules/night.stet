@@ -26,10 +26,8 @@ pub fn Night.new(day: Day, take crew: Crew) -> Night {
 
 pub fn Night.is_over(self) -> Bool {
   // Nobody is caught in mid-air, or without fair warning.
-  claim if result {
-    every member in @crew.members { member.pose is not :flying(_, _) }
-  }
-
+  spec all_have_landed = every member in @crew.members { member.pose is not :flying(_, _) }
+  claim result == (all_have_landed and @clock.left == 0)
   claim if result { @clock.footsteps_heard >= 7 * 60 }
 
   @clock.left == 0 and not @crew.members.any(member => member.is_flying())
@@ -44,15 +42,24 @@ pub fn Night.play(edit self, rank: Size, move: Move) {
     succeeds == (old @crew.aim(@layout, rank, pull) is not none)
   }
 
-  // So there is for the moves that get one ready.
+  // So there is for the moves that get one ready, and for a retreat.
   claim if @clock.left > 0 and not old @crew.members[rank].is_flying() {
     match move {
       :hook(_) => succeeds
       :load => succeeds == (old @crew.catapult_for(rank) is not none)
       :grab_cheese(_) => succeeds == old @crew.is_stranded(rank)
-      else => true
+      :rest => succeeds
+      :climb_down => succeeds == (old @crew.members[rank].seat.shelf > 0)
+      :fling(_) => true
     }
   }
+
+  // The crew makes the very move that was asked for, whatever the time.
+  claim @crew.members.size == old @crew.members.size
+  claim if succeeds { crew.has_made(old @crew, @crew, @layout, rank, move) }
+  claim if fails { identical(self, old self) }
+  claim every i, was in old @crew.members { crew.is_undisturbed(was, @crew.members[i], i == rank) }
+  claim @has_begun == (old @has_begun or (succeeds and move is :fling(_)))
 
   if @clock.left == 0 { fail Refusal.door_open }
   @crew.play(@layout, rank, move)
@@ -63,6 +70,23 @@ pub fn Night.tick(edit self) {
   // The footsteps can't be hurried, and none is counted while the page says that all is quiet.
   claim @clock.footsteps_heard
     <= old @clock.footsteps_heard + (if old @clock.has_footsteps() { 1 } else { 0 })
+
+  // Once it has begun, the clock runs down, and every flight goes on by one point.
+  claim @has_begun == old @has_begun and @crew.members.size == old @crew.members.size
+  claim if @has_begun {
+    @clock.left <= max(old @clock.left - 1, 0)
+  } else {
+    identical(self, old self)
+  }
+
+  claim if @has_begun {
+    every rank, was in old @crew.members { crew.keeps_its_course(was, @crew.members[rank]) }
+  }
+
+  // A night isn't cut short while anyone still has climbing to do.
+  claim if any member in @crew.members { member.seat.shelf < 3 } {
+    @clock.left >= old @clock.left - 1
+  }
 
   if not @has_begun { return }
   @crew.tick(@layout)
@@ -80,6 +104,7 @@ pub fn Night.stars_caught(self) -> Int { @day.stars().size - @stars_left.size }
 
 pub fn Night.call_footsteps(edit self) {
   claim @clock.footsteps_heard == old @clock.footsteps_heard
+  claim @has_begun and @clock.left == min(old @clock.left, 7 * 60)
 
   @has_begun = true
   @spare_seconds += @clock.hurry()
