@@ -21,6 +21,8 @@ pub fn by_night(pen: Pen, week: Week, stage: Stage, plan: Plan?, pointed_at: Siz
   // The tapes go on last, so that every age can be read.
   claim never uses paper.cut except [night_scenery, cast.tapes]
   claim never uses paper.polygon except [night_scenery, cast.tapes]
+  claim never uses paper.scribble except [night_scenery, cast.tapes]
+  claim never uses paper.write except [night_scenery, cast.tapes]
   claim before night_scenery { cast.tapes never called }
   claim cast.tapes(actors: stage.actors) called
 
@@ -32,6 +34,9 @@ pub fn by_morning(pen: Pen, week: Week, stage: Stage, morning: Morning) {
   // So they do here, apart from those that are falling into the bin.
   claim never uses paper.cut except [morning_scenery, cast.tapes]
   claim never uses paper.polygon except [morning_scenery, cast.tapes]
+  claim never uses paper.scribble except [morning_scenery, cast.tapes]
+  claim never uses paper.write except [morning_scenery, cast.tapes]
+  claim morning_scenery called
   claim before morning_scenery { cast.tapes never called }
   claim after morning_scenery returned _ {
     cast.tapes(actors: stage.actors.filter(actor => not actor.is_dropped)) called
