@@ -8,6 +8,20 @@ are experimental, and it has only been tried in Chromium.
     stet test           # the page's tests need Chromium
     stet prove
 
+## Questions for the owner
+
+- **Should a week outlast a reload?** Today only the best score does, so a reload loses up to seven
+  nights. The week could be saved each morning, which would also let a player retry a bad night.
+- **What's a second to spare?** Today it's one that was skipped to reach the footsteps. So a sweep
+  with 83 s on the timer pays for 75, while the same climb pays for 83 if "End the night" is pressed
+  just before its last fling. It could be what the timer would have shown at the last landing.
+- **Should the hand spare a leftover whose only lower elder is dangling?** Today it bins both.
+- **Should the page carry its own font?** On a device with none of its three, a wide one such as
+  DejaVu Sans runs a two-digit age into the word "days". It can still be read.
+- **Is it enough that the tape always shows?** The hand, a sign, a tape or other food can cover some
+  mold. The help card and the morning's report cover part of the fridge, though the report lists
+  that night's ages.
+
 ## How to play
 
 1. **Hook.** Drag a young leftover to the pegs under a gap, and it stretches into a catapult.
@@ -17,7 +31,8 @@ are experimental, and it has only been tried in Chromium.
 4. **Retreat.** Tap anything that's dangling or out of rank, and it climbs down. You can also drag
    anyone down a shelf.
 
-On a keyboard, Space taps or lets go, the arrows choose and aim, and P pauses and lists the rest.
+On a keyboard, Space taps or lets go, the arrows choose and aim, X climbs down a shelf, and P pauses
+and lists the rest. While someone is dangling the arrows only aim, so fling it or press S first.
 
 A survivor scores 10 × its age for each shelf that it climbed, and a gold star caught in flight is
 worth 40. The top shelf wins a rosette. At seven days old it wins a crown instead, with a title, 250
@@ -32,6 +47,7 @@ to spare. The best score and the sound setting are saved, but a reload starts a 
 - A passenger in a catapult or on the cheese is dangling. The catapult is hooked at both ends, and is
   safe.
 - A night's clock starts at its first fling, and stops while the game is paused or hidden.
+- When the clock runs out, the door waits for anyone in the air, but there are no more moves.
 - The week ends after Sunday, or sooner if nobody is left on the shelves.
 
 ## The rules that it keeps
@@ -49,9 +65,12 @@ These are **proved**, of the code in site/src/rules:
 - The same pull on the same food at the same age gives the same flight, given the same racks, the
   same spot and a catapult of the same food and age (or the cheese). What's flown is what was aimed:
   no move disturbs it, and it lands on the shelf where its path ends.
-- A night can't end before its clock has counted 420 ticks of footsteps, or while anything is in the
-  air. Up to the last tick, you can hook, load, grab the cheese, and fling anything that's dangling.
-  That those ticks last seven seconds is only tested.
+- A move does what it says, and takes nobody else's seat. Only a flight takes a leftover up a shelf.
+- Once a night has begun, each tick runs its clock down. Only "End the night", or having everyone on
+  top, skips any. It's over just when the clock has run out and nothing is in the air.
+- A night can't end before its clock has counted 420 ticks of footsteps. Up to the last tick, you can
+  hook, load, grab the cheese, retreat, and fling anything that's dangling. That those ticks last
+  seven seconds is only tested.
 - Up to 16 days old, each day gives a food less spring, less slip, more cling and no more bounce.
   The fling that you get goes by today's ages of both the catapult and the passenger, and an older
   catapult starts it off more slowly, for a pull of three units or more across or down. The rest of
@@ -59,13 +78,19 @@ These are **proved**, of the code in site/src/rules:
 - Leftovers that aren't in the air are at least 80 units apart across, or 100 up and down, which is
   more than a tape's size.
 
+It's also **proved** that when nothing is in the air, the advice points at someone whom the hand
+would bin, if there is anyone. Its words, and what Space then does, are only tested.
+
 These are **proved** of the calls that site/src/art makes. What reaches the screen is only tested.
 
 - A tape is lettered with its own leftover's age and no other number, and a figure's mold has a tuft
   for each day after the first.
-- By night and by morning, everyone on the stage gets a tape after the rest of the scene is drawn,
-  except those that have been dropped in the bin or put in the freezer. Who's on the stage, where,
-  at what age, and who counts as dropped or frozen are only tested.
+- By night and by morning, everyone on the stage gets a tape after the scene's other paper and ink,
+  except those that have been dropped in the bin or put in the freezer. That doesn't cover code that
+  uses the pen without paper.stet. Who's on the stage, where, at what age, and who counts as dropped
+  or frozen are only tested.
+- Those tapes are at least 76 units apart across or 36 up and down, which is a tilted tape's size.
+  That each is on its own leftover, and that it's the mover's that slides up, is only tested.
 
 A proof says nothing about a call that panics. Two things are **checked at run time**: a newcomer's
 age and seat, each time one joins, and that there's a free seat, each time someone lands or climbs
@@ -75,22 +100,20 @@ These are **only tested**:
 
 - The footsteps last seven seconds by the player's clock, give or take 0.15 s, at 10, 60 and 144
   frames a second. A stalled frame takes only a tenth of a second from them.
-- Flights stay inside the fridge and come to rest. One would be cut off at ten seconds, but the
-  longest that's been found takes 6.3. Older catapults throw lower, and older passengers stick for
-  longer and stop sooner.
+- Once time is up, the page offers no move. That's checked after every event of every page test.
+- Flights stay inside the fridge and come to rest. One would be cut off at ten seconds, which is
+  longer than the footsteps, but the longest that's been found takes 6.3. Older catapults throw
+  lower, and older passengers stick for longer and stop sooner.
 - Every shelf has room for everyone, and weeks of random play seat everyone on a rack. Every star
   can be reached. A player who never misses, and takes two seconds to load and aim, sweeps all seven
   nights in time.
 - The score, the hints, the pointer, touch, the keys, pausing and saving, and that the page calls on
-  each rule when it should.
+  each rule when it should. The keys can hook, load and climb down wherever a drag can.
+- The fridge is at least 300 pixels wide, or nearly as tall as the window.
 - What's drawn. From the canvas's pixels, tests read the number on a tape and count the tufts, on
-  Monday, on Sunday and in front of the bin. They've only read Liberation Sans. Others look at the
-  racks, aim, cheese, stars, freezer and footsteps. The other lettering, including the ages in the
-  freezer, and the rest of the art were only checked by eye.
-
-An age can still be hidden for a while. One tape can pass over another while its food is moving,
-dragged, pulled back or carried. The hand, a sign or other food can cover some mold. The help card
-and the morning's report cover part of the fridge, though the report lists that night's ages.
+  Monday, on Sunday and in front of the bin. They need Liberation Sans, and fail in DejaVu Sans.
+  Others look at the racks, aim, cheese, stars, freezer and footsteps. The other lettering,
+  including the ages in the freezer, and the rest of the art were only checked by eye.
 
 Nobody has listened to the sounds, and the difficulty has been tuned against a scripted player only.
 
