@@ -8,20 +8,6 @@ are experimental, and it has only been tried in Chromium.
     stet test           # the page's tests need Chromium
     stet prove
 
-## Questions for the owner
-
-- **Should a week outlast a reload?** Today only the best score does, so a reload loses up to seven
-  nights. The week could be saved each morning, which would also let a player retry a bad night.
-- **What's a second to spare?** Today it's one that was skipped to reach the footsteps. So a sweep
-  with 83 s on the timer pays for 75, while the same climb pays for 83 if "End the night" is pressed
-  just before its last fling. It could be what the timer would have shown at the last landing.
-- **Should the hand spare a leftover whose only lower elder is dangling?** Today it bins both.
-- **Should the page carry its own font?** On a device with none of its three, a wide one such as
-  DejaVu Sans runs a two-digit age into the word "days". It can still be read.
-- **Is it enough that the tape always shows?** The hand, a sign, a tape or other food can cover some
-  mold. The help card and the morning's report cover part of the fridge, though the report lists
-  that night's ages.
-
 ## How to play
 
 1. **Hook.** Drag a young leftover to the pegs under a gap, and it stretches into a catapult.
@@ -37,7 +23,23 @@ and lists the rest. While someone is dangling the arrows only aim, so fling it o
 A survivor scores 10 × its age for each shelf that it climbed, and a gold star caught in flight is
 worth 40. The top shelf wins a rosette. At seven days old it wins a crown instead, with a title, 250
 points and a place in the freezer. Getting everyone to the top is worth 300, plus 5 for each second
-to spare. The best score and the sound setting are saved, but a reload starts a new week.
+to spare.
+
+The seconds to spare are what the timer shows at the first moment when everyone is on top, with
+nobody dangling or in the air, before it skips to the footsteps. "End the night" gives up the seconds
+that it skips. They pay only if the night ends in a clean sweep.
+
+## What a reload keeps
+
+- During a night, it gives the start of that night: everyone on the floor, all three stars, and a
+  full clock. The leftovers, ages, rosettes, freezer and score are the same.
+- From the moment the door opens, the verdict stands. A reload gives that morning's report, with the
+  week's ending if it's over, and never counts its points twice.
+- Starting again, or cooking up a new week, replaces the kept week at once. The best score and the
+  sound setting stay.
+- A kept week that can't be read, or that breaks a rule, gives a new Monday. If the browser won't
+  save, the game still plays.
+- Each open tab plays its own week. A reload gives whichever was saved last.
 
 ## Choices that the brief left open
 
@@ -46,6 +48,11 @@ to spare. The best score and the sound setting are saved, but a reload starts a 
   it right or the hand does.
 - A passenger in a catapult or on the cheese is dangling. The catapult is hooked at both ends, and is
   safe.
+- The hand judges the fridge as it finds it, so a leftover above a dangling elder is binned with it.
+- The tape always shows, but mold may be covered, and the cards may cover the fridge.
+- The page carries no font. Every age stands clear of its word, and inside its tape, in Liberation
+  Sans and in DejaVu Sans.
+- Every flight comes to rest in under seven seconds, so the footsteps leave time for one last fling.
 - A night's clock starts at its first fling, and stops while the game is paused or hidden.
 - When the clock runs out, the door waits for anyone in the air, but there are no more moves.
 - The week ends after Sunday, or sooner if nobody is left on the shelves.
