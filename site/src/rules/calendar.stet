@@ -60,3 +60,12 @@ test "every rack has a gap, and the open bay is under it" {
   bay = layout.open_bay(fridge.Seat { shelf, column: each(0, 5, 10) })
   expect layout.cell(shelf + 1, bay) == :gap
 }
+
+test "a rack is in the way from end to end, and a gap isn't" {
+  (layout, shelf) = (each(Day.all).layout(), each(1..=3))
+  blocks = layout.obstacles().filter(block => block.top == fridge.shelf_y(shelf))
+  for x in 30..910 {
+    is_gap = layout.cell(shelf, (x - 30) / 80) == :gap
+    expect blocks.any(block => block.left <= x < block.right) == not is_gap
+  }
+}

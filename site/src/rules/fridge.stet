@@ -79,22 +79,28 @@ pub fn Layout.seats(self, shelf: Shelf) -> List<Column> {
   seats
 }
 
-// Everything that a leftover can hit, apart from the walls, the floor and the ceiling.
+// Everything that a leftover can hit, apart from the walls, the floor and the ceiling. Neighboring
+// cells make one block, since each step of a flight looks at every block.
 pub fn Layout.obstacles(self) -> List<Block> {
-  var blocks = List<Block>()
+  var racks = List<Block>(), jars = List<Block>()
   for shelf in 0..=top_shelf {
     for column in 0..columns {
       (x, y, cell) = (column_x(column), shelf_y(shelf), @cell(shelf, column))
-      if cell == :gap { continue }
-      half = column_width / 2
-      blocks.push(Block { left: x - half, top: y, right: x + half, bottom: y + rack_thickness })
       if cell == :jar {
-        blocks.push(Block { left: x - 26, top: y - 84, right: x + 26, bottom: y })
+        jars.push(Block { left: x - 26, top: y - 84, right: x + 26, bottom: y })
+      }
+
+      if cell == :gap or shelf == 0 { continue }
+      (left, right) = (x - column_width / 2, x + column_width / 2)
+      if column > 0 and @cell(shelf, column - 1) != :gap {
+        racks[racks.size - 1].right = right
+      } else {
+        racks.push(Block { left, top: y, right, bottom: y + rack_thickness })
       }
     }
   }
 
-  blocks
+  racks + jars
 }
 
 // The bay with the most room overhead. Of those that tie, it's the nearest to a seat.
