@@ -6,7 +6,7 @@ import ./menu { Age, Body, Food, Percent }
 pub const ticks_per_second = 60
 pub const longest_pull = 130
 
-// This only makes sure that a flight ends. A fresh jelly can bounce for over six seconds.
+// This only makes sure that a flight ends. tools/flights checks that none takes seven seconds.
 pub const longest_flight = 10 * ticks_per_second
 
 // A leftover collides as a square that reaches this far from its middle.

@@ -20,6 +20,10 @@ fn peak(flight: Flight) -> Int {
 expect Pull.toward(30, -40) == Pull { x: 30, y: -40 }
 expect Pull.toward(-300, 400) == Pull { x: -78, y: 104 }
 
+test "no pull is longer than those that tools/flights tries" (x: i16, y: i16) {
+  expect Pull.toward(x, y).length() <= longest_pull
+}
+
 test "a fling goes the opposite way to the pull, through the gap and onto the rack" {
   flight = on_monday(4, Pull { x: 30, y: 85 })
   expect flight.shelf() == 1 and flight.end().x < 300
@@ -98,4 +102,17 @@ test "a fresh jelly that bounces all the way down isn't cut off in mid-air" {
   }
 
   expect fly(Day.saturday.layout(), throw).end().y == fridge.floor - reach
+}
+
+test "a fresh mochi that's flung from the cheese comes to rest well within the footsteps" {
+  rescue = Launch {
+    from: fridge.pouch(2, 6),
+    pull: Pull { x: -97, y: 86 },
+    spring: menu.cheese_spring,
+    body: menu.body(:mochi, 1),
+  }
+
+  flight = fly(Day.sunday.layout(), rescue)
+  expect flight.path.size < 7 * ticks_per_second
+  expect flight.path.size == 89 and flight.shelf() == 2
 }
