@@ -25,11 +25,9 @@ pub fn Countdown.tick(edit self) {
   @left -= 1
 }
 
-// Skips to the first footstep, and returns how many whole seconds that saved.
-pub fn Countdown.hurry(edit self) -> Size {
+// Skips to the first footstep.
+pub fn Countdown.hurry(edit self) {
   claim @footsteps_heard == old @footsteps_heard and @left == min(old @left, 7 * 60)
 
-  skipped = max(@left - footsteps_time, 0)
-  @left -= skipped
-  skipped / ticks_per_second
+  @left = min(@left, footsteps_time)
 }

@@ -73,7 +73,7 @@ pub fn inspect(night: Night) -> Report {
   Report {
     day: night.day,
     verdicts: judge(night.crew),
-    spare_seconds: night.spare_seconds,
+    spare_seconds: night.spare_seconds else 0,
     stars: night.stars_caught(),
   }
 }

@@ -15,7 +15,8 @@ pub type Night {
   pub readonly stars_left: List<Point>,
   // The clock waits for the first fling, so that there's time to study the racks.
   pub readonly has_begun: Bool = false,
-  pub readonly spare_seconds: Size = 0,
+  // What the timer showed when everyone was first on top.
+  pub readonly spare_seconds: Size? = none,
 }
 
 pub fn Night.new(day: Day, take crew: Crew) -> Night {
@@ -37,7 +38,7 @@ pub fn Night.play(edit self, rank: Size, move: Move) {
   require rank < @crew.members.size
 
   // A move takes no time, so there's room for a fling until the very last tick.
-  claim @clock == old @clock
+  claim @clock == old @clock and @spare_seconds == old @spare_seconds
   claim if @clock.left > 0 and move is :fling(pull) {
     succeeds == (old @crew.aim(@layout, rank, pull) is not none)
   }
@@ -88,7 +89,16 @@ pub fn Night.tick(edit self) {
     @clock.left >= old @clock.left - 1
   }
 
+  // The seconds to spare are read just once, whether a move or a landing brought everyone home.
+  claim if @has_begun {
+    @spare_seconds
+      == (old @spare_seconds
+        else timer_if_home(old @crew, old @clock.left)
+        else timer_if_home(@crew, max(old @clock.left - 1, 0)))
+  }
+
   if not @has_begun { return }
+  @note_spare_seconds()
   @crew.tick(@layout)
   @clock.tick()
   @catch_stars()
@@ -106,6 +116,22 @@ pub fn Night.call_footsteps(edit self) {
   claim @clock.footsteps_heard == old @clock.footsteps_heard
   claim @has_begun and @clock.left == min(old @clock.left, 7 * 60)
 
+  // The seconds that are skipped count for nothing, unless everyone was home already.
+  claim @spare_seconds == (old @spare_seconds else timer_if_home(@crew, old @clock.left))
+
   @has_begun = true
-  @spare_seconds += @clock.hurry()
+  @note_spare_seconds()
+  @clock.hurry()
+}
+
+fn Night.note_spare_seconds(edit self) {
+  if @spare_seconds is none and @crew.is_home() { @spare_seconds = @clock.seconds_left() }
+}
+
+spec fn timer_if_home(crew: Crew, ticks_left: Int) -> Int? {
+  is_home = every member in crew.members {
+    member.seat.shelf == 3 and not member.is_dangling() and not member.is_flying()
+  }
+
+  if is_home { (ticks_left + 59) / 60 } else { none }
 }
