@@ -1,6 +1,7 @@
 import ./crew { Crew }
 import ./fridge { Seat, Shelf }
 import ./leftover { Leftover }
+import ./week { Week }
 
 pub const curry = 0
 pub const dumpling = 1
@@ -13,4 +14,10 @@ pub fn trio(curry_shelf: Shelf, dumpling_shelf: Shelf, noodles_shelf: Shelf) -> 
   three.join(Leftover { food: :dumpling, age: 4, seat: Seat { shelf: dumpling_shelf, column: 2 } })
   three.join(Leftover { food: :noodles, age: 1, seat: Seat { shelf: noodles_shelf, column: 8 } })
   three
+}
+
+pub fn wait_for_morning(edit week: Week) {
+  week.night.call_footsteps()
+  while not week.night.is_over() { week.night.tick() }
+  week.file_report()
 }

@@ -1,5 +1,6 @@
 // A whole flight is worked out at the moment of release, in whole numbers. So it can't depend on
 // the frame rate, the browser or the other leftovers, which are on other layers of the paper.
+import json { Json }
 import ./fridge { Bay, Block, Layout, Point, Shelf }
 import ./menu { Age, Body, Food, Percent }
 
@@ -37,6 +38,9 @@ pub data Launch { from: Point, pull: Pull, spring: Percent, body: Body }
 // The path has a point for each tick, and the bumps are the ticks at which it hits something.
 pub type Flight { pub readonly path: List<Point>, pub readonly bumps: List<Int> }
   claim 1 <= @path.size <= longest_flight
+
+// A saved report has poses, though none of them is in the air.
+pub Flight is Json
 
 pub fn Flight.end(self) -> Point { @path[@path.size - 1] }
 pub fn Flight.shelf(self) -> Shelf { fridge.shelf_at(@end().y) }

@@ -25,6 +25,31 @@ pub fn Night.new(day: Day, take crew: Crew) -> Night {
   Night { day, layout: day.layout(), crew, clock: Countdown(day.seconds), stars_left: day.stars() }
 }
 
+// A night that's over, or none if it couldn't have ended with those stars and seconds.
+pub fn Night.ended(day: Day, take crew: Crew, stars_caught: Int, spare_seconds: Int) -> Night? {
+  claim if result is some(over) {
+    over.clock.left == 0 and over.day == day and over.crew == crew
+  }
+
+  var night = Night(day, crew)
+  if not (0 <= stars_caught <= night.stars_left.size) { return none }
+  if not (0 <= spare_seconds <= day.seconds) { return none }
+  night.stars_left.remove_range(0, stars_caught)
+  night.spare_seconds = spare_seconds
+  night.call_footsteps()
+  while night.clock.left > 0 { night.clock.tick() }
+  night
+}
+
+// Everyone is on the floor, with all three stars, and a full clock that's waiting.
+pub spec fn Night.is_untouched(self) -> Bool {
+  not @has_begun
+    and @clock.left == @day.seconds * 60
+    and @stars_left.size == 3
+    and @spare_seconds is none
+    and every member in @crew.members { member.seat.shelf == 0 and member.pose is :resting }
+}
+
 pub fn Night.is_over(self) -> Bool {
   // Nobody is caught in mid-air, or without fair warning.
   spec all_have_landed = every member in @crew.members { member.pose is not :flying(_, _) }

@@ -7,6 +7,10 @@ import ./leftover { Leftover }
 import ./night { Night }
 
 pub type Week { pub night: Night, pub readonly reports: List<Report> }
+  // No night's points are counted twice.
+  claim every later in 0..@reports.size {
+    every earlier in 0..later { @reports[earlier].day != @reports[later].day }
+  }
 
 pub fn Week.new() -> Week {
   var founders = Crew()
@@ -51,6 +55,8 @@ pub fn Week.begin_next_night(edit self) {
         members[rank].food == survivor.food and members[rank].age == survivor.age + 1
       }
   }
+
+  claim if old @next_day() is none { identical(self, old self) } else { @night.is_untouched() }
 
   (some(day), some(report)) = (@next_day(), @report()) else return
   @night = Night(day, restock(day, report.survivors()))

@@ -1,12 +1,23 @@
+import json
+import ./diary { Diary }
+import ./fixtures { wait_for_morning }
 import ./flight { Pull }
 import ./fridge { Bay }
 import ./leftover { Move }
 import ./menu { Food }
 
-fn wait_for_morning(edit week: Week) {
-  week.night.call_footsteps()
-  while not week.night.is_over() { week.night.tick() }
-  week.file_report()
+fn reloaded(week: Week) -> Week {
+  json.decode<Diary>(json.encode(Diary.of(week))).relive() else panic("a real week was refused")
+}
+
+// A reload makes no difference, either in the morning or at the start of the night.
+fn go_on_and_compare_reloads(edit week: Week) {
+  var twin = reloaded(week)
+  expect twin.reports == week.reports and twin.night.crew == week.night.crew
+  if week.next_day() is none { return }
+  week.begin_next_night()
+  twin.begin_next_night()
+  expect twin == week and reloaded(week) == week
 }
 
 fn roll_call(week: Week) -> Text {
@@ -77,7 +88,7 @@ test "every night can be won in time, and Monday's catapult is crowned on Sunday
   for _ in 0..7 {
     climb(edit week.night)
     wait_for_morning(edit week)
-    week.begin_next_night()
+    go_on_and_compare_reloads(edit week)
   }
 
   expect week.reports.all(report => report.is_clean_sweep())
@@ -164,8 +175,9 @@ test "however a week is played, everyone sits on a rack, and the right ones come
     wait_for_morning(edit week)
     spared = model_of_the_hand(week.night.crew.members)
     expect (week.next_day() is none) == (day == :sunday or spared.is_empty())
-    tomorrow = week.next_day() else return
-    week.begin_next_night()
+    next_day = week.next_day()
+    go_on_and_compare_reloads(edit week)
+    tomorrow = next_day else return
     expect week.night.crew.members.map(it => (it.food, Int(it.age)))
       == spared + [(tomorrow.newcomer, 1)]
   }
