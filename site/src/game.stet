@@ -3,15 +3,19 @@ import storage
 import ./art/morning { Morning }
 import ./play/advice
 import ./play/cues { Cue }
+import ./rules/diary { Diary }
 import ./rules/flight { ticks_per_second }
 import ./rules/leftover { Move }
 import ./rules/week { Week }
 import ./sound
 
-pub var week = Week()
+live kept = storage.slot("week", Diary.of(Week()))
+
+// The kept week is read only as the page opens, so another tab's saves can't disturb this one.
+pub var week = @kept.value.relive() else Week()
 
 // This is none while the door is shut.
-pub var morning: Morning? = none
+pub var morning: Morning? = Morning.finished(@week)
 
 pub var is_paused = false
 
@@ -79,11 +83,14 @@ fn advance_night(seconds: F64) {
 
 fn open_door() {
   @week.file_report()
+  keep_week()
   @morning = Morning.after(@week)
   announce(:door)
   score = @week.score()
   @best.change(it => it = max(it, score))
 }
+
+fn keep_week() { @kept.set(Diary.of(@week)) }
 
 pub fn call_footsteps() { @week.night.call_footsteps() }
 
@@ -92,6 +99,7 @@ pub fn go_on() {
   if @report is none { return }
   @morning = none
   if @week.next_day() is none { @week = Week() } else { @week.begin_next_night() }
+  keep_week()
 }
 
 pub fn pause() { @is_paused = @morning is none }
@@ -99,6 +107,7 @@ pub fn resume() { @is_paused = false }
 
 pub fn start_over() {
   @week = Week()
+  keep_week()
   resume()
 }
 

@@ -44,3 +44,8 @@ pub fn load_curry(tab: BrowserTab) {
 pub fn await_report(tab: BrowserTab) {
   expect becomes_true(30s, () => tab.count(css(".verdicts")) == 1)
 }
+
+pub fn end_night(tab: BrowserTab) {
+  tab.click("End the night")
+  await_report(tab)
+}

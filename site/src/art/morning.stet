@@ -56,6 +56,13 @@ pub fn Morning.after(week: Week) -> Morning? {
   Morning { errands }
 }
 
+// The same morning, once the hand has done its work.
+pub fn Morning.finished(week: Week) -> Morning? {
+  var morning = try Morning.after(week)
+  morning.seconds = morning.length()
+  morning
+}
+
 fn newcomer(week: Week) -> Leftover? {
   rank = week.night.crew.members.size
   seat: Seat = try week.night.crew.free_seat(week.night.layout, rank, 0, fridge.width / 2)
@@ -69,12 +76,13 @@ pub fn Morning.advance(edit self, seconds: F64) -> List<Cue> {
 }
 
 fn Morning.start_of(self, index: Int) -> F64 { opening_time + errand_time * F64(index) }
+fn Morning.length(self) -> F64 { @start_of(@errands.size) + closing_time }
 
 // How far an errand has got. It's below 0 before it starts, and above 1 once it's done.
 fn Morning.progress(self, index: Int) -> F64 { (@seconds - @start_of(index)) / errand_time }
 
 pub fn Morning.errands_done(self) -> Size { @progress(0).floor().to_int_clamped(0, @errands.size) }
-pub fn Morning.is_over(self) -> Bool { @seconds >= @start_of(@errands.size) + closing_time }
+pub fn Morning.is_over(self) -> Bool { @seconds >= @length() }
 pub fn Morning.openness(self) -> F64 { ease(@seconds / opening_time) }
 
 pub fn Morning.bin_height(self) -> F64 {
