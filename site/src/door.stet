@@ -18,6 +18,11 @@ pub view Door() {
     <Magnets/>
     <p class="hint" role="status">{game.hint}</p>
     <Buttons/>
+    if game.has_failed_to_save {
+      <section class="note" role="alert">
+        <p>"This browser won't save, so a reload may lose your progress."</p>
+      </section>
+    }
     <PeckingOrder/>
     // Later in the week, the order needs the room.
     if Int(game.week.night.day) < 3 {

@@ -9,7 +9,10 @@ import ./rules/leftover { Move }
 import ./rules/week { Week }
 import ./sound
 
-live kept = storage.slot("week", Diary.of(Week()))
+// A note on the door says when a save has failed, since the usual notice could cover the tapes.
+live kept = storage.slot("week", Diary.of(Week()), shows_notice: false)
+live best = storage.slot("best-score", 0, shows_notice: false)
+pub live has_failed_to_save = @kept.has_failed or @best.has_failed
 
 // The kept week is read only as the page opens, so another tab's saves can't disturb this one.
 pub var week = @kept.value.relive() else Week()
@@ -27,8 +30,6 @@ var ticks_due = 0.0
 
 // What has happened since the picture was last drawn.
 var unseen_cues: List<Cue> = []
-
-live best = storage.slot("best-score", 0)
 
 pub live best_score = @best.value
 pub live report = if @morning?.is_over() == true { @week.report() } else { none }

@@ -148,6 +148,12 @@ test "the game still plays if the browser won't save" {
   expect player.hint(tab) == "Make way for the curry!" and text(tab, ".score dd") == "90"
   start_over(tab)
   expect text(tab, ".magnets") == new_monday and tab.stored(:local, "week") is none
+
+  warning = "This browser won't save, so a reload may lose your progress."
+  expect tab.is_visible(warning) and not tab.is_visible("Dismiss")
+  tab.set_storage_full(false)
+  play_monday(tab)
+  expect not tab.is_visible(warning)
 }
 
 test "each tab plays its own week, and a reload gives whichever was saved last" {
