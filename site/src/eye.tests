@@ -15,21 +15,53 @@ const numerals = [
 
 const mold_colors = [(0xa5, 0xcf, 0x6b), (0xdc, 0xeb, 0xc8), (0x6f, 0xbf, 0x9a)]
 
+// The number is what comes before the widest strip of bare tape, and `gap` is that strip's width.
+pub data Lettering { number: Text, height: Int, gap: Int, is_inside: Bool }
+
 // The number on its tape, or "?" if there's no ink there.
-pub fn read_tape(tab: BrowserTab, x: F64, y: F64) -> Text {
+pub fn read_tape(tab: BrowserTab, x: F64, y: F64) -> Text { look_at_tape(tab, x, y).number }
+
+pub fn look_at_tape(tab: BrowserTab, x: F64, y: F64) -> Lettering {
+  // These keep inside the torn edges, whose shadow is as brown as ink in the morning. A pixel is
+  // slow to fetch, so they skip the middle of the word.
+  (ink, right_margin) = (find_ink(tab, x, y, -30, 3), find_ink(tab, x, y, 30, 30))
+  (number, gap) = before_widest_gap(ink)
+  rows = number.map(dot => dot.1)
+  Lettering {
+    number: read_number(number),
+    height: Set.of(rows).size,
+    gap,
+    is_inside: right_margin.is_empty() and ink.all(dot => dot.0 > -30 and 23 < dot.1 < 48),
+  }
+}
+
+// The dots come in order, from left to right.
+fn find_ink(tab: BrowserTab, x: F64, y: F64, left: Int, right: Int) -> List<(Int, Int)> {
   scale = player.scale(tab)
   var ink = List<(Int, Int)>()
-
-  // This keeps inside the torn edges, whose shadow is as brown as ink in the morning.
-  for across in -29..-3 {
-    for down in 25..49 {
+  for across in left..=right {
+    for down in 23..=48 {
       seen = tab.color_at(canvas, (x + F64(across)) * scale, (y + F64(down)) * scale)
       if is_ink(seen) { ink.push((across, down)) }
     }
   }
 
-  if ink.all(dot => dot.0 > -28) { return read_digit(ink) }
-  read_digit(ink.filter(dot => dot.0 < -17)) + read_digit(ink.filter(dot => dot.0 >= -17))
+  ink
+}
+
+fn before_widest_gap(ink: [(Int, Int)]) -> (List<(Int, Int)>, Int) {
+  var gap = 0, end = 0
+  for i in 1..ink.size {
+    bare = ink[i].0 - ink[i - 1].0 - 1
+    if bare > gap { (gap, end) = (bare, i) }
+  }
+
+  (ink[..end], gap)
+}
+
+fn read_number(ink: [(Int, Int)]) -> Text {
+  (tens, gap) = before_widest_gap(ink)
+  if gap == 0 { read_digit(ink) } else { read_digit(tens) + read_digit(ink[tens.size..]) }
 }
 
 // It's a dark brown, which sets it apart from the blue wall and from a tape's blurred edge.

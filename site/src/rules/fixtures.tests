@@ -1,3 +1,4 @@
+import ./calendar { Day }
 import ./crew { Crew }
 import ./fridge { Seat, Shelf }
 import ./leftover { Leftover }
@@ -20,4 +21,14 @@ pub fn wait_for_morning(edit week: Week) {
   week.night.call_footsteps()
   while not week.night.is_over() { week.night.tick() }
   week.file_report()
+}
+
+pub fn idle_until(day: Day) -> Week {
+  var week = Week()
+  while week.night.day != day {
+    wait_for_morning(edit week)
+    week.begin_next_night()
+  }
+
+  week
 }
