@@ -2,15 +2,20 @@
 import test_tabs { BrowserTab, TestColor }
 import ./player { canvas }
 
-// Rough shapes, of no one font. A digit is read as whichever it's most like.
+// A blend of Liberation Sans and DejaVu Sans. A digit is read as whichever it's most like.
 const numerals = [
-  ".###. .##.. .###. .###. ...#. ##### .###. ##### .###. .###.",
-  "##.## ###.. ##.## ##.## ..##. ##... ##..# ...## ##.## ##.##",
-  "#...# ..#.. ...## ...## .###. ####. ##... ...#. ##.## #...#",
-  "#...# ..#.. ..##. ..##. .#.#. ##.## ##### ..##. .###. #####",
-  "#...# ..#.. .##.. ...## ##### ....# #...# ..#.. #...# ...##",
-  "##.## ..#.. ##... #..## ##### #..## ##.## .##.. ##.## #..##",
-  ".###. ##### ##### .###. ...#. .###. .###. .##.. .###. .###.",
+  "..###.. ..###.. ..###.. .####.. ....##. .#####. ..####. ####### ..####. .####..",
+  ".#####. .####.. .###### .###### ...###. .###### .#####. ####### .###### .##.##.",
+  ".##..## ...##.. .#...## .....## ...###. .##.... .##.... .....## .#...## ##..##.",
+  "##...## ...##.. .....## .....## ..####. .#..... ##..... ....##. .#...## ##...#.",
+  "##...## ...##.. .....## .....## ..#.##. .####.. ##.##.. ....##. .##..## ##...##",
+  "##...## ...##.. ....### ..####. .##.##. .#####. ######. ...##.. ..####. ##..###",
+  "##...## ...##.. ...###. ...###. .#..##. ....### ###.### ...##.. .##.##. .######",
+  "##...## ...##.. ..##... .....## ##..##. .....## ##...## ..###.. ##...## .....##",
+  "##...## ...##.. .###... .....## ####### .....## ##...## ..##... ##...## .....#.",
+  ".#...## ...##.. ###.... #....## ####### #...### .#...## ..##... ##...## .....#.",
+  ".#####. ####### ####### ####### ###.##. ######. .#####. ..##... .###### .#.###.",
+  ".#####. ####### ####### .####.. ....##. .#####. ..###.. .##.... ..####. .####..",
 ]
 
 const mold_colors = [(0xa5, 0xcf, 0x6b), (0xdc, 0xeb, 0xc8), (0x6f, 0xbf, 0x9a)]
@@ -24,7 +29,7 @@ pub fn read_tape(tab: BrowserTab, x: F64, y: F64) -> Text { look_at_tape(tab, x,
 pub fn look_at_tape(tab: BrowserTab, x: F64, y: F64) -> Lettering {
   // These keep inside the torn edges, whose shadow is as brown as ink in the morning. A pixel is
   // slow to fetch, so they skip the middle of the word.
-  (ink, right_margin) = (find_ink(tab, x, y, -30, 3), find_ink(tab, x, y, 30, 30))
+  (ink, right_margin) = (find_ink(tab, x, y, -30, 4), find_ink(tab, x, y, 30, 30))
   (number, gap) = before_widest_gap(ink)
   rows = number.map(dot => dot.1)
   Lettering {
@@ -67,7 +72,9 @@ fn read_number(ink: [(Int, Int)]) -> Text {
 // It's a dark brown, which sets it apart from the blue wall and from a tape's blurred edge.
 fn is_ink(color: TestColor) -> Bool { color.b < color.g < color.r < 110 }
 
-fn read_digit(ink: [(Int, Int)]) -> Text {
+fn read_digit(dots: [(Int, Int)]) -> Text {
+  // A tape's tilt can leave one corner of a digit on a row of its own.
+  ink = dots.filter(dot => dots.count(other => other.1 == dot.1) >= 3)
   if ink.is_empty() { return "?" }
   (columns, rows) = (ink.map(dot => dot.0).sorted(), ink.map(dot => dot.1).sorted())
   (width, height) = (columns[ink.size - 1] - columns[0] + 1, rows[ink.size - 1] - rows[0] + 1)
@@ -75,8 +82,9 @@ fn read_digit(ink: [(Int, Int)]) -> Text {
   for across in 0..width {
     for down in 0..height {
       is_inked = ink.has((columns[0] + across, rows[0] + down))
+      (row, column) = ((down * 12 + 6) / height, (across * 14 + 7) / (2 * width))
       for digit in 0..10 {
-        mark = numerals[down * 7 / height][digit * 6 + across * 5 / width]
+        mark = numerals[row][digit * 8 + column]
         if is_inked != (mark == '#') { mismatches[digit] += 1 }
       }
     }
