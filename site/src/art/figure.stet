@@ -95,12 +95,12 @@ pub table tape_color(age: Age) -> Literal {
 // With its tilt, a tape reaches under 38 units to each side of its center, and 18 up and down.
 pub fn tape(pen: Pen, age: Age, center: Point) {
   claim write(words: "{age}") called
-  claim before write(_, _, words, _, _) { words == "{age}" or words is "day" | "days" }
+  claim before write(_, _, words, _, _, _) { words == "{age}" or words is "day" | "days" }
 
   outline = "M-34-14L33-15L36-9L32-4L36 2L32 8L35 14L-34 15L-31 9L-36 3L-32-3L-36-8Z"
   placed(pen, paper.spot(center), () => {
     cut(pen, tape_color(age), outline)
-    write(pen, ink, "{age}", at(-17, 1.5), if age < 10 { 29 } else { 25 })
-    write(pen, ink, if age == 1 { "day" } else { "days" }, at(14, 3), 15)
+    write(pen, ink, "{age}", at(-17, 3), if age < 10 { 29 } else { 25 }, 26)
+    write(pen, ink, if age == 1 { "day" } else { "days" }, at(15.5, 3), 15, 30)
   }, turn: 0.07 * wobble(F64(age)))
 }

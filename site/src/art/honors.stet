@@ -27,15 +27,15 @@ fn enthroned(pen: Pen, monarch: Leftover) {
 
   faded(pen, 0.4, () => cut(pen, "#ffffff", "M-42-46H-24L-43-16ZM42 6V27H26Z"))
   cut(pen, gold, "M46-33L222-35L212-9L222 17L46 15Z")
-  write(pen, ink, monarch.food.title, at(131, -18), 17)
-  write(pen, ink, "{monarch.age} days, forever", at(131, 3), 15)
+  write(pen, ink, monarch.food.title, at(131, -18), 17, 160)
+  write(pen, ink, "{monarch.age} days, forever", at(131, 3), 15, 160)
 }
 
 fn vacancy(pen: Pen) {
   faded(pen, 0.5, () => ice_cube(pen))
   placed(pen, at(0, 38), () => crown(pen))
-  write(pen, "#2c6580", "Reserved", at(126, -22), 20)
-  write(pen, "#2c6580", "for the week-old", at(126, 1), 16)
+  write(pen, "#2c6580", "Reserved", at(126, -22), 20, 146)
+  write(pen, "#2c6580", "for the week-old", at(126, 1), 16, 146)
 }
 
 fn ice_cube(pen: Pen) {

@@ -132,8 +132,9 @@ pub fn pleats(pen: Pen, colors: (Str, Str), from: Spot, to: Spot, width: F64, fo
   }, turn: from.angle(to))
 }
 
-pub fn write(pen: Pen, color: Str, words: Str, center: Spot, size: Int) {
+// The font is the device's. If that makes the words wider than `room`, they're narrowed to fit.
+pub fn write(pen: Pen, color: Str, words: Str, center: Spot, size: Int, room: F64) {
   pen.font = "bold {size}px 'Chalkboard SE', 'Trebuchet MS', 'Liberation Sans', sans-serif"
   pen.fill_style = color
-  flat(pen, () => pen.fill_text(words, center.x, center.y))
+  flat(pen, () => pen.fill_text(words, center.x, center.y, max_width: room))
 }

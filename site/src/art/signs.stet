@@ -28,7 +28,7 @@ fn arrowhead(pen: Pen) {
 pub fn warning(pen: Pen, target: Spot, words: Str, time: F64) {
   placed(pen, target.plus(0, -70), () => {
     cut(pen, red, "M-41-13L41-14L40 12H8L0 21L-8 12H-40Z")
-    write(pen, "#ffffff", words, at(0, 0), 16)
+    write(pen, "#ffffff", words, at(0, 0), 16, 76)
   }, turn: 0.06 * (time * 9.0).sin())
 }
 
@@ -47,7 +47,7 @@ fn stride(clock: Countdown) -> F64 {
 // This lies over the crisper, where it hides nobody. The prints cross it as the time runs out.
 pub fn footsteps(pen: Pen, clock: Countdown, words: Str) {
   card(pen, red, at(30, 1018), 880, 48)
-  write(pen, "#ffffff", words, at(220, 1043), 25)
+  write(pen, "#ffffff", words, at(220, 1043), 25, 370)
   for step in 0..footsteps_time / ticks_per_footstep {
     is_taken = step <= clock.footsteps_heard / ticks_per_footstep
     place = at(440.0 + 48.0 * F64(step), if step % 2 == 0 { 1033.0 } else { 1051.0 })
