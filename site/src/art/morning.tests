@@ -1,4 +1,4 @@
-import ../rules/fixtures { trio }
+import ../rules/fixtures { idle_until, trio, wait_for_morning }
 import ../rules/night { Night }
 
 test "the hand bins, crowns and delivers just whom the report says" {
@@ -29,4 +29,14 @@ test "the hand bins, crowns and delivers just whom the report says" {
   expect noodles.center.y > 1200.0 and jelly.center == at(470, 961)
   expect dumpling.member.age == 5 and curry.member.age == 9
   expect morning.grip() == (wings, false) and morning.bin_height() == 0.0
+}
+
+test "Sunday's maki isn't in the mouth of the bin that has come for the curry" {
+  var week = idle_until(:sunday)
+  week.night.play(8, :hook(4))
+  week.night.play(0, :load)
+  wait_for_morning(edit week)
+  var morning = Morning.after(week) else panic("the door is still shut")
+  _ = morning.advance(1.5)
+  expect morning.direct(week, 0)[7].center.distance(hand.bin_mouth) > 150.0
 }
