@@ -52,13 +52,16 @@ fn thumb(pen: Pen) {
 }
 
 pub const bin_mouth = at(770, 915)
+pub const bin_reach = 106.0
 
 // The bin slides up from below the picture as `raised` goes from 0 to 1.
+pub fn rising_mouth(raised: F64) -> Spot { bin_mouth.plus(0, 210.0 * (1.0 - raised)) }
+
 pub fn bin(pen: Pen, raised: F64) {
-  placed(pen, bin_mouth.plus(0, 210.0 * (1.0 - raised)), () => {
+  placed(pen, rising_mouth(raised), () => {
     cut(pen, "#8493a0", "M-94 0H94L78 170H-78Z")
     for x in [-62.0, -26.0, 10.0, 46.0] { card(pen, "#a9b6c0", at(x, 46), 16, 124) }
     cut(pen, "#2b2f3a", "M-100 6H100L96 40L70 26L44 42L14 27L-18 43L-46 26L-74 41L-97 28Z")
-    card(pen, "#c5cfd6", at(-106, -8), 212, 20)
+    card(pen, "#c5cfd6", at(-bin_reach, -8), 2.0 * bin_reach, 20)
   })
 }

@@ -1,5 +1,9 @@
+import ../rules/calendar { Day }
+import ../rules/crew { Crew }
 import ../rules/fixtures { idle_until, trio, wait_for_morning }
+import ../rules/fridge { Bay, Column }
 import ../rules/night { Night }
+import ./stage { Stage }
 
 test "the hand bins, crowns and delivers just whom the report says" {
   var week = Week()
@@ -39,4 +43,49 @@ test "Sunday's maki isn't in the mouth of the bin that has come for the curry" {
   var morning = Morning.after(week) else panic("the door is still shut")
   _ = morning.advance(1.5)
   expect morning.direct(week, 0)[7].center.distance(hand.bin_mouth) > 150.0
+}
+
+// The floor is as full as that day allows. Either the eldest dangles in a bay, or the next is
+// out of rank.
+fn crowded_morning(day: Day, columns: [Column], bay: Bay?) -> Week {
+  var week = idle_until(day), crowd = Crew()
+  for rank, member in week.night.crew.members {
+    shelf: fridge.Shelf = if bay is none and rank == 1 { 1 } else { 0 }
+    seat = crowd.free_seat(day.layout(), rank, shelf, fridge.column_x(columns[rank]))
+    crowd.join(Leftover { ..member, seat: seat else panic("there's a seat for everyone") })
+  }
+
+  week.night = Night(day, crowd)
+  if bay is some(hooked) {
+    week.night.play(1, :hook(hooked))
+    week.night.play(0, :load)
+  }
+
+  wait_for_morning(edit week)
+  week
+}
+
+test "wherever the survivors are, they keep clear of the bin, the walls and each other" (
+  day: Day,
+  columns: [Column; 9],
+  bay: Bay?,
+) {
+  week = crowded_morning(day, columns, bay)
+  var morning = Morning.after(week) else panic("the door is still shut")
+  var on_stage = Stage()
+  frame = each(0.1, 1.0 / 60.0)
+  while not morning.is_over() {
+    _ = morning.advance(frame)
+    on_stage.advance(frame, morning.direct(week, 0))
+    mouth = hand.rising_mouth(morning.bin_height())
+    spared = on_stage.actors.filter(it => it.member.food != morning.errands[0].leftover.food)
+
+    // With its tape, a leftover reaches 38 to each side, and 54 down.
+    for i, actor in spared {
+      center = actor.center
+      expect (center.x - mouth.x).abs() > hand.bin_reach + 38.0 or center.y + 54.0 < mouth.y - 8.0
+      expect center.x - 38.0 > F64(fridge.left_wall)
+      expect actor.is_held or spared[..i].all(other => other.center.distance(center) >= 76.0)
+    }
+  }
 }
