@@ -51,7 +51,7 @@ test "on Sunday, the tapes and the mold have kept up with the days" {
   expect (tapes, tufts) == (["15", "10", "7", "6", "5", "4", "3", "2"], [14, 9, 6, 5, 4, 3, 2, 1])
 }
 
-test "the bin hides neither the tape nor the mold of a survivor that's in its way" {
+test "a survivor that's in the bin's way steps aside, with its tape and its mold" {
   set_time_limit(300s)
   tab = idle_until_sunday()
   player.drag(tab, 790, 961, -400, -110)
@@ -61,7 +61,7 @@ test "the bin hides neither the tape nor the mold of a survivor that's in its wa
 
   // The bin's rim is up, and the light has made the maki three days old.
   expect player.color(tab, 800, 917).r == 0xc5
-  expect (read_tape(tab, 710, 961), count_tufts(tab, 710, 961)) == ("3", 2)
+  expect (read_tape(tab, 630, 961), count_tufts(tab, 630, 961)) == ("3", 2)
 }
 
 test "a leftover that's held in front of another hides neither of their tapes" {

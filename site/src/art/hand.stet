@@ -51,7 +51,7 @@ fn thumb(pen: Pen) {
   cut(pen, "#e0a077", "M30 46L-22 70L-68 72L-92 58L-90 42L-74 38L-44 40L-20 10Z")
 }
 
-pub const bin_mouth = at(770, 915)
+pub const bin_mouth = at(815, 915)
 pub const bin_reach = 106.0
 
 // The bin slides up from below the picture as `raised` goes from 0 to 1.

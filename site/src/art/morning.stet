@@ -15,6 +15,9 @@ const errand_time = 1.5
 const closing_time = 0.9
 const wings = at(1100, 560)
 
+// The bin stands over the other columns. If anyone is binned, these can hold all who are left.
+const last_clear_column = 7
+
 // The cue is for the end of the errand.
 pub table Purpose | cue: Cue {
   bin             | :binned
@@ -110,6 +113,7 @@ pub fn Morning.direct(self, week: Week, time: F64) -> List<Actor> {
     Actor { ..cast.at_rest(member, time), mood }
   })
 
+  @make_way_for_the_bin(edit actors)
   for index, errand in @errands {
     if errand.purpose == :deliver {
       actors.push(Actor { member: errand.leftover, center: wings })
@@ -121,6 +125,21 @@ pub fn Morning.direct(self, week: Week, time: F64) -> List<Actor> {
   }
 
   actors
+}
+
+// Those on the floor shuffle left, and are clear before the bin is halfway up.
+fn Morning.make_way_for_the_bin(self, edit actors: [Actor]) {
+  columns = actors.filter(sits_on_the_floor).map(actor => actor.member.seat.column)
+  for edit actor in actors {
+    if not sits_on_the_floor(actor) { continue }
+    own = actor.member.seat.column
+    clear = min(own, last_clear_column - columns.count(other => other > own))
+    actor.center.x -= F64((own - clear) * fridge.column_width) * ease(4.0 * @bin_height())
+  }
+}
+
+fn sits_on_the_floor(actor: Actor) -> Bool {
+  actor.member.seat.shelf == 0 and actor.member.pose is :resting
 }
 
 fn Morning.carry(self, edit actor: Actor, index: Int) {
