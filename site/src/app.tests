@@ -9,6 +9,16 @@ test "the racks are drawn where the rules have them" with test_tabs {
   expect tab.color_at(css("#fridge"), 280.0 * scale, 779.0 * scale).r < 60
 }
 
+test "there's a brass hook at each end of every bay, on every shelf" with test_tabs {
+  tab = start()
+  for y in [205.0, 420.0, 635.0, 850.0] {
+    for x in 30..=910 by 80 {
+      seen = color(tab, F64(x), y + 12.0)
+      expect seen.r > 190 and seen.b < 80
+    }
+  }
+}
+
 test "age shows in the tape and the mold" with test_tabs {
   tab = start()
   expect [310.0, 470.0, 630.0].map(x => color(tab, x + 2.0, 987).b) == [0x6c, 0x95, 0xff]

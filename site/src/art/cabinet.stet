@@ -12,12 +12,9 @@ pub fn draw(pen: Pen, layout: Layout) {
   bunting(pen)
   crisper(pen)
   freezer(pen)
-  for shelf in 0..=fridge.top_shelf {
-    pegs(pen, shelf)
-    racks(pen, layout, shelf)
-  }
-
+  for shelf in 0..=fridge.top_shelf { racks(pen, layout, shelf) }
   casing(pen)
+  for shelf in 0..=fridge.top_shelf { pegs(pen, shelf) }
   grain(pen)
 }
 
@@ -67,10 +64,21 @@ fn bunting(pen: Pen) {
   }
 }
 
+// They all curl toward the middle, so that none sticks out through a wall.
 fn pegs(pen: Pen, shelf: Shelf) {
   for x in fridge.left_wall..=fridge.right_wall by fridge.column_width {
-    disc(pen, "#5f9599", at(F64(x), F64(fridge.pouch(shelf, 1).y)), 4)
+    placed(pen, at(F64(x), F64(fridge.pouch(shelf, 1).y)), () => {
+      if x > fridge.width / 2 { pen.scale(-1, 1) }
+      peg(pen)
+    })
   }
+}
+
+// A brass hook on a plate.
+fn peg(pen: Pen) {
+  cut(pen, "#86b7b3", "M-5-14H5L9-10V3L5 7H-5L-9 3V-10Z")
+  cut(pen, "#d99a2b", "M-3-4H3V14L6 18H10L13 14V7L16 3L19 7V16L13 24H3L-3 16Z")
+  disc(pen, "#8a5a1c", at(0, -4), 4.5)
 }
 
 // Neighboring cells are cut as one rack.
