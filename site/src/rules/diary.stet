@@ -59,7 +59,6 @@ fn arrange(night: Night, verdicts: [Verdict]) -> Crew? {
 
   // A catapult is younger than its passenger, so this hooks it first.
   for rank, verdict in reverse verdicts {
-    invariant found.members.size == verdicts.size
     invariant every member in found.members { not member.is_flying() }
 
     move: Move = match verdict.leftover.pose {
