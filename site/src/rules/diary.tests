@@ -1,5 +1,6 @@
 import ./fixtures { dumpling, noodles, trio }
 import ./flight
+import ./fridge
 
 // The curry is crowned, the dumpling is binned for dangling, and the noodles win a rosette.
 fn monday_morning() -> Week {
@@ -37,6 +38,19 @@ test "a night that's under way comes back as it started" {
   week.night.play(0, :fling(flight.Pull { x: -30, y: 100 }))
   for _ in 0..each(0, 10, 300) { week.night.tick() }
   expect Diary.of(week).relive() == start
+}
+
+test "a week that ended early, with the last one binned from the cheese, is still over" {
+  var week = Week(), pair = Crew()
+  week.night = Night(:monday, trio(0, 1, 1))
+  fixtures.wait_for_morning(edit week)
+  pair.join(Leftover { food: :curry, age: 10, seat: fridge.Seat { shelf: 3, column: 1 } })
+  pair.join(Leftover { food: :jelly, age: 1, seat: fridge.Seat { shelf: 0, column: 1 } })
+  week.night = Night(:tuesday, pair)
+  week.night.play(1, :grab_cheese(4))
+  fixtures.wait_for_morning(edit week)
+  relived = read_back(json.encode(Diary.of(week))) else panic("it was refused")
+  expect relived.report()?.binned().size == 1 and relived.next_day() is none
 }
 
 test "a diary that breaks a rule is refused" {
