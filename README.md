@@ -6,7 +6,9 @@ are experimental, and it has only been tried in Chromium.
 
     stet run --watch    # serves it at http://127.0.0.1:8080, and needs Node 22.15 or later
     stet test           # the page's tests need Chromium
+    stet test --scripts # also times the flights, and reads the tapes in DejaVu Sans
     stet prove
+    slow/flights.sh     # times every flight, after a change to the menu, the racks or the physics
 
 ## How to play
 
@@ -38,7 +40,7 @@ that it skips. They pay only if the night ends in a clean sweep.
 - Starting again, or cooking up a new week, replaces the kept week at once. The best score and the
   sound setting stay.
 - A kept week that can't be read, or that breaks a rule, gives a new Monday. If the browser won't
-  save, the game still plays.
+  save, the game still plays, and a note on the door says so.
 - Each open tab plays its own week. A reload gives whichever was saved last.
 
 ## Choices that the brief left open
@@ -54,7 +56,9 @@ that it skips. They pay only if the night ends in a clean sweep.
   Sans and in DejaVu Sans.
 - Every flight comes to rest in under seven seconds, so the footsteps leave time for one last fling.
 - A night's clock starts at its first fling, and stops while the game is paused or hidden.
-- When the clock runs out, the door waits for anyone in the air, but there are no more moves.
+- When the clock runs out, the door waits for anyone in the air, but there are no more moves. The
+  timer already says "Door open!", but until they land, a reload still gives the start of the night.
+- Survivors on the floor shuffle aside while the bin is up, so that only the binned look binned.
 - The week ends after Sunday, or sooner if nobody is left on the shelves.
 
 ## The rules that it keeps
@@ -78,6 +82,12 @@ These are **proved**, of the code in site/src/rules:
 - A night can't end before its clock has counted 420 ticks of footsteps. Up to the last tick, you can
   hook, load, grab the cheese, retreat, and fling anything that's dangling. That those ticks last
   seven seconds is only tested.
+- A night's seconds to spare are read from the timer once, at the first tick or "End the night" that
+  finds everyone on top, with nobody dangling or in the air. What the report pays is only tested.
+- A week has at most one report on each night, so none is scored twice.
+- A kept week that's accepted comes back either with its night judged and over, or with a night that
+  hasn't begun: everyone on the floor, three stars and a full clock. That every real week is
+  accepted, and when the page saves one, are only tested.
 - Up to 16 days old, each day gives a food less spring, less slip, more cling and no more bounce.
   The fling that you get goes by today's ages of both the catapult and the passenger, and an older
   catapult starts it off more slowly, for a pull of three units or more across or down. The rest of
@@ -99,18 +109,21 @@ These are **proved** of the calls that site/src/art makes. What reaches the scre
 - Those tapes are at least 76 units apart across or 36 up and down, which is a tilted tape's size.
   That each is on its own leftover, and that it's the mover's that slides up, is only tested.
 
-A proof says nothing about a call that panics. Two things are **checked at run time**: a newcomer's
-age and seat, each time one joins, and that there's a free seat, each time someone lands or climbs
-down.
+A proof says nothing about a call that panics. Three things are **checked at run time**: a newcomer's
+age and seat, each time one joins; that there's a free seat, each time someone lands or climbs down;
+and that a kept week gives the very same reports when it's judged again, each time the page opens. So
+a new version with other racks, newcomers or verdicts may refuse a week that this one kept.
 
 These are **only tested**:
 
 - The footsteps last seven seconds by the player's clock, give or take 0.15 s, at 10, 60 and 144
   frames a second. A stalled frame takes only a tenth of a second from them.
 - Once time is up, the page offers no move. That's checked after every event of every page test.
-- Flights stay inside the fridge and come to rest. One would be cut off at ten seconds, which is
-  longer than the footsteps, but the longest that's been found takes 6.3. Older catapults throw
-  lower, and older passengers stick for longer and stop sooner.
+- Every flight comes to rest in under seven seconds. slow/flights.sh flies all 241 million that play
+  can give, in about six minutes, and the longest takes 6.3 s. test/flights.sh flies 17 million: all
+  of each food's first night, when it's bounciest, and one pull in 199 after that.
+- Flights stay inside the fridge. Older catapults throw lower, and older passengers stick for longer
+  and stop sooner.
 - Every shelf has room for everyone, and weeks of random play seat everyone on a rack. Every star
   can be reached. A player who never misses, and takes two seconds to load and aim, sweeps all seven
   nights in time.
@@ -118,9 +131,11 @@ These are **only tested**:
   each rule when it should. The keys can hook, load and climb down wherever a drag can.
 - The fridge is at least 300 pixels wide, or nearly as tall as the window.
 - What's drawn. From the canvas's pixels, tests read the number on a tape and count the tufts, on
-  Monday, on Sunday and in front of the bin. They need Liberation Sans, and fail in DejaVu Sans.
-  Others look at the racks, aim, cheese, stars, freezer and footsteps. The other lettering,
-  including the ages in the freezer, and the rest of the art were only checked by eye.
+  Monday, on Sunday and beside the bin. In both Liberation Sans and DejaVu Sans, they check that each
+  age from 1 to 16 is tall, clear of its word and inside its tape. Others look at the racks, pegs,
+  aim, cheese, stars, rosettes, freezer and footsteps. The other lettering, including the ages in the
+  freezer, and the rest of the art were only checked by eye.
+- No survivor's body or tape overlaps the bin, though a slack catapult's pleats can sag to its rim.
 
 Nobody has listened to the sounds, and the difficulty has been tuned against a scripted player only.
 
@@ -133,6 +148,8 @@ Nobody has listened to the sounds, and the difficulty has been tuned against a s
 | art/ | The paper, the food, the hand and the rest of the picture |
 | game.stet, controls.stet | The state |
 | app.stet and the rest | The views, the keys and the sound |
+
+tools/flights is the program that times the flights. It isn't part of the page.
 
 It uses Stet's look, icons, dialog and shortcuts. It leaves out toasts, because a refused move is
 explained on the sticky note where the hints already are, and a toast could cover the fridge.
