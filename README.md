@@ -31,10 +31,29 @@ The seconds to spare are what the timer shows at the first moment when everyone 
 nobody dangling or in the air, before it skips to the footsteps. "End the night" gives up the seconds
 that it skips. They pay only if the night ends in a clean sweep.
 
+## Throws
+
+- Each leftover starts each night with a number of throws. At one day old, noodles and pancakes have
+  6, jelly and mochi have 4, and the others have 5. It's one fewer for each further day, but never
+  under 2. Nothing carries over.
+- A fling costs its catapult one throw as it's let go. Hooking, loading and calling off an aim are
+  free, the cheese never tires, and tiredness changes no flight.
+- A catapult that spends its last throw drops to its seat, **limp**. It can't be hooked, but it can
+  be loaded, flung, rescued or brought down. Ten seconds later by the night's clock it has 2 throws.
+  Only the limp recover by waiting.
+- A **star** gives one throw back to the catapult that threw the catcher, up to the number with which
+  it started. That ends a limp spell, without the 2 throws. A star caught off the cheese gives none.
+- When the **footsteps** begin, everyone who's limp has 1 throw, and from then on flings are free.
+
+A catapult's throws are the paper dots beside it. A limp leftover wilts, under a strip that fills as
+it recovers. "Tonight's order" gives both in words. The hints name someone who can throw the next
+passenger, or else say who'll recover first, and when.
+
 ## What a reload keeps
 
-- During a night, it gives the start of that night: everyone on the floor, all three stars, and a
-  full clock. The leftovers, ages, rosettes, freezer and score are the same.
+- During a night, it gives the start of that night: everyone on the floor with their starting
+  throws, all three stars, and a full clock. The leftovers, ages, rosettes, freezer and score are
+  the same.
 - From the moment the door opens, the verdict stands. A reload gives that morning's report, with the
   week's ending if it's over, and never counts its points twice.
 - Starting again, or cooking up a new week, replaces the kept week at once. The best score and the
@@ -56,8 +75,8 @@ that it skips. They pay only if the night ends in a clean sweep.
   Sans and in DejaVu Sans.
 - Every flight comes to rest in under seven seconds, so the footsteps leave time for one last fling.
 - A night's clock starts at its first fling, and stops while the game is paused or hidden.
-- When the clock runs out, the door waits for anyone in the air, but there are no more moves. The
-  timer already says "Door open!", but until they land, a reload still gives the start of the night.
+- When the clock runs out, the door waits for anyone in the air, but there are no more moves. Until
+  they land, the timer says "Footsteps!" at 0 s, and a reload still gives the start of the night.
 - Survivors on the floor shuffle aside while the bin is up, so that only the binned look binned.
 - The week ends after Sunday, or sooner if nobody is left on the shelves.
 
