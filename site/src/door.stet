@@ -52,7 +52,7 @@ view Magnets() {
 
 fn timer_label() -> Text {
   if not game.week.night.has_begun { return "From first fling" }
-  if game.week.night.clock.left == 0 { return "Door open!" }
+  if game.week.night.is_over() { return "Door open!" }
   if game.week.night.clock.has_footsteps() { "Footsteps!" } else { "Door opens in" }
 }
 

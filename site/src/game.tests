@@ -20,9 +20,9 @@ test "the footsteps last seven seconds on any screen, and a fling at the end of 
 
   tab.pointer_up()
   wait(300ms)
-  expect timer(tab) == "Door open! 0 s" and hint(tab) == "Make way for the curry!"
+  expect timer(tab) == "Footsteps! 0 s" and hint(tab) == "Make way for the curry!"
   wait(2s)
-  expect hint(tab) == "The door is open. Nobody move."
+  expect timer(tab) == "Door open! 0 s" and hint(tab) == "The door is open. Nobody move."
   expect tab.texts(css(".order em")) == ["second shelf", "bottom shelf", "bottom shelf"]
 }
 
@@ -88,6 +88,6 @@ test "once time is up, no fling is on offer while the last one lands" {
   wait(200ms)
   expect player.color(tab, 117, 746).r > 200 and player.color(tab, 40, 1040).r == 0xdd
   wait(400ms)
-  expect timer(tab) == "Door open! 0 s" and hint(tab) == "Make way for the curry!"
+  expect timer(tab) == "Footsteps! 0 s" and hint(tab) == "Make way for the curry!"
   expect player.color(tab, 117, 746).r < 100 and player.color(tab, 40, 1040).r < 150
 }
