@@ -98,6 +98,7 @@ view PeckingOrder() {
         <li>
           <Tape age={member.age}/>
           <b>{member.food.label}</b>
+          if game.morning is none { <span class="throws">{throws_left(rank)}</span> }
           match inspection.fate_of(crew, rank) {
             :dangling => <em class="at-risk">"dangling"</em>
             :out_of_rank => <em class="at-risk">"out of rank"</em>
@@ -107,6 +108,10 @@ view PeckingOrder() {
       }
     </ol>
   </section>
+}
+
+fn throws_left(rank: Size) -> Text {
+  game.week.night.stamina[rank].throws.with_noun("throw", "throws")
 }
 
 pub view Tape(age: Int) {

@@ -10,8 +10,11 @@ test "the order says who's dangling or out of rank, and a tap puts that right" {
   expect tab.texts(css(".order em")) == ["bottom shelf", "dangling", "bottom shelf"]
   drag(tab, 390, 850, 30, 85)
   wait(2s)
-  expect tab.texts(css(".order li"))
-    == ["9 days curry bottom shelf", "4 days dumpling out of rank", "1 day noodles bottom shelf"]
+  expect tab.texts(css(".order li")) == [
+    "9 days curry 2 throws bottom shelf",
+    "4 days dumpling 2 throws out of rank",
+    "1 day noodles 6 throws bottom shelf",
+  ]
   tap(tab, 70, 745)
   expect tab.count(css(".at-risk")) == 0
 }

@@ -36,10 +36,10 @@ test "a reload during a night gives the start of that night, until the week is t
   reload(tab)
   expect text(tab, ".magnets") == "Night 2 of 7 Tuesday From first fling 70 s Score 90"
   expect tab.texts(css(".order li")) == [
-    "10 days curry bottom shelf",
-    "5 days dumpling bottom shelf",
-    "2 days noodles bottom shelf",
-    "1 day jelly bottom shelf",
+    "10 days curry 2 throws bottom shelf",
+    "5 days dumpling 2 throws bottom shelf",
+    "2 days noodles 5 throws bottom shelf",
+    "1 day jelly 4 throws bottom shelf",
   ]
 
   start_over(tab)
@@ -56,8 +56,11 @@ test "the verdict stands from the moment that the door opens" {
   tab.reload()
   expect tab.is_visible("Farewell, curry")
   tab.press("enter")
-  expect tab.texts(css(".order li"))
-    == ["5 days dumpling bottom shelf", "2 days noodles bottom shelf", "1 day jelly bottom shelf"]
+  expect tab.texts(css(".order li")) == [
+    "5 days dumpling 2 throws bottom shelf",
+    "2 days noodles 5 throws bottom shelf",
+    "1 day jelly 4 throws bottom shelf",
+  ]
 }
 
 // Everyone goes by way of the third shelf. The curry catches a star on each of its flights.

@@ -21,8 +21,11 @@ test "a dangling curry is binned, and the others meet the jelly a day older" {
     == ["binned, dangling", "bottom shelf", "bottom shelf", "Monday night"]
   tab.press("enter")
   tab.pointer_up()
-  expect tab.texts(css(".order li"))
-    == ["5 days dumpling bottom shelf", "2 days noodles bottom shelf", "1 day jelly bottom shelf"]
+  expect tab.texts(css(".order li")) == [
+    "5 days dumpling 2 throws bottom shelf",
+    "2 days noodles 5 throws bottom shelf",
+    "1 day jelly 4 throws bottom shelf",
+  ]
   expect tab.texts(css(".magnets dd")) == ["Tuesday", "70 s", "0"]
   expect player.hint(tab) == "Drag the jelly to the pegs under a gap, to make a catapult."
 }

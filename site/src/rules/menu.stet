@@ -35,6 +35,15 @@ table vigor(age: Age) -> Percent {
 // How hard a food throws when it's the catapult.
 pub fn spring(food: Food, age: Age) -> Percent { food.spring * vigor(age) / 100 }
 
+table fresh_throws(food: Food) -> Int {
+  :noodles or :pancakes => 6
+  :jelly or :mochi      => 4
+  _                     => 5
+}
+
+// How many throws it has at the start of a night.
+pub fn throws(food: Food, age: Age) -> Int { max(fresh_throws(food) - (age - 1), 2) }
+
 // How a food behaves when it's the passenger.
 pub data Body {
   lightness: Percent,

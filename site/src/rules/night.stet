@@ -4,6 +4,8 @@ import ./countdown { Countdown }
 import ./crew { Crew }
 import ./fridge { Layout, Point }
 import ./leftover { Move, Refusal }
+import ./menu
+import ./stamina { Stamina }
 
 const star_reach = 48
 
@@ -11,6 +13,8 @@ pub type Night {
   pub readonly day: Day,
   pub readonly layout: Layout,
   pub readonly crew: Crew,
+  // By rank. It's no part of a leftover, so it reaches no flight, no report and no other night.
+  pub readonly stamina: List<Stamina>,
   pub readonly clock: Countdown,
   pub readonly stars_left: List<Point>,
   // The clock waits for the first fling, so that there's time to study the racks.
@@ -18,11 +22,20 @@ pub type Night {
   // What the timer showed when everyone was first on top.
   pub readonly spare_seconds: Size? = none,
 }
+  claim @stamina.size == @crew.members.size
 
 pub fn Night.new(day: Day, take crew: Crew) -> Night {
   claim result.clock.footsteps_heard == 0
 
-  Night { day, layout: day.layout(), crew, clock: Countdown(day.seconds), stars_left: day.stars() }
+  stamina = crew.members.map(member => Stamina(menu.throws(member.food, member.age)))
+  Night {
+    day,
+    layout: day.layout(),
+    crew,
+    stamina,
+    clock: Countdown(day.seconds),
+    stars_left: day.stars(),
+  }
 }
 
 // A night that's over, or none if it couldn't have ended with those stars and seconds.
@@ -41,13 +54,16 @@ pub fn Night.ended(day: Day, take crew: Crew, stars_caught: Int, spare_seconds: 
   night
 }
 
-// Everyone is on the floor, with all three stars, and a full clock that's waiting.
+// Everyone is on the floor with all its throws, under three stars and a full clock that's waiting.
 pub spec fn Night.is_untouched(self) -> Bool {
   not @has_begun
     and @clock.left == @day.seconds * 60
     and @stars_left.size == 3
     and @spare_seconds is none
     and every member in @crew.members { member.seat.shelf == 0 and member.pose is :resting }
+    and every rank, member in @crew.members {
+      @stamina[rank].throws == menu.throws(member.food, member.age)
+    }
 }
 
 pub fn Night.is_over(self) -> Bool {
