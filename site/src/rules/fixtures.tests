@@ -1,7 +1,9 @@
 import ./calendar { Day }
 import ./crew { Crew }
-import ./fridge { Seat, Shelf }
+import ./flight { Pull }
+import ./fridge { Bay, Seat, Shelf }
 import ./leftover { Leftover }
+import ./night { Night }
 import ./week { Week }
 
 pub const curry = 0
@@ -15,6 +17,33 @@ pub fn trio(curry_shelf: Shelf, dumpling_shelf: Shelf, noodles_shelf: Shelf) -> 
   three.join(Leftover { food: :dumpling, age: 4, seat: Seat { shelf: dumpling_shelf, column: 2 } })
   three.join(Leftover { food: :noodles, age: 1, seat: Seat { shelf: noodles_shelf, column: 8 } })
   three
+}
+
+// From the floor's middle bay, this drops the curry back on the floor, and catches no star.
+pub const dud = Pull { x: 0, y: 30 }
+
+pub fn fling(edit night: Night, thrower: Size, passenger: Size, pull: Pull, bay: Bay = 5) {
+  night.play(thrower, :hook(bay))
+  night.play(passenger, :load)
+  night.play(passenger, :fling(pull))
+}
+
+pub fn land(edit night: Night) {
+  while night.crew.members.any(member => member.is_flying()) { night.tick() }
+}
+
+pub fn throw_duds(edit night: Night, thrower: Size, count: Int) {
+  for _ in 0..count {
+    fling(edit night, thrower, curry, dud)
+    land(edit night)
+  }
+}
+
+// Monday, once the noodles have thrown that many duds.
+pub fn after_duds(count: Int) -> Night {
+  var night = Week().night
+  throw_duds(edit night, noodles, count)
+  night
 }
 
 pub fn wait_for_morning(edit week: Week) {

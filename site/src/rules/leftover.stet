@@ -24,6 +24,7 @@ pub type Move = hook(Bay) | load | grab_cheese(Bay) | fling(Pull) | rest | climb
 pub table Refusal | reason: Str {
   in_the_air      | "Let it land first."
   no_catapult     | "It needs someone younger hooked across its own shelf."
+  limp            | "It's gone limp, and can't be hooked until it has recovered."
   not_stranded    | "Cheese is only for the youngest, once all its elders have gone up."
   not_loaded      | "Load it into a catapult first."
   on_the_floor    | "It can't get any lower."

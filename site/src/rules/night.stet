@@ -23,6 +23,14 @@ pub type Night {
   pub readonly spare_seconds: Size? = none,
 }
   claim @stamina.size == @crew.members.size
+  // Every catapult has a throw to spend.
+  claim every rank, member in @crew.members {
+    member.pose is not :hooked(_) or @stamina[rank].throws > 0
+  }
+  // Nobody is limp while the clock is waiting, or once the footsteps have begun.
+  claim if not @has_begun or @clock.left <= 7 * 60 {
+    every energy in @stamina { energy.throws > 0 }
+  }
 
 pub fn Night.new(day: Day, take crew: Crew) -> Night {
   claim result.clock.footsteps_heard == 0
@@ -87,7 +95,7 @@ pub fn Night.play(edit self, rank: Size, move: Move) {
   // So there is for the moves that get one ready, and for a retreat.
   claim if @clock.left > 0 and not old @crew.members[rank].is_flying() {
     match move {
-      :hook(_) => succeeds
+      :hook(_) => succeeds == (@clock.left <= 7 * 60 or old @stamina[rank].throws > 0)
       :load => succeeds == (old @crew.catapult_for(rank) is not none)
       :grab_cheese(_) => succeeds == old @crew.is_stranded(rank)
       :rest => succeeds
@@ -104,8 +112,16 @@ pub fn Night.play(edit self, rank: Size, move: Move) {
   claim @has_begun == (old @has_begun or (succeeds and move is :fling(_)))
 
   if @clock.left == 0 { fail Refusal.door_open }
+  if move is :hook(_) and @stamina[rank].is_limp() { fail Refusal.limp }
   @crew.play(@layout, rank, move)
-  if move is :fling(_) { @has_begun = true }
+  if move is not :fling(_) { return }
+  @has_begun = true
+
+  // Off the cheese there's no catapult, and once the footsteps begin, flings are free.
+  (thrower, _) = @crew.catapult_for(rank) else return
+  if @clock.has_footsteps() { return }
+  @stamina[thrower].spend()
+  if @stamina[thrower].is_limp() { @crew.play(@layout, thrower, :rest) }
 }
 
 pub fn Night.tick(edit self) {
@@ -142,6 +158,11 @@ pub fn Night.tick(edit self) {
   @note_spare_seconds()
   @crew.tick(@layout)
   @clock.tick()
+  for edit energy in @stamina {
+    energy.tick()
+    if @clock.has_footsteps() { energy.take_fright() }
+  }
+
   @catch_stars()
   if @crew.is_home() { @call_footsteps() }
 }
@@ -163,6 +184,7 @@ pub fn Night.call_footsteps(edit self) {
   @has_begun = true
   @note_spare_seconds()
   @clock.hurry()
+  for edit energy in @stamina { energy.take_fright() }
 }
 
 fn Night.note_spare_seconds(edit self) {

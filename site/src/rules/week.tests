@@ -72,8 +72,13 @@ fn climb(edit night: Night) {
   youngest = night.crew.members.size - 1
   for _ in 0..3 {
     bay: Bay = night.layout.open_bay(night.crew.members[youngest].seat)
-    play_slowly(edit night, youngest, :hook(bay))
     for rank in 0..youngest {
+      if night.crew.catapult_for(rank) is none {
+        while night.stamina[rank + 1..].all(it => it.is_limp()) { night.tick() }
+        thrower = night.stamina.find_last_where(it => not it.is_limp()) else panic("all are limp")
+        play_slowly(edit night, thrower, :hook(bay))
+      }
+
       play_slowly(edit night, rank, :load)
       raise(edit night, rank)
     }
