@@ -15,6 +15,8 @@ pub type Night {
   pub readonly crew: Crew,
   // By rank. It's no part of a leftover, so it reaches no flight, no report and no other night.
   pub readonly stamina: List<Stamina>,
+  // By rank, the catapult that last threw each. It's none after a fling off the cheese.
+  thrown_by: List<Size?>,
   pub readonly clock: Countdown,
   pub readonly stars_left: List<Point>,
   // The clock waits for the first fling, so that there's time to study the racks.
@@ -22,7 +24,7 @@ pub type Night {
   // What the timer showed when everyone was first on top.
   pub readonly spare_seconds: Size? = none,
 }
-  claim @stamina.size == @crew.members.size
+  claim @stamina.size == @crew.members.size and @thrown_by.size == @crew.members.size
   // Every catapult has a throw to spend.
   claim every rank, member in @crew.members {
     member.pose is not :hooked(_) or @stamina[rank].throws > 0
@@ -36,11 +38,13 @@ pub fn Night.new(day: Day, take crew: Crew) -> Night {
   claim result.clock.footsteps_heard == 0
 
   stamina = crew.members.map(member => Stamina(menu.throws(member.food, member.age)))
+  thrown_by: List<Size?> = List.filled(crew.members.size, none)
   Night {
     day,
     layout: day.layout(),
     crew,
     stamina,
+    thrown_by,
     clock: Countdown(day.seconds),
     stars_left: day.stars(),
   }
@@ -116,9 +120,10 @@ pub fn Night.play(edit self, rank: Size, move: Move) {
   @crew.play(@layout, rank, move)
   if move is not :fling(_) { return }
   @has_begun = true
+  @thrown_by[rank] = @crew.catapult_for(rank).map(found => found.0)
 
   // Off the cheese there's no catapult, and once the footsteps begin, flings are free.
-  (thrower, _) = @crew.catapult_for(rank) else return
+  thrower = @thrown_by[rank] else return
   if @clock.has_footsteps() { return }
   @stamina[thrower].spend()
   if @stamina[thrower].is_limp() { @crew.play(@layout, thrower, :rest) }
@@ -168,8 +173,19 @@ pub fn Night.tick(edit self) {
 }
 
 fn Night.catch_stars(edit self) {
-  fliers = @crew.members.filter(member => member.is_flying()).map(member => member.position())
-  @stars_left.retain(star => fliers.all(flier => flier.distance(star) > star_reach))
+  for star in @stars_left {
+    catcher = catcher_of(@crew, star) else continue
+    if @thrown_by[catcher] is some(thrower) { @stamina[thrower].win_back() }
+  }
+
+  @stars_left.retain(star => catcher_of(@crew, star) is none)
+}
+
+// If two reach a star on the same tick, it's the elder's.
+fn catcher_of(crew: Crew, star: Point) -> Size? {
+  crew.members.find_where(
+    member => member.is_flying() and member.position().distance(star) <= star_reach
+  )
 }
 
 pub fn Night.stars_caught(self) -> Int { @day.stars().size - @stars_left.size }

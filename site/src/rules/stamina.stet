@@ -39,6 +39,8 @@ pub fn Stamina.take_fright(edit self) {
   if @is_limp() { @gain(1) }
 }
 
+pub fn Stamina.win_back(edit self) { @gain(1) }
+
 fn Stamina.gain(edit self, throws: Int) {
   proved require throws > 0
 

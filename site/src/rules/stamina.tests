@@ -105,3 +105,55 @@ test "so do footsteps that come because everyone is on top" {
   land(edit night)
   expect night.clock.has_footsteps() and throws(night) == [2, 1, 6]
 }
+
+const through_a_star = Pull { x: 35, y: 115 }
+
+fn pass_until_a_star(edit night: Night) {
+  caught = night.stars_caught()
+  while night.stars_caught() == caught {
+    expect night.crew.members.any(member => member.is_flying())
+    night.tick()
+  }
+}
+
+test "a star ends a limp spell with one throw, and no more come later" {
+  var night = after_duds(5)
+  fling(edit night, noodles, curry, through_a_star)
+  expect throws(night) == [2, 2, 0]
+  pass_until_a_star(edit night)
+  expect throws(night) == [2, 2, 1] and night.crew.members[noodles].pose == :resting
+  night.play(noodles, :hook(5))
+  pass(edit night, 15 * 60)
+  expect throws(night) == [2, 2, 1] and night.crew.members[curry].seat.shelf == 2
+}
+
+test "a star gives back the first throw, and a free fling's star gives none over the six" {
+  var night = after_duds(0)
+  is_free = each(false, true)
+  if is_free { night.call_footsteps() }
+  fling(edit night, noodles, curry, through_a_star)
+  expect throws(night) == [2, 2, if is_free { 6 } else { 5 }]
+  pass_until_a_star(edit night)
+  expect throws(night) == [2, 2, 6] and night.crew.members[noodles].pose == :hooked(5)
+}
+
+test "the throw goes to whoever threw the catcher, and not to whoever is hooked by then" {
+  var night = after_duds(2)
+  throw_duds(edit night, dumpling, 1)
+  fling(edit night, noodles, curry, through_a_star)
+  night.play(dumpling, :hook(2))
+  pass_until_a_star(edit night)
+  expect throws(night) == [2, 1, 4]
+}
+
+test "a star caught off the cheese counts, but gives nobody a throw" {
+  var night = after_duds(1)
+  fling(edit night, noodles, curry, Pull { x: 30, y: 90 }, bay: 4)
+  land(edit night)
+  fling(edit night, noodles, dumpling, Pull { x: 30, y: 85 }, bay: 4)
+  land(edit night)
+  night.play(noodles, :grab_cheese(5))
+  night.play(noodles, :fling(Pull { x: -40, y: 85 }))
+  land(edit night)
+  expect night.stars_caught() == 1 and throws(night) == [2, 2, 3]
+}
