@@ -1,0 +1,122 @@
+// Keeps the throws from the README's words alone, and compares them with the rules' at every tick.
+import ./calendar { Day }
+import ./fixtures { idle_until }
+import ./flight { Pull }
+import ./fridge { Bay }
+import ./leftover { Leftover, Move, Refusal }
+import ./night { Night }
+
+// `last_throw` is a reading of the night's clock.
+data Entry { start: Int, throws: Int, last_throw: Int = 0, thrower: Size? = none }
+
+fn opening_entry(member: Leftover) -> Entry {
+  var start = 5
+  if member.food is :noodles | :pancakes { start = 6 }
+  if member.food is :jelly | :mochi { start = 4 }
+  for _ in 1..member.age {
+    if start > 2 { start -= 1 }
+  }
+
+  Entry { start, throws: start }
+}
+
+fn play(edit night: Night, edit ledger: List<Entry>, rank: Size, move: Move) {
+  shelf = night.crew.members[rank].seat.shelf
+  catapult = night.crew.members.find_where(it => it.seat.shelf == shelf and it.pose is :hooked(_))
+  is_barred = move is :hook(_) and ledger[rank].throws == 0
+  night.play(rank, move) catch refusal {
+    expect (refusal == Refusal.limp) == is_barred
+    return
+  }
+
+  expect not is_barred
+  if move is not :fling(_) { return }
+  ledger[rank].thrower = catapult
+  thrower = catapult else return
+  if night.clock.left > 420 { ledger[thrower].throws -= 1 }
+  ledger[thrower].last_throw = night.clock.left
+  expect (night.crew.members[thrower].pose == :resting) == (ledger[thrower].throws == 0)
+}
+
+fn revive(night: Night, edit ledger: List<Entry>) {
+  for edit entry in ledger {
+    if entry.throws == 0 and entry.last_throw - night.clock.left == 600 { entry.throws = 2 }
+    if entry.throws == 0 and night.clock.left <= 420 { entry.throws = 1 }
+  }
+}
+
+fn tick(edit night: Night, edit ledger: List<Entry>) {
+  stars = copy night.stars_left
+  night.tick()
+  revive(night, edit ledger)
+  for star in stars.filter(it => not night.stars_left.has(it)) {
+    catcher =
+      night.crew.members.find_where(it => it.is_flying() and it.position().distance(star) <= 48)
+    thrower = ledger[catcher else panic("nobody caught it")].thrower else continue
+    if ledger[thrower].throws < ledger[thrower].start { ledger[thrower].throws += 1 }
+  }
+}
+
+// A number picks a leftover, counting around the crew. A volley puts several in the air at once.
+type Act = volley(thrower: u8, Bay, Pull, gap: u8) | rescue(Bay, Pull) | fidget(u8, Move) | rest(u8)
+type Acts = List<Act> where it.size <= 20
+
+// Each move is followed by a number of ticks.
+fn steps_of(act: Act, size: Size) -> List<(Size, Move?, Int)> {
+  match act {
+    :volley(who, bay, pull, gap) => {
+      thrower = Int(who) % size
+      var steps: List<(Size, Move?, Int)> = [(thrower, :hook(bay), 0)]
+      for rank in 0..thrower {
+        steps.push((rank, :load, 0))
+        steps.push((rank, :fling(pull), Int(gap) % 40))
+      }
+
+      steps
+    }
+    :rescue(bay, pull) => [(size - 1, :grab_cheese(bay), 0), (size - 1, :fling(pull), 60)]
+    :fidget(who, move) => [(Int(who) % size, move, 0)]
+    :rest(time) => [(0, none, 3 * Int(time))]
+  }
+}
+
+// Few random pulls catch a star, so this looks for one that does.
+fn toward_a_star(night: Night, rank: Size) -> Move? {
+  pulls = List.filled_by(26, i => Pull.toward(i % 13 * 10 - 60, 85 + i / 13 * 25))
+  :fling(try pulls.first_where(pull => {
+    night.crew.aim(night.layout, rank, pull) is some(course)
+      and course.path.any(point => night.stars_left.any(star => point.distance(star) <= 48))
+  }))
+}
+
+test "however a night is played, everyone has the throws that the ledger gives" (
+  day: Day,
+  acts: Acts,
+  ended_at: u8?,
+  goes_for_stars: Bool,
+) {
+  set_time_limit(120s)
+  var night = idle_until(day).night
+  var ledger = night.crew.members.map(opening_entry)
+  for i, act in acts {
+    if ended_at is some(last) and i == Int(last) {
+      night.call_footsteps()
+      revive(night, edit ledger)
+    }
+
+    for (rank, move, ticks) in steps_of(act, ledger.size) {
+      if night.clock.left == 0 { return }
+      aimed = if goes_for_stars and move is some(:fling(_)) {
+        toward_a_star(night, rank)
+      } else {
+        none
+      }
+
+      if (aimed else move) is some(made) { play(edit night, edit ledger, rank, made) }
+      for _ in 0..=ticks {
+        expect night.stamina.map(it => it.throws) == ledger.map(it => it.throws)
+        tick(edit night, edit ledger)
+      }
+    }
+  }
+}
