@@ -22,13 +22,13 @@ pub fn plan() -> Plan? {
   if @grip is some(grip) {
     grip.plan(game.week.night)
   } else {
-    (try @cursor).plan(game.week.night.crew)
+    (try @cursor).plan(game.week.night)
   }
 }
 
 pub fn pointed_at() -> Size? {
   if not game.is_playing or @grip is not none or plan() is not none { return none }
-  if @cursor is some(keyed) { keyed.rank(game.week.night.crew) } else { game.suggestion.rank }
+  if @cursor is some(keyed) { keyed.rank(game.week.night) } else { game.suggestion.rank }
 }
 
 pub fn press(event: PointerEvent) {

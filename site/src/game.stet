@@ -39,7 +39,7 @@ live has_time = @week.night.clock.left > 0
 pub live is_playing = @has_time and not @is_paused
 
 pub live suggestion = if @has_time {
-  advice.advise(@week.night.crew)
+  advice.advise(@week.night)
 } else {
   advice.stand_by(@week.night.crew)
 }

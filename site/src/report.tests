@@ -45,7 +45,7 @@ fn best_pull(night: Night, rank: Size) -> Pull {
 fn win_monday(tab: BrowserTab) {
   var twin = week.Week().night
   while not twin.crew.is_home() {
-    next = advice.advise(twin.crew)
+    next = advice.advise(twin)
     expect player.hint(tab) == next.text
     rank = next.rank else panic("nobody is pointed at")
     from = twin.crew.members[rank].position()

@@ -1,18 +1,29 @@
 // What to try next.
 import ../rules/crew { Crew }
 import ../rules/inspection
+import ../rules/night { Night }
+import ./gesture
 
 // `rank` is whom to point at.
 pub data Advice { text: Text, rank: Size? = none }
 
-pub fn advise(crew: Crew) -> Advice {
+pub fn advise(night: Night) -> Advice {
   // Space acts on whoever is pointed at. Once all have landed, those in danger come first.
-  claim if every member in crew.members { not member.is_flying() } {
-    every rank in 0..crew.members.size {
-      if is_in_danger(crew, rank) { result.rank is some(pointed) and is_in_danger(crew, pointed) }
+  claim if every member in night.crew.members { not member.is_flying() } {
+    every rank in 0..night.crew.members.size {
+      if is_in_danger(night.crew, rank) {
+        result.rank is some(pointed) and is_in_danger(night.crew, pointed)
+      }
     }
   }
 
+  // A tap on whoever is pointed at never tries to hook someone who's limp.
+  claim if result.rank is some(pointed) {
+    pointed < night.crew.members.size
+      and (night.stamina[pointed].throws > 0 or gesture.tap(night, pointed) is not :hook(_))
+  }
+
+  crew = night.crew
   if crew.members.find_where(member => member.is_dangling()) is some(rank) {
     return Advice { text: "Pull the {name(crew, rank)} back, aim for a gap, and let go.", rank }
   }
@@ -28,7 +39,7 @@ pub fn advise(crew: Crew) -> Advice {
     }
   }
 
-  if crew.is_home() { Advice { text: "Everyone's on top. Act natural." } } else { next_lift(crew) }
+  if crew.is_home() { Advice { text: "Everyone's on top. Act natural." } } else { next_lift(night) }
 }
 
 spec fn is_in_danger(crew: Crew, rank: Size) -> Bool {
@@ -45,7 +56,8 @@ pub fn stand_by(crew: Crew) -> Advice {
 }
 
 // Everyone is in rank, so the youngest is on the lowest shelf that's in use.
-fn next_lift(crew: Crew) -> Advice {
+fn next_lift(night: Night) -> Advice {
+  crew = night.crew
   youngest = crew.members.size - 1
   if crew.is_stranded(youngest) {
     text = "Stranded! Tap the {name(crew, youngest)}, and the elders will dangle some cheese."
@@ -60,10 +72,29 @@ fn next_lift(crew: Crew) -> Advice {
     }
   }
 
-  Advice {
-    text: "Drag the {name(crew, youngest)} to the pegs under a gap, to make a catapult.",
-    rank: youngest,
+  thrower = readiest(night, next)
+  if night.stamina[thrower].is_limp() {
+    verb = if crew.members[thrower].food is :noodles | :pancakes { "are" } else { "is" }
+    wait = night.seconds_to_recover(thrower).with_noun("second", "seconds")
+    return Advice {
+      text: "The {name(crew, thrower)} {verb} recovering, and can throw again in {wait}.",
+    }
   }
+
+  Advice {
+    text: "Drag the {name(crew, thrower)} to the pegs under a gap, to make a catapult.",
+    rank: thrower,
+  }
+}
+
+// Of those who are younger than a passenger, the youngest that can throw soonest.
+fn readiest(night: Night, passenger: Size) -> Size {
+  var best = night.crew.members.size - 1
+  for rank in reverse passenger + 1..best {
+    if night.ticks_to_recover(rank) < night.ticks_to_recover(best) { best = rank }
+  }
+
+  best
 }
 
 fn name(crew: Crew, rank: Size) -> Text { crew.members[rank].food.label }

@@ -16,23 +16,23 @@ pub type Cursor { chosen: Size? = none, pull: Pull = Pull { x: 0, y: 90 } }
 
 pub fn Cursor.new() -> Cursor { Cursor {} }
 
-pub fn Cursor.rank(self, crew: Crew) -> Size {
-  @chosen else advice.advise(crew).rank else (crew.members.size - 1)
+pub fn Cursor.rank(self, night: Night) -> Size {
+  @chosen else advice.advise(night).rank else (night.crew.members.size - 1)
 }
 
-pub fn Cursor.plan(self, crew: Crew) -> Plan? {
-  rank = @rank(crew)
-  if crew.members[rank].is_dangling() { Plan { rank, move: :fling(@pull) } } else { none }
+pub fn Cursor.plan(self, night: Night) -> Plan? {
+  rank = @rank(night)
+  if night.crew.members[rank].is_dangling() { Plan { rank, move: :fling(@pull) } } else { none }
 }
 
 // Returns the moves to make.
 pub fn Cursor.press(edit self, night: Night, key: Key) -> List<Plan> {
-  (rank, aim) = (@rank(night.crew), @plan(night.crew))
+  (rank, aim) = (@rank(night), @plan(night))
   match key {
-    :left => @step(night.crew, -1, 0)
-    :right => @step(night.crew, 1, 0)
-    :up => @step(night.crew, 0, -1)
-    :down => @step(night.crew, 0, 1)
+    :left => @step(night, -1, 0)
+    :right => @step(night, 1, 0)
+    :up => @step(night, 0, -1)
+    :down => @step(night, 0, 1)
     :get_up => return [Plan { rank, move: gesture.get_up(night, rank) }]
     :get_down => return [Plan { rank, move: :rest }]
     :climb_down => return [Plan { rank, move: :climb_down }]
@@ -46,11 +46,11 @@ pub fn Cursor.press(edit self, night: Night, key: Key) -> List<Plan> {
   []
 }
 
-fn Cursor.step(edit self, crew: Crew, x: Int, y: Int) {
-  if @plan(crew) is not none {
+fn Cursor.step(edit self, night: Night, x: Int, y: Int) {
+  if @plan(night) is not none {
     @pull = Pull.toward(@pull.x + nudge * x, @pull.y + nudge * y)
   } else {
-    @chosen = (@rank(crew) + x).floor_mod(crew.members.size)
+    @chosen = (@rank(night) + x).floor_mod(night.crew.members.size)
   }
 }
 

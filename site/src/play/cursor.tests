@@ -12,7 +12,7 @@ test "whatever keys are pressed, someone who's dangling can be flung" (
     }
 
     for _ in 0..ticks { night.tick() }
-    if cursor.plan(night.crew) is some(plan) {
+    if cursor.plan(night) is some(plan) {
       expect night.crew.aim(night.layout, plan.rank, cursor.pull) is not none
     }
   }

@@ -1,7 +1,8 @@
 // One night's climb, from the door's closing to its opening.
 import ./calendar { Day }
-import ./countdown { Countdown }
+import ./countdown { Countdown, footsteps_time }
 import ./crew { Crew }
+import ./flight { ticks_per_second }
 import ./fridge { Layout, Point }
 import ./leftover { Move, Refusal }
 import ./menu
@@ -85,6 +86,17 @@ pub fn Night.is_over(self) -> Bool {
   claim if result { @clock.footsteps_heard >= 7 * 60 }
 
   @clock.left == 0 and not @crew.members.any(member => member.is_flying())
+}
+
+// How long someone has yet to lie limp, which the footsteps may cut short.
+pub fn Night.ticks_to_recover(self, rank: Size) -> Int {
+  require rank < @crew.members.size
+
+  if @stamina[rank].is_limp() { min(@stamina[rank].limp_ticks, @clock.left - footsteps_time) } else { 0 }
+}
+
+pub fn Night.seconds_to_recover(self, rank: Size) -> Int {
+  @ticks_to_recover(rank).ceil_div(ticks_per_second)
 }
 
 pub fn Night.play(edit self, rank: Size, move: Move) {
