@@ -5,7 +5,7 @@ import ./play/advice
 import ./play/cues { Cue }
 import ./rules/diary { Diary }
 import ./rules/flight { ticks_per_second }
-import ./rules/leftover { Move }
+import ./rules/leftover { Move, Refusal }
 import ./rules/week { Week }
 import ./sound
 
@@ -22,8 +22,8 @@ pub var morning: Morning? = Morning.finished(@week)
 
 pub var is_paused = false
 
-// Why the last move was refused.
-var refusal: Text? = none
+// Whose move was last refused, and why.
+var refusal: (Size, Refusal)? = none
 
 // The part of a tick that the last frame left over.
 var ticks_due = 0.0
@@ -44,22 +44,29 @@ pub live suggestion = if @has_time {
   advice.stand_by(@week.night.crew)
 }
 
-pub live hint = if @has_time { @refusal else @suggestion.text } else { @suggestion.text }
+pub live hint = if @has_time { objection() else @suggestion.text } else { @suggestion.text }
+
+// Nobody is called limp once it has recovered.
+fn objection() -> Text? {
+  (rank, refused) = try @refusal
+  is_limp = @week.night.stamina.get(rank)?.is_limp() == true
+  if refused == :limp and not is_limp { none } else { refused.reason }
+}
 
 pub fn play(rank: Size, move: Move) {
   @refusal = none
   @week.night.play(rank, move) catch refused {
-    explain(refused.reason)
+    explain(rank, refused)
     return announce(:refused)
   }
 
   announce(if move is :fling(pull) { :twang(pull.length()) } else { :rustle })
 }
 
-action explain(reason: Text) {
+action explain(rank: Size, refused: Refusal) {
   restart if running
 
-  @refusal = reason
+  @refusal = (rank, refused)
   await sleep(3s)
   @refusal = none
 }

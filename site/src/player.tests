@@ -49,3 +49,23 @@ pub fn end_night(tab: BrowserTab) {
   tab.click("End the night")
   await_report(tab)
 }
+
+pub fn await_landing(tab: BrowserTab) {
+  expect becomes_true(8s, () => not hint(tab).starts_with("Make way"))
+}
+
+// Hooks whoever sits at `x` on the floor across the middle bay, whose pouch is at 470, 850.
+pub fn hook_in_the_middle(tab: BrowserTab, x: F64) { drag(tab, x, 960, 470.0 - x, -110) }
+
+// Drops the curry back on the floor. Space follows the hint, which is to load it.
+pub fn let_go_a_dud(tab: BrowserTab) {
+  tab.press("space")
+  drag(tab, 470, 850, 0, 30)
+}
+
+pub fn throw_duds(tab: BrowserTab, count: Int) {
+  for _ in 0..count {
+    let_go_a_dud(tab)
+    await_landing(tab)
+  }
+}
