@@ -112,3 +112,16 @@ fn tufts_along(tab: BrowserTab, x: F64, y: F64, radius: F64) -> Int {
   for i in 1..shades.size { tufts += (shades[i] - shades[i - 1] + 1).floor_mod(3) - 1 }
   tufts
 }
+
+// Counts the pale dots along the two rows beside a catapult's face. `outward` is 1 or -1.
+pub fn count_dots(tab: BrowserTab, x: F64, y: F64, outward: F64) -> Int {
+  scale = player.scale(tab)
+  [y - 28.0, y + 4.0].sum(row => {
+    is_pale = List.filled_by(36, i => {
+      seen = tab.color_at(canvas, (x + outward * (48.0 + 4.0 * F64(i))) * scale, row * scale)
+      seen.r > 220 and seen.b > 190
+    })
+
+    is_pale.chunks_by(it => it).count(run => run[0] and run.size >= 4)
+  })
+}

@@ -1,6 +1,6 @@
 // "Age is always readable at a glance, from tape labels and fringes of paper mold."
 import test_tabs { BrowserTab, wait }
-import ./eye { count_tufts, read_tape }
+import ./eye { count_dots, count_tufts, read_tape }
 import ./player { start }
 
 with test_tabs
@@ -71,4 +71,32 @@ test "a leftover that's held in front of another hides neither of their tapes" {
   player.hold(tab, 630, 961, -320, 0)
   wait(1s)
   expect [961.0, 925.0].map(y => read_tape(tab, 310, y)) == ["9", "1"]
+}
+
+test "on a small phone, a catapult has a dot for each throw, and none once it's limp" {
+  set_time_limit(120s)
+  tab = start()
+  tab.resize(320, 640)
+  player.hook_in_the_middle(tab, 630)
+  var dots = List<Int>()
+  for _ in 0..6 {
+    wait(300ms)
+    dots.push(count_dots(tab, 590, 850, 1))
+    player.throw_duds(tab, 1)
+  }
+
+  expect dots == [6, 5, 4, 3, 2, 1] and count_dots(tab, 590, 850, 1) == 0
+}
+
+test "by either wall, the dots are the catapult's own, and leave its tape to be read" {
+  set_time_limit(120s)
+  tab = start()
+  look_closely(tab)
+  for (pouch, face, outward) in [(150.0, 270.0, 1.0), (790.0, 670.0, -1.0)] {
+    for (seat, age, throws) in [(470.0, "4", 2), (630.0, "1", 6)] {
+      player.drag(tab, seat, 960, pouch - seat, -110)
+      wait(700ms)
+      expect (count_dots(tab, face, 850, outward), read_tape(tab, face, 850)) == (throws, age)
+    }
+  }
 }

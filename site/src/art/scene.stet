@@ -16,6 +16,7 @@ import ./rigging
 import ./scraps
 import ./signs
 import ./stage { Stage }
+import ./tally
 
 pub fn by_night(pen: Pen, week: Week, stage: Stage, plan: Plan?, pointed_at: Size?) {
   // The tapes go on last, so that every age can be read.
@@ -53,6 +54,7 @@ fn night_scenery(pen: Pen, week: Week, stage: Stage, plan: Plan?, pointed_at: Si
   for star in night.stars_left { honors.sticker(pen, spot(star), stage.time) }
   cheese(pen, night, stage)
   catapults(pen, stage)
+  throws_left(pen, night, stage)
   if plan is some(planned) { preview(pen, night, stage.actors[planned.rank], planned) }
   cast.bodies(pen, stage.actors, stage.time)
   for burst in stage.bursts { scraps.draw(pen, burst, stage.time) }
@@ -89,6 +91,15 @@ fn point_out(pen: Pen, night: Night, stage: Stage, rank: Size) {
   if actor.member.is_dangling() { return signs.pull_me(pen, actor.center, stage.time) }
   over_warning = if night.crew.is_out_of_rank(rank) { 30.0 } else { 0.0 }
   signs.arrow(pen, actor.center.plus(0, -over_warning), stage.time)
+}
+
+fn throws_left(pen: Pen, night: Night, stage: Stage) {
+  for rank, actor in stage.actors {
+    if actor.member.pose is :hooked(bay) {
+      face = spot(actor.member.position())
+      tally.throws(pen, face, pouch_of(actor, bay), night.stamina[rank].throws)
+    }
+  }
 }
 
 fn warnings(pen: Pen, night: Night, stage: Stage) {
