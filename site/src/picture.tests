@@ -100,3 +100,35 @@ test "by either wall, the dots are the catapult's own, and leave its tape to be 
     }
   }
 }
+
+// How many of ten places along the strip over a seated leftover are pale.
+fn tenths_recovered(tab: BrowserTab, x: F64) -> Int {
+  List.filled_by(10, i => player.color(tab, x - 28.0 + 6.2 * F64(i), 917)).count(it => it.b == 0xdf)
+}
+
+test "limp noodles slump under a strip that fills, and their tape can still be read" {
+  set_time_limit(120s)
+  tab = start()
+  look_closely(tab)
+
+  // This is the left side of their head, which is yellow even in shadow.
+  stands_tall = player.color(tab, 610, 941).r > 140
+  player.hook_in_the_middle(tab, 630)
+  player.throw_duds(tab, 5)
+  player.let_go_a_dud(tab)
+  wait(2s)
+  expect stands_tall and player.color(tab, 610, 941).r < 100
+  expect tenths_recovered(tab, 630) == 2 and read_tape(tab, 630, 961) == "1"
+
+  // Dragging them to the pegs shows no ghost of a catapult.
+  peg = player.color(tab, 130, 850)
+  player.hold(tab, 630, 960, -400, -110)
+  wait(500ms)
+  expect player.color(tab, 130, 850) == peg
+  tab.pointer_up()
+
+  wait(5500ms)
+  expect tenths_recovered(tab, 630) == 8
+  wait(2100ms)
+  expect tenths_recovered(tab, 630) == 0 and player.color(tab, 610, 941).r > 140
+}

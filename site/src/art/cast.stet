@@ -15,6 +15,7 @@ pub data Actor {
   size: F64 = 1.0,
   // Above 0 it's short and wide, and below 0 it's tall and thin.
   squash: F64 = 0.0,
+  is_limp: Bool = false,
   is_held: Bool = false,
   // The hand has let go of it over the bin.
   is_dropped: Bool = false,
@@ -86,8 +87,17 @@ fn body(pen: Pen, actor: Actor, time: F64) {
   if actor.is_gone { return }
   placed(pen, actor.center.plus(0, 29.0 * actor.squash), () => {
     pen.scale(1.0 + actor.squash, 1.0 - actor.squash)
-    figure.draw(pen, actor.member.food, actor.member.age, actor.mood, time)
+    if actor.is_limp { wilt(pen) }
+    mood = if actor.is_limp { Mood.spent } else { actor.mood }
+    figure.draw(pen, actor.member.food, actor.member.age, mood, time)
     if actor.member.rosettes > 0 { honors.rosette(pen, actor.member.rosettes) }
     if actor.is_crowned { honors.crown(pen) }
   }, turn: actor.turn, size: actor.size)
+}
+
+// Slumps a figure and tips it sideways, while its foot stays where it was.
+fn wilt(pen: Pen) {
+  pen.translate(0, 29)
+  pen.transform(1.04, 0, -0.3, 0.78, 0, 0)
+  pen.translate(0, -29)
 }

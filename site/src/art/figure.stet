@@ -5,7 +5,7 @@ import ../rules/menu { Age, Food }
 import ./foods
 import ./paper { Pen, at, cream, cut, disc, faded, flat, ink, placed, scribble, wobble, write }
 
-pub type Mood = calm | blinking | straining | thrilled | worried
+pub type Mood = calm | blinking | straining | thrilled | worried | spent
 
 pub fn draw(pen: Pen, food: Food, age: Age, mood: Mood, time: F64) {
   claim mold(age: age) called
@@ -55,6 +55,7 @@ fn eyes(pen: Pen, mood: Mood) {
   match mood {
     :blinking => scribble(pen, ink, 2.2, "M-15-3q5 4 10 0M5-3q5 4 10 0")
     :straining => scribble(pen, ink, 2.4, "M-15-8l8 4l-8 4M15-8l-8 4l8 4")
+    :spent => scribble(pen, ink, 2.8, "M-19 1q9 1 14-8M19 1q-9 1-14-8")
     :calm | :thrilled | :worried => {
       for x in [-10.0, 10.0] {
         disc(pen, "#ffffff", at(x, -4), if mood == :calm { 6.2 } else { 7.5 })
@@ -68,6 +69,10 @@ fn mouth(pen: Pen, mood: Mood) {
   match mood {
     :calm | :blinking => scribble(pen, ink, 2.2, "M-5 7q5 6 10 0")
     :straining | :worried => scribble(pen, ink, 2, "M-8 11l4-3l4 3l4-3l4 3")
+    :spent => {
+      cut(pen, "#e2556b", "M-1 7H10L11 18L5 22L0 18Z")
+      scribble(pen, ink, 2.4, "M-10 11q10-9 21-2")
+    }
     :thrilled => cut(pen, "#6d2222", "M-8 5H8L6 14L0 18L-6 14Z")
   }
 }

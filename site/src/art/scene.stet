@@ -4,6 +4,7 @@ import ../play/gesture { Plan }
 import ../rules/fridge { Bay }
 import ../rules/inspection
 import ../rules/night { Night }
+import ../rules/stamina { limp_time }
 import ../rules/week { Week }
 import ./cast { Actor }
 import ./foods
@@ -59,6 +60,7 @@ fn night_scenery(pen: Pen, week: Week, stage: Stage, plan: Plan?, pointed_at: Si
   cast.bodies(pen, stage.actors, stage.time)
   for burst in stage.bursts { scraps.draw(pen, burst, stage.time) }
   warnings(pen, night, stage)
+  recoveries(pen, night, stage)
   if pointed_at is some(rank) { point_out(pen, night, stage, rank) }
 }
 
@@ -99,6 +101,13 @@ fn throws_left(pen: Pen, night: Night, stage: Stage) {
       face = spot(actor.member.position())
       tally.throws(pen, face, pouch_of(actor, bay), night.stamina[rank].throws)
     }
+  }
+}
+
+fn recoveries(pen: Pen, night: Night, stage: Stage) {
+  for rank, actor in stage.actors {
+    if not actor.is_limp { continue }
+    tally.recovery(pen, actor.center, 1.0 - F64(night.ticks_to_recover(rank)) / F64(limp_time))
   }
 }
 
@@ -169,7 +178,7 @@ fn preview(pen: Pen, night: Night, actor: Actor, plan: Plan) {
     return
   }
 
-  if plan.move is :hook(bay) {
+  if plan.move is :hook(bay) and not actor.is_limp {
     pouch = pouch_of(actor, bay)
     faded(pen, 0.45, () => rigging.catapult(pen, actor.member, pouch, pouch))
   }

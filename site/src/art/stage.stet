@@ -47,6 +47,7 @@ pub fn direct(night: Night, plan: Plan?, time: F64) -> List<Actor> {
   var actors = List<Actor>()
   for rank, member in night.crew.members {
     var actor = cast.at_rest(member, time)
+    actor.is_limp = night.stamina[rank].is_limp()
     if night.crew.is_home() {
       actor.mood = :thrilled
       actor.center.y -= 14.0 * (time * 6.0 + F64(rank)).sin().abs()
