@@ -116,7 +116,9 @@ h1 span { display: inline-block; padding: 0.05em 0.3em; box-shadow: var(--lift) 
 .roll li { display: flex; align-items: center; gap: 10px; margin: 0; padding: 3px 0; border-top: 1px solid #cfe0e6 }
 .roll b { text-transform: capitalize }
 .roll em { margin-left: auto; text-align: right }
-.throws { font-size: 13px; color: var(--teal) }
+.order li { display: grid; grid-template-columns: auto 1fr auto; row-gap: 0; line-height: 1.1 }
+.order .tape { grid-row: span 2; line-height: 1.5 }
+.throws { grid-area: 2 / 2 / auto / -1; font-size: 13px; color: var(--teal) }
 .at-risk { font-weight: 700; color: var(--red) }
 
 .tape {

@@ -140,3 +140,12 @@ test "a week from before throws still opens, and a reload gives back what was sp
   tab.reload()
   expect throws(tab) == "2 throws | 5 throws | 4 throws"
 }
+
+test "on a small phone, the order keeps still as someone goes limp" {
+  tab = start()
+  tab.resize(320, 640)
+  before = tab.bounding_box(css(".order")).height
+  hook_in_the_middle(tab, 470)
+  throw_duds(tab, 2)
+  expect throws(tab).contains("recovers") and tab.bounding_box(css(".order")).height == before
+}
