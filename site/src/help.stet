@@ -20,6 +20,23 @@ pub view HelpCard() {
       <dd>"When the youngest is stranded, tap it for cheese, and pull that back too."</dd>
       <dt>"Retreat"</dt>
       <dd>"Tap anything that's dangling or out of rank, and it climbs down."</dd>
+      <dt>"Throws"</dt>
+      <dd>
+        "Each fling costs its catapult one throw, and the dots beside it show how many are left. "
+        "Fresh food starts a night with 4 to 6, and one fewer for each further day, but never "
+        "under 2. The cheese never tires, and tiredness changes no flight."
+      </dd>
+      <dt>"Limp"</dt>
+      <dd>
+        "After its last throw, a catapult goes limp. It can be flung, but not hooked. "
+        "Ten seconds later it has 2 throws again. Only the limp recover by waiting."
+      </dd>
+      <dt>"Stars"</dt>
+      <dd>
+        "A star gives one throw back to the catapult that threw the catcher, even if it's limp."
+      </dd>
+      <dt>"Fright"</dt>
+      <dd>"When the footsteps begin, the limp have 1 throw at once, and every fling is free."</dd>
     </dl>
     <p>
       "Each survivor scores 10 × its age for every shelf that it has climbed. The top shelf wins a "

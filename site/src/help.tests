@@ -33,3 +33,9 @@ test "starting again clears the week, but keeps the best score" {
   tab.reload()
   expect tab.texts(css(".best")) == ["Best week: 90"]
 }
+
+test "the help explains throws, going limp, stars and fright" {
+  tab = start()
+  tab.press("p")
+  expect tab.texts(css(".steps dt"))[4..] == ["Throws", "Limp", "Stars", "Fright"]
+}
