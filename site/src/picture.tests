@@ -132,3 +132,29 @@ test "limp noodles slump under a strip that fills, and their tape can still be r
   wait(2100ms)
   expect tenths_recovered(tab, 630) == 0 and player.color(tab, 610, 941).r > 140
 }
+
+// Whether the coral of an arrow shows anywhere in a box.
+fn has_arrow(tab: BrowserTab, left: Int, top: Int, right: Int, bottom: Int) -> Bool {
+  for x in left..=right by 8 {
+    for y in top..=bottom by 8 {
+      seen = player.color(tab, F64(x), F64(y))
+      if (seen.r, seen.g, seen.b) == (0xef, 0x7f, 0x62) { return true }
+    }
+  }
+
+  false
+}
+
+test "the arrow that means pull is on the passenger's tab, and never on the dumpling below" {
+  set_time_limit(120s)
+  tab = start()
+  player.hook_in_the_middle(tab, 630)
+  player.tap(tab, 310, 960)
+  for _ in 0..4 {
+    wait(400ms)
+    expect has_arrow(tab, 365, 830, 397, 890) and not has_arrow(tab, 430, 905, 520, 990)
+  }
+
+  // The tab's neck runs from there to the curry's mold, with no dark wall between.
+  expect [395.0, 410.0, 420.0].all(x => player.color(tab, x, 845).r > 140)
+}

@@ -57,6 +57,7 @@ fn night_scenery(pen: Pen, week: Week, stage: Stage, plan: Plan?, pointed_at: Si
   catapults(pen, stage)
   throws_left(pen, night, stage)
   if plan is some(planned) { preview(pen, night, stage.actors[planned.rank], planned) }
+  if pointed_at is some(rank) { pull_tab(pen, stage.actors[rank], stage.time) }
   cast.bodies(pen, stage.actors, stage.time)
   for burst in stage.bursts { scraps.draw(pen, burst, stage.time) }
   warnings(pen, night, stage)
@@ -88,9 +89,14 @@ fn morning_scenery(pen: Pen, week: Week, stage: Stage, morning: Morning) {
   hand.arm(pen, grip, is_pinching)
 }
 
+fn pull_tab(pen: Pen, actor: Actor, time: F64) {
+  tab = gesture.pull_tab(actor.member) else return
+  signs.pull_me(pen, actor.center, if tab.x > actor.member.position().x { 1.0 } else { -1.0 }, time)
+}
+
 fn point_out(pen: Pen, night: Night, stage: Stage, rank: Size) {
   actor = stage.actors[rank]
-  if actor.member.is_dangling() { return signs.pull_me(pen, actor.center, stage.time) }
+  if actor.member.is_dangling() { return }
   over_warning = if night.crew.is_out_of_rank(rank) { 30.0 } else { 0.0 }
   signs.arrow(pen, actor.center.plus(0, -over_warning), stage.time)
 }

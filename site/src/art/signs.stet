@@ -1,6 +1,7 @@
 // Things that catch the player's eye: warnings, a pointing arrow, and the footsteps.
 import browser
 import ../play/cues { ticks_per_footstep }
+import ../play/gesture
 import ../rules/countdown { Countdown, footsteps_time }
 import ./paper { Pen, Spot, at, card, cream, cut, faded, gold, ink, placed, red, write }
 import ../rules/flight
@@ -9,15 +10,18 @@ pub fn arrow(pen: Pen, target: Spot, time: F64) {
   placed(pen, target.plus(0, -66.0 - 9.0 * (time * 4.0).sin().abs()), () => arrowhead(pen))
 }
 
-// Shows a dangling leftover being pulled down and aside, over and over.
-pub fn pull_me(pen: Pen, target: Spot, time: F64) {
+// A pull tab that's tucked behind a dangling leftover, on the side that `outward` gives as 1 or -1.
+// Its arrow stays on the tab, and the tab stays between the racks and the heads of those seated.
+pub fn pull_me(pen: Pen, target: Spot, outward: F64, time: F64) {
   part = (time * 0.8).floor_mod(1.0)
-  tip = target.plus(14, 76).toward(target.plus(34, 130), paper.ease(part))
-  faded(
-    pen,
-    4.0 * (1.0 - part),
-    () => placed(pen, tip, () => arrowhead(pen), turn: -0.35, size: 0.8),
-  )
+  placed(pen, target, () => {
+    pen.scale(outward, 1)
+    cut(pen, cream, "M20-10L58-24L62-44L116-43L119-38L118 38L113 42L62 41L58 20L20 8Z")
+  })
+
+  middle = target.plus(F64(gesture.tab_reach) * outward, 0)
+  write(pen, ink, "pull", middle.plus(0, -28), 24, 50)
+  placed(pen, middle.plus(0, 14.0 + 16.0 * paper.ease(part)), () => arrowhead(pen), size: 0.7)
 }
 
 fn arrowhead(pen: Pen) {

@@ -8,6 +8,7 @@ import ../rules/night { Night }
 const grab_radius = 64
 const tap_slack = 16
 const loading_reach = 100
+pub const tab_reach = 89
 
 // Letting go of a shorter pull than this does nothing, so that an aim can be called off.
 pub const shortest_pull = 20
@@ -29,8 +30,16 @@ pub fn grab(crew: Crew, point: Point) -> Grip? {
 
 fn distance_to(member: Leftover, point: Point) -> Int {
   to_body = member.position().distance(point)
+  if pull_tab(member) is some(tab) { return min(to_body, tab.distance(point)) }
   :hooked(bay) = member.pose else return to_body
   min(to_body, fridge.pouch(member.seat.shelf, bay).distance(point))
+}
+
+// Someone who's dangling can also be held by a tab, on the side away from the catapult's face.
+pub fn pull_tab(member: Leftover) -> Point? {
+  :loaded(bay) | :on_cheese(bay) = member.pose else return none
+  (pouch, face) = (member.position(), fridge.inner_peg(member.seat.shelf, bay))
+  Point { ..pouch, x: pouch.x + (if face.x > pouch.x { -tab_reach } else { tab_reach }) }
 }
 
 pub fn Grip.drag(edit self, point: Point) {

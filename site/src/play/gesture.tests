@@ -30,3 +30,14 @@ test "drags hook, load and fling, and a pull that comes back does nothing" {
   expect dragged(night, noodles, 550, 850) == :hook(6)
   expect tap(night, curry) == :rest
 }
+
+test "a passenger can be pulled by its tab, which takes no grip from those seated" {
+  var night = Night(:monday, trio(0, 0, 0))
+  (bay, tab_x) = each((3, 221), (6, 639))
+  night.play(noodles, :hook(bay))
+  night.play(curry, :load)
+  var grip = grab(night.crew, Point { x: tab_x, y: 880 }) else panic("nothing is there")
+  grip.drag(Point { x: tab_x + 30, y: 970 })
+  expect grip.rank == curry and grip.move(night) == :fling(Pull { x: 30, y: 90 })
+  expect grab(night.crew, Point { x: 230, y: 915 })?.rank == dumpling
+}
