@@ -79,3 +79,12 @@ fn jar_shakes(tab: BrowserTab) -> Bool {
   before = color(tab, 70, 905)
   becomes_true(1s, () => color(tab, 70, 905) != before)
 }
+
+test "nothing but a jar stands on a rack" with test_tabs {
+  set_time_limit(120s)
+  tab = start()
+
+  // Just over the second shelf, the wall is no lighter behind a rack than behind the gap.
+  greens = List.filled_by(44, i => Int(color(tab, 40.0 + 20.0 * F64(i), 757).g)).sorted()
+  expect greens[41] - greens[2] < 6
+}

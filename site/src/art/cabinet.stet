@@ -32,6 +32,22 @@ fn back_wall(pen: Pen, shelf: Shelf) {
   card(pen, far, at(20, base - 208.0), 900, 220)
   if shelf == fridge.top_shelf { sunburst(pen, middle, base) } else { frost(pen, middle, base, 96) }
   frost(pen, near, base, 40)
+  if shelf < fridge.top_shelf { wallpaper(pen, base) }
+}
+
+// Groceries are printed on the wall, small, faint and adrift, so that none looks as if it could be hit.
+fn wallpaper(pen: Pen, base: F64) {
+  for i in 0..fridge.columns {
+    center = at(F64(fridge.column_x(i)), base - (if i % 2 == 0 { 165.0 } else { 85.0 }))
+    placed(pen, center, () => paper.scribble(pen, "rgb(120 190 190 / 0.2)", 2, grocery(i % 3)), turn: if i % 4 < 2 { 0.5 } else { -0.5 })
+  }
+}
+
+// A bottle, a tub and an egg.
+table grocery(kind: Int) -> Str {
+  0    => "M-8 20V-3L-3-12V-21H3V-12L8-3V20ZM-8 3H8M-8 13H8"
+  1    => "M-15-10H15V-5H-15ZM-13-5L-10 12H10L13-5"
+  else => "M0-14Q10-12 11 3Q10 14 0 14Q-10 14-11 3Q-10-12 0-14Z"
 }
 
 fn frost(pen: Pen, color: Str, base: F64, height: F64) {
