@@ -19,11 +19,7 @@ tested claim game.week.night.clock.left > 0
 
 pub fn plan() -> Plan? {
   if not game.is_playing { return none }
-  if @grip is some(grip) {
-    grip.plan(game.week.night)
-  } else {
-    (try @cursor).plan(game.week.night)
-  }
+  if @grip is some(grip) { grip.plan(game.week.night) } else { (try @cursor).plan(game.week.night) }
 }
 
 pub fn pointed_at() -> Size? {

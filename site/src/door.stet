@@ -112,7 +112,10 @@ view PeckingOrder() {
 
 fn throws_left(rank: Size) -> Text {
   night = game.week.night
-  if not night.stamina[rank].is_limp() { return night.stamina[rank].throws.with_noun("throw", "throws") }
+  if not night.stamina[rank].is_limp() {
+    return night.stamina[rank].throws.with_noun("throw", "throws")
+  }
+
   "recovers in {night.seconds_to_recover(rank).with_noun("second", "seconds")}"
 }
 

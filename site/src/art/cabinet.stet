@@ -35,11 +35,17 @@ fn back_wall(pen: Pen, shelf: Shelf) {
   if shelf < fridge.top_shelf { wallpaper(pen, base) }
 }
 
-// Groceries are printed on the wall, small, faint and adrift, so that none looks as if it could be hit.
+// Groceries are printed on the wall, small, faint and adrift, so that none looks as if it could be
+// hit.
 fn wallpaper(pen: Pen, base: F64) {
   for i in 0..fridge.columns {
     center = at(F64(fridge.column_x(i)), base - (if i % 2 == 0 { 165.0 } else { 85.0 }))
-    placed(pen, center, () => paper.scribble(pen, "rgb(120 190 190 / 0.2)", 2, grocery(i % 3)), turn: if i % 4 < 2 { 0.5 } else { -0.5 })
+    placed(
+      pen,
+      center,
+      () => paper.scribble(pen, "rgb(120 190 190 / 0.2)", 2, grocery(i % 3)),
+      turn: if i % 4 < 2 { 0.5 } else { -0.5 },
+    )
   }
 }
 

@@ -25,6 +25,11 @@ pub fn throws(pen: Pen, face: Spot, pouch: Spot, count: Size) {
 pub fn recovery(pen: Pen, face: Spot, part: F64) {
   placed(pen, face.plus(-35, -54), () => {
     card(pen, backing, at(0, 0), 70, 20)
-    paper.polygon(pen, cream, [at(4, 4), at(4.0 + 62.0 * part, 4), at(4.0 + 62.0 * part, 16), at(4, 16)])
+    paper.polygon(pen, cream, [
+      at(4, 4),
+      at(4.0 + 62.0 * part, 4),
+      at(4.0 + 62.0 * part, 16),
+      at(4, 16),
+    ])
   })
 }

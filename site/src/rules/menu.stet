@@ -42,7 +42,11 @@ table fresh_throws(food: Food) -> Int {
 }
 
 // How many throws it has at the start of a night.
-pub fn throws(food: Food, age: Age) -> Int { max(fresh_throws(food) - (age - 1), 2) }
+pub fn throws(food: Food, age: Age) -> Int {
+  claim 2 <= result <= 6
+
+  max(fresh_throws(food) - (age - 1), 2)
+}
 
 // How a food behaves when it's the passenger.
 pub data Body {

@@ -92,7 +92,11 @@ pub fn Night.is_over(self) -> Bool {
 pub fn Night.ticks_to_recover(self, rank: Size) -> Int {
   require rank < @crew.members.size
 
-  if @stamina[rank].is_limp() { min(@stamina[rank].limp_ticks, @clock.left - footsteps_time) } else { 0 }
+  if @stamina[rank].is_limp() {
+    min(@stamina[rank].limp_ticks, @clock.left - footsteps_time)
+  } else {
+    0
+  }
 }
 
 pub fn Night.seconds_to_recover(self, rank: Size) -> Int {
@@ -127,6 +131,30 @@ pub fn Night.play(edit self, rank: Size, move: Move) {
   claim every i, was in old @crew.members { crew.is_undisturbed(was, @crew.members[i], i == rank) }
   claim @has_begun == (old @has_begun or (succeeds and move is :fling(_)))
 
+  // Before the footsteps, a fling costs its catapult a throw that it had. Nothing else costs any.
+  claim every i, was in old @stamina {
+    if succeeds and move is :fling(_) and @clock.left > 7 * 60 and would_throw(old @crew, i, rank) {
+      was.throws >= 1
+        and @stamina[i].throws == was.throws - 1
+        and @stamina[i].full == was.full
+        and (was.throws > 1
+          or (@stamina[i].limp_ticks == 10 * 60 and @crew.members[i].pose is :resting))
+    } else {
+      @stamina[i] == was
+    }
+  }
+
+  // It's remembered who threw whom, for the stars.
+  claim every i in 0..@crew.members.size {
+    if succeeds and move is :fling(_) and i == rank {
+      every thrower in 0..@crew.members.size {
+        (@thrown_by[i] == thrower) == would_throw(old @crew, thrower, rank)
+      }
+    } else {
+      @thrown_by[i] == (old @thrown_by)[i]
+    }
+  }
+
   if @clock.left == 0 { fail Refusal.door_open }
   if move is :hook(_) and @stamina[rank].is_limp() { fail Refusal.limp }
   @crew.play(@layout, rank, move)
@@ -139,6 +167,12 @@ pub fn Night.play(edit self, rank: Size, move: Move) {
   if @clock.has_footsteps() { return }
   @stamina[thrower].spend()
   if @stamina[thrower].is_limp() { @crew.play(@layout, thrower, :rest) }
+}
+
+spec fn would_throw(crew: Crew, thrower: Int, passenger: Int) -> Bool {
+  0 <= passenger < thrower < crew.members.size
+    and crew.members[thrower].pose is :hooked(_)
+    and crew.members[thrower].seat.shelf == crew.members[passenger].seat.shelf
 }
 
 pub fn Night.tick(edit self) {
@@ -171,26 +205,85 @@ pub fn Night.tick(edit self) {
         else timer_if_home(@crew, max(old @clock.left - 1, 0)))
   }
 
+  // Throws come back by a full rest, by fright and by stars, and in no other way.
+  claim @thrown_by == old @thrown_by
+  claim every rank, was in old @stamina {
+    stars = (old @stars_left).count(star => is_earned_by(@crew, @thrown_by, star, rank))
+    not @has_begun
+      or (@stamina[rank].full == was.full
+        and @stamina[rank].throws == min(after_a_tick(was, @clock.left) + stars, was.full))
+  }
+
+  // Every tick brings the limp nearer to recovering, so no spell outlasts its ten seconds.
+  claim every rank, was in old @stamina {
+    @stamina[rank].throws > 0
+      or (was.throws == 0 and @stamina[rank].limp_ticks == was.limp_ticks - 1)
+  }
+
   if not @has_begun { return }
   @note_spare_seconds()
   @crew.tick(@layout)
   @clock.tick()
-  for edit energy in @stamina {
-    energy.tick()
-    if @clock.has_footsteps() { energy.take_fright() }
-  }
-
+  recover(edit @stamina, @clock)
   @catch_stars()
   if @crew.is_home() { @call_footsteps() }
 }
 
+spec fn after_a_tick(was: Stamina, ticks_left: Int) -> Int {
+  if was.throws > 0 { return was.throws }
+  if was.limp_ticks == 1 { 2 } else if ticks_left <= 7 * 60 { 1 } else { 0 }
+}
+
+spec fn is_earned_by(crew: Crew, thrown_by: [Size?], star: Point, thrower: Int) -> Bool {
+  catcher_of(crew, star) is some(catcher)
+    and catcher < thrown_by.size
+    and thrown_by[catcher] == thrower
+}
+
+fn recover(edit everyone: [Stamina], clock: Countdown) {
+  claim every rank, was in old everyone {
+    everyone[rank].full == was.full
+      and everyone[rank].throws == after_a_tick(was, clock.left)
+      and (everyone[rank].throws > 0 or everyone[rank].limp_ticks == was.limp_ticks - 1)
+  }
+
+  for edit energy in everyone {
+    energy.tick()
+    if clock.has_footsteps() { energy.take_fright() }
+  }
+}
+
 fn Night.catch_stars(edit self) {
-  for star in @stars_left {
+  claim identical(self, Night { ..old self, stamina: @stamina, stars_left: @stars_left })
+  claim every rank, was in old @stamina {
+    has_won_back(
+      was,
+      @stamina[rank],
+      (old @stars_left).count(star => is_earned_by(@crew, @thrown_by, star, rank)),
+    )
+  }
+
+  for done, star in @stars_left {
+    invariant @stamina.size == old @stamina.size
+    invariant every rank, was in old @stamina {
+      has_won_back(
+        was,
+        @stamina[rank],
+        @stars_left[..done].count(it => is_earned_by(@crew, @thrown_by, it, rank)),
+      )
+    }
+
     catcher = catcher_of(@crew, star) else continue
     if @thrown_by[catcher] is some(thrower) { @stamina[thrower].win_back() }
   }
 
   @stars_left.retain(star => catcher_of(@crew, star) is none)
+}
+
+spec fn has_won_back(was: Stamina, now: Stamina, stars: Int) -> Bool {
+  now.full == was.full
+    and now.throws == min(was.throws + stars, was.full)
+    and (now.throws > 0 or now == was)
 }
 
 // If two reach a star on the same tick, it's the elder's.
@@ -208,6 +301,9 @@ pub fn Night.call_footsteps(edit self) {
 
   // The seconds that are skipped count for nothing, unless everyone was home already.
   claim @spare_seconds == (old @spare_seconds else timer_if_home(@crew, old @clock.left))
+
+  // The limp get one throw, and the others keep what they have.
+  claim every rank, was in old @stamina { @stamina[rank].throws == max(was.throws, 1) }
 
   @has_begun = true
   @note_spare_seconds()

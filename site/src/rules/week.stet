@@ -65,6 +65,7 @@ pub fn Week.begin_next_night(edit self) {
 // The hand moves the racks, so the survivors are shoved down to the floor beside the newcomer.
 fn restock(day: Day, elders: [Leftover]) -> Crew {
   claim result.members.size == elders.size + 1 and result.members[elders.size].age == 1
+  claim every member in result.members { member.seat.shelf == 0 and member.pose is :resting }
   claim every rank in 0..elders.size {
     result.members[rank].food == elders[rank].food
       and result.members[rank].age == elders[rank].age + 1
