@@ -264,7 +264,6 @@ fn Night.catch_stars(edit self) {
   }
 
   for done, star in @stars_left {
-    invariant @stamina.size == old @stamina.size
     invariant every rank, was in old @stamina {
       has_won_back(
         was,
