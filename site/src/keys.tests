@@ -1,6 +1,6 @@
 import ./play/cursor { Cursor }
 import ./play/gesture { Grip }
-import ./rules/fixtures { trio }
+import ./rules/fixtures { after_duds, trio }
 import ./rules/fridge { Point }
 import ./rules/leftover { Pose }
 import ./rules/night { Night }
@@ -36,9 +36,8 @@ fn reachable_by_keys(start: Night) -> Map<List<(Int, Pose)>, Night> {
 }
 
 // While someone is dangling, the arrows aim, so the keys have to deal with that one first.
-test "whatever a drag can do while nobody is dangling, the keys can do too" {
-  set_time_limit(120s)
-  reached = reachable_by_keys(Night(:monday, trio(each(0, 1, 3), each(0, 1, 3), each(0, 1, 3))))
+fn expect_keys_to_match_drags(start: Night) {
+  reached = reachable_by_keys(start)
   for _, night in reached {
     if night.crew.members.any(it => it.is_dangling()) { continue }
     for rank, member in night.crew.members {
@@ -52,4 +51,14 @@ test "whatever a drag can do while nobody is dangling, the keys can do too" {
       }
     }
   }
+}
+
+test "whatever a drag can do while nobody is dangling, the keys can do too" {
+  set_time_limit(120s)
+  expect_keys_to_match_drags(Night(:monday, trio(each(0, 1, 3), each(0, 1, 3), each(0, 1, 3))))
+}
+
+test "so they can while the noodles are limp" {
+  set_time_limit(120s)
+  expect_keys_to_match_drags(after_duds(6))
 }
