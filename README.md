@@ -13,7 +13,8 @@ are experimental, and it has only been tried in Chromium.
 ## How to play
 
 1. **Hook.** Drag a young leftover to the pegs under a gap, and it stretches into a catapult.
-2. **Fling.** Tap an elder on that shelf to load it. Pull it back, and let go.
+2. **Fling.** Tap an elder on that shelf to load it. Pull it back, by its body or its tab, and let
+   go.
 3. **Rescue.** When the youngest is stranded, tap it to grab its elders' string of cheese, and pull
    that back too.
 4. **Retreat.** Tap anything that's dangling or out of rank, and it climbs down. You can also drag
@@ -78,6 +79,12 @@ passenger, or else say who'll recover first, and when.
 - When the clock runs out, the door waits for anyone in the air, but there are no more moves. Until
   they land, the timer says "Footsteps!" at 0 s, and a reload still gives the start of the night.
 - Survivors on the floor shuffle aside while the bin is up, so that only the binned look binned.
+- The hints name the youngest that can throw. If the footsteps will revive someone before its ten
+  seconds are up, the hint, the order and the strip count down to the footsteps instead.
+- Whoever's ten seconds end just as the footsteps begin gets the 2 throws.
+- If two leftovers reach a star on the same tick, it's the elder's catapult that gets the throw.
+- Once the door is open, no throws are shown, since none carry over.
+- Only the jars and the racks can be hit. The other groceries are a print on the wall.
 - The week ends after Sunday, or sooner if nobody is left on the shelves.
 
 ## The rules that it keeps
@@ -93,20 +100,27 @@ These are **proved**, of the code in site/src/rules:
 - A passenger always has a catapult, which is younger than it, and hooked across its own shelf. Only
   the youngest can be on the cheese, and only while everyone else is above it.
 - The same pull on the same food at the same age gives the same flight, given the same racks, the
-  same spot and a catapult of the same food and age (or the cheese). What's flown is what was aimed:
-  no move disturbs it, and it lands on the shelf where its path ends.
+  same spot and a catapult of the same food and age (or the cheese), however tired that is. What's
+  flown is what was aimed: no move disturbs it, and it lands on the shelf where its path ends.
+- Before the footsteps, a fling costs its catapult one throw, which it had to spend, and no other
+  move costs any. The last one drops it to its seat. The limp can't be hooked, and a refused move
+  changes nothing.
+- Nobody stays limp for over 600 ticks of the clock, or once the footsteps have begun. Throws come
+  back only by that rest (2), by fright (1), or by a star (1, to the catcher's catapult), and never
+  to more than the night began with. How many it begins with, and who catches a star, are only
+  tested.
 - A move does what it says, and takes nobody else's seat. Only a flight takes a leftover up a shelf.
 - Once a night has begun, each tick runs its clock down. Only "End the night", or having everyone on
   top, skips any. It's over just when the clock has run out and nothing is in the air.
-- A night can't end before its clock has counted 420 ticks of footsteps. Up to the last tick, you can
-  hook, load, grab the cheese, retreat, and fling anything that's dangling. That those ticks last
-  seven seconds is only tested.
+- A night can't end before its clock has counted 420 ticks of footsteps. Up to the last of them, you
+  can hook anyone, load, grab the cheese, retreat, and fling anything that's dangling. That those
+  ticks last seven seconds is only tested.
 - A night's seconds to spare are read from the timer once, at the first tick or "End the night" that
   finds everyone on top, with nobody dangling or in the air. What the report pays is only tested.
 - A week has at most one report on each night, so none is scored twice.
 - A kept week that's accepted comes back either with its night judged and over, or with a night that
-  hasn't begun: everyone on the floor, three stars and a full clock. That every real week is
-  accepted, and when the page saves one, are only tested.
+  hasn't begun: everyone on the floor with its starting throws, three stars and a full clock. That
+  every real week is accepted, and when the page saves one, are only tested.
 - Up to 16 days old, each day gives a food less spring, less slip, more cling and no more bounce.
   The fling that you get goes by today's ages of both the catapult and the passenger, and an older
   catapult starts it off more slowly, for a pull of three units or more across or down. The rest of
@@ -115,12 +129,15 @@ These are **proved**, of the code in site/src/rules:
   more than a tape's size.
 
 It's also **proved** that when nothing is in the air, the advice points at someone whom the hand
-would bin, if there is anyone. Its words, and what Space then does, are only tested.
+would bin, if there is anyone, and that a tap on whoever it points at never tries to hook someone
+who's limp. Its words, whom it picks to throw, its countdown, and what Space then does, are only
+tested.
 
 These are **proved** of the calls that site/src/art makes. What reaches the screen is only tested.
 
 - A tape is lettered with its own leftover's age and no other number, and a figure's mold has a tuft
-  for each day after the first.
+  for each day after the first. A card of throws has as many dots as it's asked for. That it's asked
+  for the catapult's own number is only tested.
 - By night and by morning, everyone on the stage gets a tape after the scene's other paper and ink,
   except those that have been dropped in the bin or put in the freezer. That doesn't cover code that
   uses the pen without paper.stet. Who's on the stage, where, at what age, and who counts as dropped
@@ -144,15 +161,20 @@ These are **only tested**:
 - Flights stay inside the fridge. Older catapults throw lower, and older passengers stick for longer
   and stop sooner.
 - Every shelf has room for everyone, and weeks of random play seat everyone on a rack. Every star
-  can be reached. A player who never misses, and takes two seconds to load and aim, sweeps all seven
-  nights in time.
+  can be reached.
+- A player who follows the hints, never misses, and takes one second to hook and two to load and
+  aim, sweeps all seven nights, even at one shelf a fling and with no stars. Every catapult that a
+  hint could name can lift its passenger a shelf.
+- In nights of random play, the throws match a plain ledger at every tick. A week that the version
+  before throws kept still opens.
 - The score, the hints, the pointer, touch, the keys, pausing and saving, and that the page calls on
   each rule when it should. The keys can hook, load and climb down wherever a drag can.
 - The fridge is at least 300 pixels wide, or nearly as tall as the window.
 - What's drawn. From the canvas's pixels, tests read the number on a tape and count the tufts, on
   Monday, on Sunday and beside the bin. In both Liberation Sans and DejaVu Sans, they check that each
-  age from 1 to 16 is tall, clear of its word and inside its tape. Others look at the racks, pegs,
-  aim, cheese, stars, rosettes, freezer and footsteps. The other lettering, including the ages in the
+  age from 1 to 16 is tall, clear of its word and inside its tape. They count a catapult's dots in
+  a window 320 pixels wide. Others look at the racks, pegs, aim, pull tab, wilting, recovery strip,
+  cheese, stars, rosettes, freezer and footsteps. The other lettering, including the ages in the
   freezer, and the rest of the art were only checked by eye.
 - No survivor's body or tape overlaps the bin, though a slack catapult's pleats can sag to its rim.
 
