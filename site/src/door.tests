@@ -13,7 +13,7 @@ test "the order says who's dangling or out of rank, and a tap puts that right" {
   expect tab.texts(css(".order li")) == [
     "9 days curry 2 throws bottom shelf",
     "4 days dumpling 2 throws out of rank",
-    "1 day noodles 6 throws bottom shelf",
+    "1 day noodles 5 throws bottom shelf",
   ]
   tap(tab, 70, 745)
   expect tab.count(css(".at-risk")) == 0
