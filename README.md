@@ -40,8 +40,8 @@ that it skips. They pay only if the night ends in a clean sweep.
 - A fling costs its catapult one throw as it's let go. Hooking, loading and calling off an aim are
   free, the cheese never tires, and tiredness changes no flight.
 - A catapult that spends its last throw drops to its seat, **limp**. It can't be hooked, but it can
-  be loaded, flung, rescued or brought down. Ten seconds later by the night's clock it has 2 throws.
-  Only the limp recover by waiting.
+  be loaded, flung, rescued or brought down. After ten seconds of play it has 2 throws. Only the
+  limp recover by waiting.
 - A **star** gives one throw back to the catapult that threw the catcher, up to the number with which
   it started. That ends a limp spell, without the 2 throws. A star caught off the cheese gives none.
 - When the **footsteps** begin, everyone who's limp has 1 throw, and from then on flings are free.
@@ -49,6 +49,19 @@ that it skips. They pay only if the night ends in a clean sweep.
 A catapult's throws are the paper dots beside it. A limp leftover wilts, under a strip that fills as
 it recovers. "Tonight's order" gives both in words. The hints name someone who can throw the next
 passenger, or else say who'll recover first, and when.
+
+## Jars
+
+- A flight that touches a jar makes a **clatter**, and the timer drops by five seconds at that
+  moment. Any touch counts, on the side or the lid, however gentle, off a catapult or the cheese.
+- A flight clatters once, at its first touch. Two flights make two clatters, even at the same moment.
+  Nothing else makes one, and a clatter changes no flight.
+- **A clatter never shortens the footsteps,** since they always leave time for one last fling. With
+  under 12 seconds left it takes the timer only to 7, and they begin. After that it costs nothing.
+- There's no other fine. The seconds to spare are still what the timer shows.
+
+The jar rocks, with a sound of its own. For a moment, a red scrap over it shows the seconds that the
+timer lost, if it lost any. A screen reader is told of each clatter.
 
 ## What a reload keeps
 
@@ -84,6 +97,10 @@ passenger, or else say who'll recover first, and when.
 - Whoever's ten seconds end just as the footsteps begin gets the 2 throws.
 - If two leftovers reach a star on the same tick, it's the elder's catapult that gets the throw.
 - Once the door is open, no throws are shown, since none carry over.
+- A clatter brings the door nearer, but no time passes, so it takes nothing off a limp spell's ten
+  seconds. If it starts the footsteps, they revive the limp as usual.
+- A flight touches a jar when the jar gets in its way. One that skims past, or stops beside it
+  without pushing, doesn't. If it comes down on two lids at once, the nearer jar rocks.
 - Only the jars and the racks can be hit. The other groceries are a print on the wall.
 - The week ends after Sunday, or sooner if nobody is left on the shelves.
 
