@@ -116,3 +116,31 @@ test "a fresh mochi that's flung from the cheese comes to rest well within the f
   expect flight.path.size < 7 * ticks_per_second
   expect flight.path.size == 89 and flight.shelf() == 2
 }
+
+// A spread of flings from every bay, each with a different pair of foods.
+fn spread_of_launches() -> List<Launch> {
+  List.filled_by(4 * 9 * 60, i => Launch {
+    from: fridge.pouch(i % 4, 1 + i / 4 % 9),
+    pull: Pull.toward(i * 37 % 261 - 130, i * 53 % 181 - 50),
+    spring: menu.spring(Food.all[i % 7], 1 + i % 5),
+    body: menu.body(Food.all[i / 7 % 9], 1 + i % 11),
+  })
+}
+
+// The version before the clatter gave these sums.
+test "every path and every bump is as it was before the jars clattered" {
+  set_time_limit(120s)
+  sums = Day.all.map(day => {
+    var sum = 0
+    for launch in spread_of_launches() {
+      flight = fly(day.layout(), launch)
+      for number in flight.path.map(point => point.x * 1080 + point.y) + flight.bumps {
+        sum = (sum * 31 + number) % 1_000_003
+      }
+    }
+
+    sum
+  })
+
+  expect sums == [223385, 572035, 158194, 393252, 452394, 252091, 620965]
+}
