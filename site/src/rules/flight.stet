@@ -1,7 +1,7 @@
 // A whole flight is worked out at the moment of release, in whole numbers. So it can't depend on
 // the frame rate, the browser or the other leftovers, which are on other layers of the paper.
 import json { Json }
-import ./fridge { Bay, Block, Layout, Point, Shelf }
+import ./fridge { Bay, Block, Layout, Point, Seat, Shelf }
 import ./menu { Age, Body, Food, Percent }
 
 pub const ticks_per_second = 60
@@ -35,8 +35,15 @@ pub fn Pull.length(self) -> Int { (@x * @x + @y * @y).isqrt() }
 
 pub data Launch { from: Point, pull: Pull, spring: Percent, body: Body }
 
-// The path has a point for each tick, and the bumps are the ticks at which it hits something.
-pub type Flight { pub readonly path: List<Point>, pub readonly bumps: List<Int> }
+pub data Touch { tick: Int, jar: Seat }
+
+// The path has a point for each tick, and the bumps are the ticks at which it hits something hard.
+pub type Flight {
+  pub readonly path: List<Point>,
+  pub readonly bumps: List<Int>,
+  // The first time that a jar gets in its way, however gently.
+  pub readonly first_touch: Touch? = none,
+}
   claim 1 <= @path.size <= longest_flight
 
 // A saved report has poses, though none of them is in the air.
@@ -48,15 +55,28 @@ pub fn Flight.shelf(self) -> Shelf { fridge.shelf_at(@end().y) }
 pub fn fly(layout: Layout, launch: Launch) -> Flight {
   obstacles = layout.obstacles()
   var motion = Motion(launch), path: List<Point> = [launch.from], bumps = List<Int>()
+  var first_touch: Touch? = none
   while path.size < longest_flight and not motion.has_landed {
     if motion.tick(obstacles, launch.body) { bumps.push(path.size) }
+    if first_touch is none and motion.first_jar is some(jar) {
+      first_touch = Touch { tick: path.size, jar }
+    }
+
     path.push(Point { x: motion.x / fine, y: motion.y / fine })
   }
 
-  Flight { path, bumps }
+  Flight { path, bumps, first_touch }
 }
 
-type Motion { x: Int, y: Int, dx: Int, dy: Int, stuck_for: Int = 0, has_landed: Bool = false }
+type Motion {
+  x: Int,
+  y: Int,
+  dx: Int,
+  dy: Int,
+  stuck_for: Int = 0,
+  has_landed: Bool = false,
+  first_jar: Seat? = none,
+}
 
 fn Motion.new(launch: Launch) -> Motion {
   force = launch.spring * launch.body.lightness
@@ -92,6 +112,7 @@ fn Motion.step_across(edit self, obstacles: [Block], body: Body) -> Bool {
     return false
   }
 
+  @note_jar(obstacles, @x + @dx, @y)
   is_hard = @dx.abs() > slowest_bounce
   if is_hard { @stuck_for = body.cling }
   @dx = -@dx * body.bounce / 100
@@ -104,6 +125,7 @@ fn Motion.step_vertically(edit self, obstacles: [Block], body: Body) -> Bool {
     return false
   }
 
+  @note_jar(obstacles, @x, @y + @dy)
   (is_hard, is_falling) = (@dy.abs() > slowest_bounce, @dy > 0)
   @dx = @dx * body.slip / 100
   @dy = if is_hard { -@dy * body.bounce / 100 } else { 0 }
@@ -112,14 +134,36 @@ fn Motion.step_vertically(edit self, obstacles: [Block], body: Body) -> Bool {
   is_hard
 }
 
+// A step to `x` and `y` was blocked. It can come down on two lids at once, and notes the nearer.
+fn Motion.note_jar(edit self, obstacles: [Block], x: Int, y: Int) {
+  if @first_jar is not none { return }
+  for block in obstacles {
+    jar = block.jar else continue
+    if not overlap(outline(x, y), block) { continue }
+    if @first_jar is some(other) and distance_across(other, x) <= distance_across(jar, x) {
+      continue
+    }
+
+    @first_jar = jar
+  }
+}
+
+fn distance_across(jar: Seat, x: Int) -> Int { (fridge.column_x(jar.column) * fine - x).abs() }
+
 fn is_clear(obstacles: [Block], x: Int, y: Int) -> Bool {
-  (left, right) = (x / fine - reach, x / fine + reach)
-  (top, bottom) = (y / fine - reach, y / fine + reach)
-  if left < fridge.left_wall or right > fridge.right_wall { return false }
-  if top < fridge.ceiling or bottom > fridge.floor { return false }
-  not obstacles.any(
-    it => top < it.bottom and bottom > it.top and left < it.right and right > it.left
-  )
+  own = outline(x, y)
+  if own.left < fridge.left_wall or own.right > fridge.right_wall { return false }
+  if own.top < fridge.ceiling or own.bottom > fridge.floor { return false }
+  not obstacles.any(block => overlap(own, block))
+}
+
+fn outline(x: Int, y: Int) -> Block {
+  (across, down) = (x / fine, y / fine)
+  Block { left: across - reach, top: down - reach, right: across + reach, bottom: down + reach }
+}
+
+fn overlap(a: Block, b: Block) -> Bool {
+  a.top < b.bottom and a.bottom > b.top and a.left < b.right and a.right > b.left
 }
 
 // A day later, a catapult starts the same passenger off more slowly. Only a pull of a unit or two

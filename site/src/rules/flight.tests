@@ -144,3 +144,83 @@ test "every path and every bump is as it was before the jars clattered" {
 
   expect sums == [223385, 572035, 158194, 393252, 452394, 252091, 620965]
 }
+
+fn without_jars(layout: Layout) -> Layout {
+  [top, third, second, bottom] = [layout.top, layout.third, layout.second, layout.bottom].map(
+    row => row.replace("J", "=")
+  ) else panic("there are four rows")
+  Layout { top, third, second, bottom }
+}
+
+// The first tick after which a leftover is anywhere else, or moving any other way, than it would be
+// in the same fridge with no jars. It's none if the jars make no difference at all.
+fn first_deflection(layout: Layout, launch: Launch) -> Int? {
+  (obstacles, racks) = (layout.obstacles(), without_jars(layout).obstacles())
+  var real = Motion(launch), free = Motion(launch), tick = 0
+  while not real.has_landed {
+    tick += 1
+    _ = real.tick(obstacles, launch.body)
+    _ = free.tick(racks, launch.body)
+    if (real.x, real.y, real.dx, real.dy) != (free.x, free.y, free.dx, free.dy) { return tick }
+  }
+
+  none
+}
+
+fn expect_an_honest_touch(layout: Layout, launch: Launch) {
+  flight = fly(layout, launch)
+  expect flight.first_touch?.tick == first_deflection(layout, launch)
+  Touch { tick, jar } = flight.first_touch else return
+  expect layout.cell(jar.shelf, jar.column) == :jar
+
+  // Their middles are 55 apart across, or 71 up and down, as they touch. It may then rebound a bit.
+  (x, y) = (fridge.column_x(jar.column), fridge.shelf_y(jar.shelf) - 42)
+  expect 0 <= max((flight.path[tick].x - x).abs() - 55, (flight.path[tick].y - y).abs() - 71) <= 20
+}
+
+test "a flight touches a jar just when it first differs from one in a fridge with no jars" {
+  set_time_limit(120s)
+  (layout, launches) = (each(Day.all).layout(), spread_of_launches())
+  for launch in launches { expect_an_honest_touch(layout, launch) }
+  expect 50 < launches.count(launch => fly(layout, launch).first_touch is not none) < 1000
+}
+
+test "so does any other flight" (
+  day: Day,
+  shelf: Shelf,
+  bay: Bay,
+  pull: Pull,
+  food: Food,
+  age: Age,
+) {
+  launch = Launch {
+    from: fridge.pouch(shelf, bay),
+    pull,
+    spring: menu.cheese_spring,
+    body: menu.body(food, age),
+  }
+
+  expect_an_honest_touch(day.layout(), launch)
+}
+
+test "a touch counts even if it's too gentle to be a bump" {
+  nudge = on_monday(5, Pull { x: 75, y: 8 }, age: 9)
+  expect nudge.first_touch == Touch { tick: 32, jar: Seat { shelf: 0, column: 0 } }
+  expect not nudge.bumps.has(32)
+
+  // This one stops in the same place, under a unit from the glass, without being blocked.
+  near_miss = on_monday(5, Pull { x: 77, y: 6 }, age: 9)
+  expect near_miss.end() == nudge.end() and near_miss.first_touch is none
+}
+
+test "a flight that comes down on two lids at once touches the nearer jar" {
+  (x, column) = each((826, 9), (834, 10))
+  launch = Launch {
+    from: Point { x, y: 850 },
+    pull: Pull { x: 0, y: 0 },
+    spring: menu.cheese_spring,
+    body: menu.body(:curry, 10),
+  }
+
+  expect fly(Day.tuesday.layout(), launch).first_touch?.jar == Seat { shelf: 0, column }
+}

@@ -20,9 +20,11 @@ pub type Column = Int where 0 <= it < columns
 pub type Bay = Int where 1 <= it < columns - 1
 
 pub data Point { x: Int, y: Int }
-pub data Block { left: Int, top: Int, right: Int, bottom: Int }
 pub data Seat { shelf: Shelf, column: Column }
 pub type Cell = rack | jar | gap
+
+// If it's a jar and not a rack, `jar` says where it stands.
+pub data Block { left: Int, top: Int, right: Int, bottom: Int, jar: Seat? = none }
 
 pub fn Point.distance(self, to: Point) -> Int { ((to.x - @x).pow(2) + (to.y - @y).pow(2)).isqrt() }
 
@@ -87,7 +89,8 @@ pub fn Layout.obstacles(self) -> List<Block> {
     for column in 0..columns {
       (x, y, cell) = (column_x(column), shelf_y(shelf), @cell(shelf, column))
       if cell == :jar {
-        jars.push(Block { left: x - 26, top: y - 84, right: x + 26, bottom: y })
+        jar = Seat { shelf, column }
+        jars.push(Block { left: x - 26, top: y - 84, right: x + 26, bottom: y, jar })
       }
 
       if cell == :gap or shelf == 0 { continue }
