@@ -80,12 +80,13 @@ test "danger comes before anyone's recovery" {
 }
 
 // Each of the pulls that raise a leftover by just one shelf and catch no star, which is the most
-// tiring way to win. They come in order of how long they take.
+// tiring way to win, and that hit no jar. They come in order of how long they take.
 fn plain_pulls(night: Night, rank: Size) -> List<Pull> {
   pulls = List.filled_by(13 * 7, i => Pull.toward(i % 13 * 10 - 60, 70 + i / 13 * 10))
   timed = pulls.filter_map(pull => {
     course = try night.crew.aim(night.layout, rank, pull)
     if course.shelf() != night.crew.members[rank].seat.shelf + 1 { return none }
+    if course.first_touch is not none { return none }
     if course.path.any(point => night.stars_left.any(star => point.distance(star) <= 48)) {
       return none
     }
@@ -116,12 +117,13 @@ fn follow_the_hints(edit night: Night, slowness: Int) {
   }
 }
 
-test "a player who follows the hints and never misses sweeps all seven nights" {
+test "a player who follows the hints, never misses and hits no jar sweeps all seven nights" {
   set_time_limit(120s)
   slowness = each(0, 50, 100)
   var week = Week()
   for _ in 0..7 {
     follow_the_hints(edit week.night, slowness)
+    expect week.night.clatters.is_empty()
     fixtures.wait_for_morning(edit week)
     week.begin_next_night()
   }

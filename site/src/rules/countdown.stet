@@ -2,6 +2,7 @@
 import ./flight { ticks_per_second }
 
 pub const footsteps_time = 7 * ticks_per_second
+pub const clatter_seconds = 5
 
 pub type Countdown { pub readonly left: Size, pub readonly footsteps_heard: Size = 0 }
   // The door can't open until the footsteps have been heard for seven whole seconds.
@@ -23,6 +24,14 @@ pub fn Countdown.tick(edit self) {
   if @left == 0 { return }
   if @has_footsteps() { @footsteps_heard += 1 }
   @left -= 1
+}
+
+// Brings the door nearer, but never at the footsteps' expense. Returns what the timer dropped by.
+pub fn Countdown.clatter(edit self) -> Int {
+  if @has_footsteps() { return 0 }
+  before = @seconds_left()
+  @left = max(@left - clatter_seconds * ticks_per_second, footsteps_time)
+  before - @seconds_left()
 }
 
 // Skips to the first footstep.

@@ -1,4 +1,5 @@
-// Keeps the throws from the README's words alone, and compares them with the rules' at every tick.
+// Keeps the throws and the clatters from the README's words alone, and compares them with the
+// rules' at every tick.
 import ./calendar { Day }
 import ./fixtures { idle_until }
 import ./flight { Pull }
@@ -6,8 +7,14 @@ import ./fridge { Bay }
 import ./leftover { Leftover, Move, Refusal }
 import ./night { Night }
 
-// `last_throw` is a reading of the night's clock.
-data Entry { start: Int, throws: Int, last_throw: Int = 0, thrower: Size? = none }
+data Entry {
+  start: Int,
+  throws: Int,
+  ticks_since_throw: Int = 0,
+  thrower: Size? = none,
+  // This is none unless it's on its way to a jar.
+  ticks_to_clatter: Int? = none,
+}
 
 fn opening_entry(member: Leftover) -> Entry {
   var start = 5
@@ -31,23 +38,39 @@ fn play(edit night: Night, edit ledger: List<Entry>, rank: Size, move: Move) {
 
   expect not is_barred
   if move is not :fling(_) { return }
+  :flying(course, _) = night.crew.members[rank].pose else panic("it has just been flung")
+  ledger[rank].ticks_to_clatter = course.first_touch?.tick
   ledger[rank].thrower = catapult
   thrower = catapult else return
   if night.clock.left > 420 { ledger[thrower].throws -= 1 }
-  ledger[thrower].last_throw = night.clock.left
+  ledger[thrower].ticks_since_throw = 0
   expect (night.crew.members[thrower].pose == :resting) == (ledger[thrower].throws == 0)
 }
 
 fn revive(night: Night, edit ledger: List<Entry>) {
   for edit entry in ledger {
-    if entry.throws == 0 and entry.last_throw - night.clock.left == 600 { entry.throws = 2 }
+    if entry.throws == 0 and entry.ticks_since_throw == 600 { entry.throws = 2 }
     if entry.throws == 0 and night.clock.left <= 420 { entry.throws = 1 }
   }
 }
 
 fn tick(edit night: Night, edit ledger: List<Entry>) {
   stars = copy night.stars_left
+  var left = night.clock.left - (if night.has_begun and night.clock.left > 0 { 1 } else { 0 })
+  var clatters = night.clatters.size
+  for edit entry in ledger {
+    entry.ticks_since_throw += 1
+    entry.ticks_to_clatter = entry.ticks_to_clatter.map(ticks => ticks - 1)
+    if entry.ticks_to_clatter != 0 { continue }
+    entry.ticks_to_clatter = none
+    clatters += 1
+    for _ in 0..300 {
+      if left > 420 { left -= 1 }
+    }
+  }
+
   night.tick()
+  expect night.clatters.size == clatters and (night.clock.left == left or night.crew.is_home())
   revive(night, edit ledger)
   for star in stars.filter(it => not night.stars_left.has(it)) {
     catcher =
@@ -89,7 +112,7 @@ fn toward_a_star(night: Night, rank: Size) -> Move? {
   }))
 }
 
-test "however a night is played, everyone has the throws that the ledger gives" (
+test "however a night is played, the throws and the timer are what the ledger gives" (
   day: Day,
   acts: Acts,
   ended_at: u8?,

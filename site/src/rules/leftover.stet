@@ -36,6 +36,13 @@ pub fn Leftover.is_dangling(self) -> Bool { @pose is :loaded(_) | :on_cheese(_) 
 
 pub fn Leftover.is_flying(self) -> Bool { @pose is :flying(_, _) }
 
+// The jar that it's touching on this very tick, if that's the first touch of its flight.
+pub fn Leftover.jar_struck(self) -> Seat? {
+  :flying(course, tick) = @pose else return none
+  touch = try course.first_touch
+  if touch.tick == tick { touch.jar } else { none }
+}
+
 // Where its face is.
 pub fn Leftover.position(self) -> Point {
   match @pose {

@@ -3,12 +3,14 @@ import ./calendar { Day }
 import ./countdown { Countdown, footsteps_time }
 import ./crew { Crew }
 import ./flight { ticks_per_second }
-import ./fridge { Layout, Point }
+import ./fridge { Layout, Point, Seat }
 import ./leftover { Move, Refusal }
 import ./menu
 import ./stamina { Stamina }
 
 const star_reach = 48
+
+pub data Clatter { jar: Seat, seconds_lost: Int }
 
 pub type Night {
   pub readonly day: Day,
@@ -20,6 +22,7 @@ pub type Night {
   thrown_by: List<Size?>,
   pub readonly clock: Countdown,
   pub readonly stars_left: List<Point>,
+  pub readonly clatters: List<Clatter> = [],
   // The clock waits for the first fling, so that there's time to study the racks.
   pub readonly has_begun: Bool = false,
   // What the timer showed when everyone was first on top.
@@ -224,9 +227,20 @@ pub fn Night.tick(edit self) {
   @note_spare_seconds()
   @crew.tick(@layout)
   @clock.tick()
+  @clatters += clatter(@crew, edit @clock)
   recover(edit @stamina, @clock)
   @catch_stars()
   if @crew.is_home() { @call_footsteps() }
+}
+
+fn clatter(crew: Crew, edit clock: Countdown) -> List<Clatter> {
+  var made = List<Clatter>()
+  for member in crew.members {
+    jar = member.jar_struck() else continue
+    made.push(Clatter { jar, seconds_lost: clock.clatter() })
+  }
+
+  made
 }
 
 spec fn after_a_tick(was: Stamina, ticks_left: Int) -> Int {
