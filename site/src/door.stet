@@ -48,6 +48,15 @@ view Magnets() {
   <p class="sr-only" role="alert">
     if night.clock.has_footsteps() and night.clock.left > 0 { "Footsteps! One last fling." }
   </p>
+
+  // Each clatter adds a line, so that a screen reader speaks it even if it's just like the last.
+  <div class="sr-only" role="log" aria-live="polite" aria-label="Clatters">
+    for i, clatter in night.clatters key i { <p>"Clatter! {loss(clatter.seconds_lost)} lost."</p> }
+  </div>
+}
+
+fn loss(seconds: Int) -> Text {
+  if seconds == 0 { "No time" } else { seconds.with_noun("second", "seconds") }
 }
 
 fn timer_label() -> Text {

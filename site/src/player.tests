@@ -41,6 +41,12 @@ pub fn load_curry(tab: BrowserTab) {
   tap(tab, 310, 960)
 }
 
+// Hooks Monday's noodles with their pouch at 470, 850, and loads the curry.
+pub fn load_curry_in_the_middle(tab: BrowserTab) {
+  hook_in_the_middle(tab, 630)
+  tap(tab, 310, 960)
+}
+
 pub fn await_report(tab: BrowserTab) {
   expect becomes_true(30s, () => tab.count(css(".verdicts")) == 1)
 }

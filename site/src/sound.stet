@@ -18,6 +18,7 @@ pub fn play(cue: Cue) {
     :refused => tone(:triangle, 200, 150, 0.15)
     :twang(pull) => tone(:triangle, 90, 200.0 + 5.0 * F64(pull), 0.4, volume: 0.3)
     :bump(member) => tone(:sine, 130.0 + 320.0 / F64(member.age), 70, 0.14, volume: 0.3)
+    :clatter(_) => clatter()
     :promoted(member) => tune([523.0, 659.0, 784.0, 1047.0][..member.seat.shelf + 1], 0.07)
     :star(_) => tune([1319.0, 1976.0], 0.08)
     :outranked => tune([392.0, 277.0], 0.16)
@@ -33,6 +34,15 @@ pub fn play(cue: Cue) {
 fn footstep(loudness: F64) {
   tone(:triangle, 130, 40, 0.25, volume: 0.6 * loudness)
   tune([2350.0, 3100.0, 2640.0, 2900.0], 0.05, volume: 0.03 * loudness)
+}
+
+// Glass knocks on the rack as a jar rocks, quicker and fainter each time.
+fn clatter() {
+  for i, delay in [0.0, 0.14, 0.26, 0.36, 0.44, 0.5] {
+    (pitch, volume) = (if i % 2 == 0 { 1480.0 } else { 1170.0 }, 0.12 / F64(i + 1))
+    tone(:square, pitch, 0.9 * pitch, 0.09, volume: volume, delay: delay)
+    tone(:sine, 2.7 * pitch, 2.7 * pitch, 0.2, volume: volume, delay: delay)
+  }
 }
 
 fn tune(pitches: [F64], beat: F64, volume: F64 = 0.14) {

@@ -2,7 +2,7 @@
 import ../rules/countdown { footsteps_time }
 import ../rules/fridge { Point }
 import ../rules/leftover { Leftover }
-import ../rules/night { Night }
+import ../rules/night { Clatter, Night }
 
 pub const ticks_per_footstep = 42
 
@@ -11,6 +11,7 @@ pub type Cue =
   | refused
   | twang(pull: Int)
   | bump(Leftover)
+  | clatter(Clatter)
   | promoted(Leftover)
   | star(Point)
   | outranked
@@ -25,9 +26,11 @@ pub fn tick(edit night: Night) -> List<Cue> {
   shelves_before = night.crew.members.map(member => member.seat.shelf)
   heard = night.clock.footsteps_heard
   stars_before = copy night.stars_left
+  clatters_before = night.clatters.size
   night.tick()
 
   var cues = stars_before.filter(star => not night.stars_left.has(star)).map(star => Cue.star(star))
+  for clatter in night.clatters[clatters_before..] { cues.push(:clatter(clatter)) }
   if night.clock.footsteps_heard > heard and heard % ticks_per_footstep == 0 {
     cues.push(:footstep(F64(heard) / F64(footsteps_time)))
   }
