@@ -94,6 +94,24 @@ fn read_digit(dots: [(Int, Int)]) -> Text {
   "{likeliest_first[0]}"
 }
 
+// The white digit between the sign and the unit on a red scrap, or "" if there's no scrap there.
+pub fn read_scrap(tab: BrowserTab, x: F64, y: F64) -> Text {
+  scale = player.scale(tab)
+  if tab.color_at(canvas, x * scale, (y - 17.0) * scale).r != 0xdd { return "" }
+  var marks = List<List<(Int, Int)>>(), last_column = -99
+  for across in -32..=32 {
+    for down in -14..=15 {
+      seen = tab.color_at(canvas, (x + F64(across)) * scale, (y + F64(down)) * scale)
+      if seen.b < 200 { continue }
+      if across > last_column + 1 { marks.push([]) }
+      marks[marks.size - 1].push((across, down))
+      last_column = across
+    }
+  }
+
+  if marks.size == 3 { read_digit(marks[1]) } else { "?" }
+}
+
 // Follows a few arcs over its head, since a bun or a topping can be in the way of one.
 pub fn count_tufts(tab: BrowserTab, x: F64, y: F64) -> Int {
   [41.0, 44.0, 48.0].map(radius => tufts_along(tab, x, y, radius)).max() else panic("no arcs")

@@ -1,6 +1,11 @@
 // What the page makes of a flight that hits a jar.
-import test_tabs { BrowserTab, becomes_true, css, wait }
+import json
+import test_tabs { BrowserTab, becomes_true, css, open_blank_tab, wait }
+import ./eye { read_scrap, read_tape }
 import ./player { await_landing, drag, hint, load_curry_in_the_middle, start }
+import ./rules/calendar { Day }
+import ./rules/diary { Diary }
+import ./rules/fixtures
 
 with test_tabs
 
@@ -94,13 +99,93 @@ test "a late clatter starts the footsteps, and one during them costs nothing" {
   load_curry_in_the_middle(tab)
   fling_at_the_jar(tab)
   wait_for(tab, 10)
-  for _ in 0..2 {
+  tab.resize(1400, 1100)
+  for (timer_shows, scrap) in [("Footsteps! 7 s", "3"), ("Footsteps! 5 s", "")] {
     tab.press("space")
     fling_at_the_jar(tab)
     wait(400ms)
-    expect tab.texts(css(".timer")) == ["Footsteps! 7 s"]
-    await_landing(tab)
+    expect tab.texts(css(".timer")) == [timer_shows] and read_scrap(tab, 70, 838) == scrap
+    expect rocking(tab, [(70.0, 990.0)]) == [true]
+    wait(1500ms)
   }
 
   expect spoken(tab) == [five_lost, "Clatter! 3 seconds lost.", "Clatter! No time lost."]
+}
+
+// The nights before it were ended without a move. The fridge is drawn at a pixel to a unit.
+fn start_on(day: Day) -> BrowserTab {
+  tab = open_blank_tab()
+  tab.store(:local, "week", json.encode(Diary.of(fixtures.idle_until(day))))
+  tab.resize(1400, 1100)
+  tab.visit("/")
+  tab.set_frame_rate(10)
+  wait(300ms)
+  tab
+}
+
+// Watches the lids of the jars that stand at those places, for 0.4 s.
+fn rocking(tab: BrowserTab, jars: [(F64, F64)]) -> List<Bool> {
+  frames = List.filled_by(4, _ => {
+    wait(100ms)
+    jars.map(((x, y)) => [-20.0, 0.0, 20.0].map(across => player.color(tab, x + across, y - 83.0)))
+  })
+
+  List.filled_by(jars.size, i => frames.any(frame => frame[i] != frames[0][i]))
+}
+
+test "the jar that's hit rocks under a scrap, which is soon gone, and the other keeps still" {
+  set_time_limit(120s)
+  tab = start_on(:monday)
+  jars = [(70.0, 990.0), (870.0, 990.0)]
+  load_curry_in_the_middle(tab)
+  fling_at_the_jar(tab)
+  wait(200ms)
+  expect read_scrap(tab, 70, 838) == ""
+  wait(600ms)
+  expect rocking(tab, jars) == [true, false]
+  expect [70.0, 870.0].map(x => read_scrap(tab, x, 838)) == ["5", ""]
+  expect read_tape(tab, 150, 961) == "9"
+  wait(1200ms)
+  expect read_scrap(tab, 70, 838) == "" and rocking(tab, jars) == [false, false]
+}
+
+test "of two jars that a flight hits, only the first rocks" {
+  set_time_limit(120s)
+  tab = start_on(:tuesday)
+  player.hook_in_the_middle(tab, 470)
+  player.tap(tab, 390, 960)
+  drag(tab, 470, 850, -120, 10)
+  await_landing(tab)
+  expect timer(tab) == "65 s" and spoken(tab) == [five_lost]
+  expect [790.0, 870.0].map(x => read_scrap(tab, x, 838)) == ["5", ""]
+  expect rocking(tab, [(790.0, 990.0), (870.0, 990.0)]) == [true, false]
+}
+
+test "two clatters on one lid have a scrap each, clear of the next passenger and the tapes" {
+  set_time_limit(120s)
+  tab = start_on(:saturday)
+  player.hook_in_the_middle(tab, 710)
+  for passenger in [630.0, 550.0] {
+    player.tap(tab, passenger, 960)
+    drag(tab, 470, 850, 0, 30)
+  }
+
+  await_landing(tab)
+  player.tap(tab, 70, 960)
+  wait(500ms)
+  expect [310.0, 390.0, 470.0].map(x => read_scrap(tab, x, 838)) == ["5", "5", ""]
+  expect [470.0, 590.0].map(x => read_tape(tab, x, 850)) == ["14", "1"]
+}
+
+test "starting again leaves no scrap behind" {
+  set_time_limit(120s)
+  tab = start_on(:monday)
+  load_curry_in_the_middle(tab)
+  fling_at_the_jar(tab)
+  wait(400ms)
+  expect read_scrap(tab, 70, 838) == "5"
+  tab.click("Help")
+  tab.click("Throw it all out and start again")
+  wait(100ms)
+  expect read_scrap(tab, 70, 838) == "" and timer(tab) == "90 s"
 }

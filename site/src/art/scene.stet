@@ -11,6 +11,7 @@ import ./foods
 import ./groceries
 import ./hand
 import ./honors
+import ./knocks
 import ./morning { Morning }
 import ./paper { Pen, Spot, faded, spot }
 import ./rigging
@@ -50,8 +51,11 @@ pub fn by_morning(pen: Pen, week: Week, stage: Stage, morning: Morning) {
 
 fn night_scenery(pen: Pen, week: Week, stage: Stage, plan: Plan?, pointed_at: Size?) {
   night = week.night
+
+  // A week that has just been thrown out can leave some on the stage.
+  knocked = if night.has_begun { stage.knocks[..] } else { [] }
   honors.freezer(pen, week.crowned())
-  groceries.draw(pen, night.layout, signs.tremble(night.clock), stage.time)
+  groceries.draw(pen, night.layout, signs.tremble(night.clock), knocked, stage.time)
   for star in night.stars_left { honors.sticker(pen, spot(star), stage.time) }
   cheese(pen, night, stage)
   catapults(pen, stage)
@@ -60,6 +64,9 @@ fn night_scenery(pen: Pen, week: Week, stage: Stage, plan: Plan?, pointed_at: Si
   if pointed_at is some(rank) { pull_tab(pen, stage.actors[rank], stage.time) }
   cast.bodies(pen, stage.actors, stage.time)
   for burst in stage.bursts { scraps.draw(pen, burst, stage.time) }
+
+  // A later scrap hangs farther out, so its tail goes behind the others.
+  for knock in knocked.reversed() { knocks.scrap(pen, knock, stage.time) }
   warnings(pen, night, stage)
   recoveries(pen, night, stage)
   if pointed_at is some(rank) { point_out(pen, night, stage, rank) }
@@ -68,7 +75,7 @@ fn night_scenery(pen: Pen, week: Week, stage: Stage, plan: Plan?, pointed_at: Si
 fn morning_scenery(pen: Pen, week: Week, stage: Stage, morning: Morning) {
   on_the_way = morning.errands[morning.errands_done()..].count(errand => errand.purpose == :crown)
   hand.light(pen, morning.openness())
-  groceries.draw(pen, week.night.layout, 0, stage.time)
+  groceries.draw(pen, week.night.layout, 0, stage.knocks, stage.time)
   honors.freezer(pen, week.crowned()[..week.crowned().size - on_the_way])
   if stage.actors.any(actor => actor.member.pose is :on_cheese(_)) {
     cheese(pen, week.night, stage)

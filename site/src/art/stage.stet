@@ -6,6 +6,7 @@ import ../rules/leftover { Leftover }
 import ../rules/menu { Food }
 import ../rules/night { Night }
 import ./cast { Actor }
+import ./knocks { Knock }
 import ./paper { Spot, at, spot }
 import ./scraps { Burst }
 
@@ -16,6 +17,7 @@ pub type Stage {
   pub readonly time: F64 = 0.0,
   pub readonly actors: List<Actor> = [],
   pub readonly bursts: List<Burst> = [],
+  pub readonly knocks: List<Knock> = [],
 }
 
 pub fn Stage.new() -> Stage { Stage {} }
@@ -24,6 +26,7 @@ pub fn Stage.new() -> Stage { Stage {} }
 pub fn Stage.advance(edit self, seconds: F64, take targets: List<Actor>) {
   @time += seconds
   @bursts.retain(burst => @time - burst.born < scraps.lifetime)
+  @knocks.retain(knock => @time - knock.born < knocks.lifetime)
   for edit actor in targets {
     if actor.is_held { continue }
     before = @center_of(actor.member.food) else continue
@@ -36,6 +39,20 @@ pub fn Stage.advance(edit self, seconds: F64, take targets: List<Actor>) {
 
 pub fn Stage.react(edit self, cues: [Cue]) {
   @bursts += cues.filter_map(cue => scraps.burst_for(cue, @time))
+  for cue in cues {
+    if cue is :clatter(clatter) { @knocks.push(Knock(clatter, @spots_in_use(), @time)) }
+  }
+}
+
+// The scraps, the faces that are keeping still, and the pouches that may be loaded at any moment.
+fn Stage.spots_in_use(self) -> List<Spot> {
+  var spots = @knocks.map(knock => knock.center)
+  for member in @actors.map(actor => actor.member) {
+    if not member.is_flying() { spots.push(spot(member.position())) }
+    if member.pose is :hooked(bay) { spots.push(spot(fridge.pouch(member.seat.shelf, bay))) }
+  }
+
+  spots
 }
 
 fn Stage.center_of(self, food: Food) -> Spot? {
