@@ -4,6 +4,7 @@ import widgets/shortcuts
 import ./door { HouseRules }
 import ./game
 import ./keys
+import ./rules/countdown
 import ./rules/inspection
 
 pub view HelpCard() {
@@ -37,6 +38,11 @@ pub view HelpCard() {
       </dd>
       <dt>"Fright"</dt>
       <dd>"When the footsteps begin, the limp have 1 throw at once, and every fling is free."</dd>
+      <dt>"Jars"</dt>
+      <dd>
+        "A flight that touches a jar clatters once, and the timer drops by "
+        "{countdown.clatter_seconds} seconds. It never shortens the footsteps."
+      </dd>
     </dl>
     <p>
       "Each survivor scores 10 × its age for every shelf that it has climbed. The top shelf wins a "

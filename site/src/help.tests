@@ -34,8 +34,9 @@ test "starting again clears the week, but keeps the best score" {
   expect tab.texts(css(".best")) == ["Best week: 90"]
 }
 
-test "the help explains throws, going limp, stars and fright" {
+test "the help explains throws, going limp, stars, fright and jars" {
   tab = start()
   tab.press("p")
-  expect tab.texts(css(".steps dt"))[4..] == ["Throws", "Limp", "Stars", "Fright"]
+  expect tab.texts(css(".steps dt"))[4..] == ["Throws", "Limp", "Stars", "Fright", "Jars"]
+  expect tab.texts(css(".steps dd"))[8].contains("clatters once, and the timer drops by 5 seconds.")
 }
