@@ -37,6 +37,9 @@ pub fn tilt(knocks: [Knock], jar: Seat, time: F64) -> F64 {
 // It's red and spiky, with a sign and a unit, so that it's nothing like a tape. Its tail points to
 // the jar's lid.
 pub fn scrap(pen: Pen, knock: Knock, time: F64) {
+  claim knock.clatter.seconds_lost == 0 or paper.write called
+  claim before paper.write(_, _, words, _, _, _) { words == "−{knock.clatter.seconds_lost} s" }
+
   Clatter { jar, seconds_lost } = knock.clatter
   if seconds_lost == 0 { return }
   (center, tip) = (knock.center, lid_of(jar).plus(0, -6))

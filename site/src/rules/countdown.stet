@@ -28,6 +28,10 @@ pub fn Countdown.tick(edit self) {
 
 // Brings the door nearer, but never at the footsteps' expense. Returns what the timer dropped by.
 pub fn Countdown.clatter(edit self) -> Int {
+  claim @left == (if old @left <= 7 * 60 { old @left } else { max(old @left - 5 * 60, 7 * 60) })
+  claim @footsteps_heard == old @footsteps_heard
+  claim result == old @seconds_left() - @seconds_left() and 0 <= result <= 5
+
   if @has_footsteps() { return 0 }
   before = @seconds_left()
   @left = max(@left - clatter_seconds * ticks_per_second, footsteps_time)

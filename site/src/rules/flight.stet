@@ -53,10 +53,19 @@ pub fn Flight.end(self) -> Point { @path[@path.size - 1] }
 pub fn Flight.shelf(self) -> Shelf { fridge.shelf_at(@end().y) }
 
 pub fn fly(layout: Layout, launch: Launch) -> Flight {
+  // What it touches is one of this fridge's jars, and it's still in the air at the time.
+  claim if result.first_touch is some(touch) {
+    layout.cell(touch.jar.shelf, touch.jar.column) == :jar and 1 <= touch.tick < result.path.size
+  }
+
   obstacles = layout.obstacles()
   var motion = Motion(launch), path: List<Point> = [launch.from], bumps = List<Int>()
   var first_touch: Touch? = none
   while path.size < longest_flight and not motion.has_landed {
+    invariant if motion.first_jar is some(jar) { layout.cell(jar.shelf, jar.column) == :jar }
+    invariant first_touch?.jar == motion.first_jar
+    invariant if first_touch is some(touch) { 1 <= touch.tick < path.size }
+
     if motion.tick(obstacles, launch.body) { bumps.push(path.size) }
     if first_touch is none and motion.first_jar is some(jar) {
       first_touch = Touch { tick: path.size, jar }
@@ -90,6 +99,11 @@ fn Motion.new(launch: Launch) -> Motion {
 
 // This and the two steps below return whether there was a bump.
 fn Motion.tick(edit self, obstacles: [Block], body: Body) -> Bool {
+  claim @first_jar == old @first_jar
+    or (old @first_jar is none
+      and @first_jar is not none
+      and any block in obstacles { block.jar == @first_jar })
+
   if @stuck_for > 0 {
     @stuck_for -= 1
     return false
@@ -107,6 +121,8 @@ fn Motion.tick(edit self, obstacles: [Block], body: Body) -> Bool {
 }
 
 fn Motion.step_across(edit self, obstacles: [Block], body: Body) -> Bool {
+  claim has_noted(old @first_jar, @first_jar, obstacles, old @x + old @dx, old @y)
+
   if is_clear(obstacles, @x + @dx, @y) {
     @x += @dx
     return false
@@ -120,6 +136,8 @@ fn Motion.step_across(edit self, obstacles: [Block], body: Body) -> Bool {
 }
 
 fn Motion.step_vertically(edit self, obstacles: [Block], body: Body) -> Bool {
+  claim has_noted(old @first_jar, @first_jar, obstacles, old @x, old @y + old @dy)
+
   if is_clear(obstacles, @x, @y + @dy) {
     @y += @dy
     return false
@@ -136,6 +154,10 @@ fn Motion.step_vertically(edit self, obstacles: [Block], body: Body) -> Bool {
 
 // A step to `x` and `y` was blocked. It can come down on two lids at once, and notes the nearer.
 fn Motion.note_jar(edit self, obstacles: [Block], x: Int, y: Int) {
+  // Noting a jar changes nothing about how it moves.
+  claim identical(self, Motion { ..old self, first_jar: @first_jar })
+  claim has_noted(old @first_jar, @first_jar, obstacles, x, y)
+
   if @first_jar is not none { return }
   for block in obstacles {
     jar = block.jar else continue
@@ -146,6 +168,20 @@ fn Motion.note_jar(edit self, obstacles: [Block], x: Int, y: Int) {
 
     @first_jar = jar
   }
+}
+
+// The first jar is kept. Until there's one, a step notes a jar just if it would have run into it.
+spec fn has_noted(was: Seat?, now: Seat?, obstacles: [Block], x: Int, y: Int) -> Bool {
+  if was is not none { return now == was }
+  if now is none {
+    return every block in obstacles { block.jar is none or not runs_into(block, x, y) }
+  }
+
+  any block in obstacles { block.jar == now and runs_into(block, x, y) }
+}
+
+spec fn runs_into(block: Block, x: Int, y: Int) -> Bool {
+  block.left - 29 < x / 1000 < block.right + 29 and block.top - 29 < y / 1000 < block.bottom + 29
 }
 
 fn distance_across(jar: Seat, x: Int) -> Int { (fridge.column_x(jar.column) * fine - x).abs() }

@@ -84,9 +84,25 @@ pub fn Layout.seats(self, shelf: Shelf) -> List<Column> {
 // Everything that a leftover can hit, apart from the walls, the floor and the ceiling. Neighboring
 // cells make one block, since each step of a flight looks at every block.
 pub fn Layout.obstacles(self) -> List<Block> {
+  // Only a jar is marked as one, and every jar is.
+  claim every block in result { is_marked_rightly(self, block) }
+  claim every jar: Seat {
+    if @cell(jar.shelf, jar.column) == :jar {
+      any block in result { block.jar == jar }
+    }
+  }
+
   var racks = List<Block>(), jars = List<Block>()
   for shelf in 0..=top_shelf {
+    invariant every block in racks { block.jar is none }
+    invariant every block in jars { is_marked_rightly(self, block) }
+    invariant has_jars_before(self, jars, shelf, 0)
+
     for column in 0..columns {
+      invariant every block in racks { block.jar is none }
+      invariant every block in jars { is_marked_rightly(self, block) }
+      invariant has_jars_before(self, jars, shelf, column)
+
       (x, y, cell) = (column_x(column), shelf_y(shelf), @cell(shelf, column))
       if cell == :jar {
         jar = Seat { shelf, column }
@@ -104,6 +120,22 @@ pub fn Layout.obstacles(self) -> List<Block> {
   }
 
   racks + jars
+}
+
+spec fn is_marked_rightly(layout: Layout, block: Block) -> Bool {
+  jar = block.jar else return true
+  (x, y) = (column_x(jar.column), shelf_y(jar.shelf))
+  layout.cell(jar.shelf, jar.column) == :jar
+    and (block.left, block.top, block.right, block.bottom) == (x - 26, y - 84, x + 26, y)
+}
+
+spec fn has_jars_before(layout: Layout, jars: [Block], shelf: Int, column: Int) -> Bool {
+  every jar: Seat {
+    is_before = jar.shelf < shelf or (jar.shelf == shelf and jar.column < column)
+    if is_before and layout.cell(jar.shelf, jar.column) == :jar {
+      any block in jars { block.jar == jar }
+    }
+  }
 }
 
 // The bay with the most room overhead. Of those that tie, it's the nearest to a seat.

@@ -2,9 +2,9 @@
 import ./calendar { Day }
 import ./countdown { Countdown, footsteps_time }
 import ./crew { Crew }
-import ./flight { ticks_per_second }
+import ./flight { Flight, ticks_per_second }
 import ./fridge { Layout, Point, Seat }
-import ./leftover { Move, Refusal }
+import ./leftover { Leftover, Move, Refusal }
 import ./menu
 import ./stamina { Stamina }
 
@@ -76,6 +76,7 @@ pub spec fn Night.is_untouched(self) -> Bool {
     and @clock.left == @day.seconds * 60
     and @stars_left.size == 3
     and @spare_seconds is none
+    and @clatters.is_empty()
     and every member in @crew.members { member.seat.shelf == 0 and member.pose is :resting }
     and every rank, member in @crew.members {
       @stamina[rank].throws == menu.throws(member.food, member.age)
@@ -111,6 +112,7 @@ pub fn Night.play(edit self, rank: Size, move: Move) {
 
   // A move takes no time, so there's room for a fling until the very last tick.
   claim @clock == old @clock and @spare_seconds == old @spare_seconds
+  claim @clatters == old @clatters
   claim if @clock.left > 0 and move is :fling(pull) {
     succeeds == (old @crew.aim(@layout, rank, pull) is not none)
   }
@@ -195,10 +197,19 @@ pub fn Night.tick(edit self) {
     every rank, was in old @crew.members { crew.keeps_its_course(was, @crew.members[rank]) }
   }
 
-  // A night isn't cut short while anyone still has climbing to do.
-  claim if any member in @crew.members { member.seat.shelf < 3 } {
-    @clock.left >= old @clock.left - 1
+  // Each flight that has just come to its first touch makes one clatter, and nothing else does.
+  spec hits = (old @crew).members.filter_map(member => next_hit(member))
+  claim if @has_begun {
+    @clatters.map(it => it.jar) == (old @clatters).map(it => it.jar) + hits
   }
+
+  // While anyone still has climbing to do, only those clatters cut a night short.
+  claim if @has_begun and any member in @crew.members { member.seat.shelf < 3 } {
+    @clock.left == after_clatters(max(old @clock.left - 1, 0), hits.size)
+  }
+
+  // Whatever happens, no tick takes more than itself out of the footsteps.
+  claim @clock.left >= min(old @clock.left - 1, 7 * 60)
 
   // The seconds to spare are read just once, whether a move or a landing brought everyone home.
   claim if @has_begun {
@@ -234,6 +245,13 @@ pub fn Night.tick(edit self) {
 }
 
 fn clatter(crew: Crew, edit clock: Countdown) -> List<Clatter> {
+  claim result.map(it => it.jar) == crew.members.filter_map(member => member.jar_struck())
+  claim clock.left == after_clatters(old clock.left, result.size)
+  claim clock.footsteps_heard == old clock.footsteps_heard
+
+  // Between them, they own up to just what the timer dropped by.
+  claim result.sum(it => it.seconds_lost) == old clock.seconds_left() - clock.seconds_left()
+
   var made = List<Clatter>()
   for member in crew.members {
     jar = member.jar_struck() else continue
@@ -241,6 +259,24 @@ fn clatter(crew: Crew, edit clock: Countdown) -> List<Clatter> {
   }
 
   made
+}
+
+// The jar that a flier will first touch on the next tick.
+spec fn next_hit(member: Leftover) -> Seat? {
+  :flying(course, tick) = member.pose else return none
+  touch = try course.first_touch
+  if touch.tick == tick + 1 and touch.tick < course.path.size { touch.jar } else { none }
+}
+
+// A flight only goes forward, a point at a time, so it comes to its first touch just once.
+pub proof fn a_flight_clatters_once(course: Flight, member: Leftover, earlier: Size, later: Size) {
+  require earlier < later
+  claim next_hit(Leftover { ..member, pose: :flying(course, earlier) }) is none
+    or next_hit(Leftover { ..member, pose: :flying(course, later) }) is none
+}
+
+spec fn after_clatters(ticks_left: Int, clatters: Int) -> Int {
+  if ticks_left <= 7 * 60 { ticks_left } else { max(ticks_left - clatters * 5 * 60, 7 * 60) }
 }
 
 spec fn after_a_tick(was: Stamina, ticks_left: Int) -> Int {
@@ -309,7 +345,7 @@ fn catcher_of(crew: Crew, star: Point) -> Size? {
 pub fn Night.stars_caught(self) -> Int { @day.stars().size - @stars_left.size }
 
 pub fn Night.call_footsteps(edit self) {
-  claim @clock.footsteps_heard == old @clock.footsteps_heard
+  claim @clock.footsteps_heard == old @clock.footsteps_heard and @clatters == old @clatters
   claim @has_begun and @clock.left == min(old @clock.left, 7 * 60)
 
   // The seconds that are skipped count for nothing, unless everyone was home already.
