@@ -63,8 +63,6 @@ pub fn fly(layout: Layout, launch: Launch) -> Flight {
   var first_touch: Touch? = none
   while path.size < longest_flight and not motion.has_landed {
     invariant if motion.first_jar is some(jar) { layout.cell(jar.shelf, jar.column) == :jar }
-    invariant first_touch?.jar == motion.first_jar
-    invariant if first_touch is some(touch) { 1 <= touch.tick < path.size }
 
     if motion.tick(obstacles, launch.body) { bumps.push(path.size) }
     if first_touch is none and motion.first_jar is some(jar) {

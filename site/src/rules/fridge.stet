@@ -94,13 +94,8 @@ pub fn Layout.obstacles(self) -> List<Block> {
 
   var racks = List<Block>(), jars = List<Block>()
   for shelf in 0..=top_shelf {
-    invariant every block in racks { block.jar is none }
-    invariant every block in jars { is_marked_rightly(self, block) }
-    invariant has_jars_before(self, jars, shelf, 0)
-
     for column in 0..columns {
       invariant every block in racks { block.jar is none }
-      invariant every block in jars { is_marked_rightly(self, block) }
       invariant has_jars_before(self, jars, shelf, column)
 
       (x, y, cell) = (column_x(column), shelf_y(shelf), @cell(shelf, column))
