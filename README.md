@@ -60,7 +60,7 @@ passenger, or else say who'll recover first, and when.
   under 12 seconds left it takes the timer only to 7, and they begin. After that it costs nothing.
 - There's no other fine. The seconds to spare are still what the timer shows.
 
-The jar rocks, with a sound of its own. For a moment, a red scrap over it shows the seconds that the
+The jar rocks, with a sound of its own. For a moment, a red scrap beside it shows the seconds that the
 timer lost, if it lost any. A screen reader is told of each clatter.
 
 ## What a reload keeps
@@ -127,8 +127,14 @@ These are **proved**, of the code in site/src/rules:
   to more than the night began with. How many it begins with, and who catches a star, are only
   tested.
 - A move does what it says, and takes nobody else's seat. Only a flight takes a leftover up a shelf.
-- Once a night has begun, each tick runs its clock down. Only "End the night", or having everyone on
-  top, skips any. It's over just when the clock has run out and nothing is in the air.
+- Once a night has begun, each tick runs its clock down. Only a clatter, "End the night", or having
+  everyone on top, skips any. It's over just when the clock has run out and nothing is in the air.
+- Each step of a flight notes a jar just if it would have run into one, and only the first is kept.
+  Noting it changes nothing else about the flight, and it's always one of that night's jars. That a
+  flight's first touch is dated to the tick of that step is only tested.
+- A flight clatters on the tick of its first touch and on no other, and no move makes a clatter.
+  Each takes 300 ticks off the clock, or as many as are left before the footsteps, and no clatter
+  disturbs a flight or costs a throw.
 - A night can't end before its clock has counted 420 ticks of footsteps. Up to the last of them, you
   can hook anyone, load, grab the cheese, retreat, and fling anything that's dangling. That those
   ticks last seven seconds is only tested.
@@ -155,6 +161,8 @@ These are **proved** of the calls that site/src/art makes. What reaches the scre
 - A tape is lettered with its own leftover's age and no other number, and a figure's mold has a tuft
   for each day after the first. A card of throws has as many dots as it's asked for. That it's asked
   for the catapult's own number is only tested.
+- A clatter's scrap is lettered with the seconds that it's given, between a minus sign and an "s".
+  Like all the scene's paper, it goes under the tapes. Where it hangs is only tested.
 - By night and by morning, everyone on the stage gets a tape after the scene's other paper and ink,
   except those that have been dropped in the bin or put in the freezer. That doesn't cover code that
   uses the pen without paper.stet. Who's on the stage, where, at what age, and who counts as dropped
@@ -177,13 +185,17 @@ These are **only tested**:
   of each food's first night, when it's bounciest, and one pull in 199 after that.
 - Flights stay inside the fridge. Older catapults throw lower, and older passengers stick for longer
   and stop sooner.
+- A spread of 15,120 flights has the same paths and bumps as before the jars clattered. Each one's
+  first touch is on the tick when it first differs from the same flight in a fridge with no jars.
 - Every shelf has room for everyone, and weeks of random play seat everyone on a rack. Every star
   can be reached.
-- A player who follows the hints, never misses, and takes one second to hook and two to load and
-  aim, sweeps all seven nights, even at one shelf a fling and with no stars. Every catapult that a
-  hint could name can lift its passenger a shelf.
-- In nights of random play, the throws match a plain ledger at every tick. A week that the version
-  before throws kept still opens.
+- A player who follows the hints, never misses, hits no jar, and takes one second to hook and two to
+  load and aim, sweeps all seven nights, even at one shelf a fling and with no stars. Every catapult
+  that a hint could name can lift its passenger a shelf without hitting a jar.
+- In nights of random play, the throws and the timer match a plain ledger at every tick. A week that
+  the version before throws kept still opens, and weeks are kept in the same form today.
+- Which jar rocks, the number on its scrap, and the words that a screen reader is given. No real
+  screen reader has been tried.
 - The score, the hints, the pointer, touch, the keys, pausing and saving, and that the page calls on
   each rule when it should. The keys can hook, load and climb down wherever a drag can.
 - The fridge is at least 300 pixels wide, or nearly as tall as the window.
