@@ -203,8 +203,9 @@ pub fn Night.tick(edit self) {
     @clatters.map(it => it.jar) == (old @clatters).map(it => it.jar) + hits
   }
 
-  // While anyone still has climbing to do, only those clatters cut a night short.
-  claim if @has_begun and any member in @crew.members { member.seat.shelf < 3 } {
+  // While anyone is in the air or has climbing to do, only those clatters cut a night short.
+  claim if @has_begun
+      and any member in @crew.members { member.seat.shelf < 3 or member.is_flying() } {
     @clock.left == after_clatters(max(old @clock.left - 1, 0), hits.size)
   }
 
