@@ -106,54 +106,64 @@ timer lost, if it lost any. A screen reader is told of each clatter.
 
 ## The rules that it keeps
 
-These are **proved**, of the code in site/src/rules:
+These are **proved**, of the code in site/src/rules. They count time in ticks, which the page runs at
+60 a second. That it does so, and calls on each rule when it should, is only tested.
+
+The hand and the week:
 
 - The hand comes once a night, and bins everything that's dangling or above an elder, and nothing
   else. So no survivor is above an elder. Everyone who's spared on the top shelf is honored, with a
   crown from seven days old, and nobody else is.
 - Whoever was neither binned nor crowned comes back one day older, with one newcomer aged one day.
   Whether there's another night is only tested.
-- No two leftovers have the same age, or the same seat.
-- A passenger always has a catapult, which is younger than it, and hooked across its own shelf. Only
-  the youngest can be on the cheese, and only while everyone else is above it.
-- The same pull on the same food at the same age gives the same flight, given the same racks, the
-  same spot and a catapult of the same food and age (or the cheese), however tired that is. What's
-  flown is what was aimed: no move disturbs it, and it lands on the shelf where its path ends.
-- Before the footsteps, a fling costs its catapult one throw, which it had to spend, and no other
-  move costs any. The last one drops it to its seat. The limp can't be hooked, and a refused move
-  changes nothing.
-- Nobody stays limp for over 600 ticks of the clock, or once the footsteps have begun. Throws come
-  back only by that rest (2), by fright (1), or by a star (1, to the catcher's catapult), and never
-  to more than the night began with. How many it begins with, and who catches a star, are only
-  tested.
-- A move does what it says, and takes nobody else's seat. Only a flight takes a leftover up a shelf.
-- Once a night has begun, each tick runs its clock down. Only a clatter, "End the night", or having
-  everyone on top, skips any. It's over just when the clock has run out and nothing is in the air.
-- Each step of a flight notes a jar just if it would have run into one, and only the first is kept.
-  Noting it changes nothing else about the flight, and it's always one of that night's jars. That a
-  flight's first touch is dated to the tick of that step is only tested.
-- A flight clatters on the tick of its first touch and on no other, and no move makes a clatter.
-  Each takes 300 ticks off the clock, or as many as are left before the footsteps, and no clatter
-  disturbs a flight or costs a throw.
-- A night can't end before its clock has counted 420 ticks of footsteps. Up to the last of them, you
-  can hook anyone, load, grab the cheese, retreat, and fling anything that's dangling. That those
-  ticks last seven seconds is only tested.
-- A night's seconds to spare are read from the timer once, at the first tick or "End the night" that
-  finds everyone on top, with nobody dangling or in the air. What the report pays is only tested.
 - A week has at most one report on each night, so none is scored twice.
 - A kept week that's accepted comes back either with its night judged and over, or with a night that
   hasn't begun: everyone on the floor with its starting throws, three stars and a full clock. That
-  every real week is accepted, and when the page saves one, are only tested.
-- Up to 16 days old, each day gives a food less spring, less slip, more cling and no more bounce.
-  The fling that you get goes by today's ages of both the catapult and the passenger, and an older
-  catapult starts it off more slowly, for a pull of three units or more across or down. The rest of
-  the flight is only tested, as is that nobody is flung at over 15 days old.
-- Leftovers that aren't in the air are at least 80 units apart across, or 100 up and down, which is
-  more than a tape's size.
+  every real week is accepted is only tested.
 
-It's also **proved** that when nothing is in the air, the advice points at someone whom the hand
-would bin, if there is anyone, and that a tap on whoever it points at never tries to hook someone
-who's limp. Its words, whom it picks to throw, its countdown, and what Space then does, are only
+Moves and flights:
+
+- No two leftovers have the same age, or the same seat. Those that aren't in the air are more than a
+  tape's size apart.
+- A passenger always has a catapult, which is younger than it, and hooked across its own shelf. Only
+  the youngest can be on the cheese, and only while everyone else is above it.
+- A move does what it says, and takes nobody else's seat. A refused move changes nothing. Only a
+  flight takes a leftover up a shelf.
+- The same pull on the same food at the same age gives the same flight, given the same racks, the
+  same spot, and either the cheese or a catapult of the same food and age, however tired.
+- What's flown is what was aimed, and no move or clatter disturbs it. The path itself, and that the
+  leftover is seated on the shelf under its end, are only tested.
+- Up to 16 days old, each day gives a food less spring, less slip, more cling and no more bounce. A
+  fling goes by today's ages of both the catapult and the passenger. An older catapult starts it off
+  more slowly, unless the pull is tiny. That nobody is flung at over 15 days old is only tested.
+
+Throws:
+
+- Before the footsteps, a fling costs its catapult one throw, and no other move or clatter costs any.
+  Spending the last one drops it to its seat, and the limp can't be hooked.
+- Nobody stays limp for over ten seconds (600 ticks), or once the footsteps have begun.
+- Throws come back in only three ways: 2 after those ten seconds, 1 to the limp when the footsteps
+  begin, and 1 for a star, to the catcher's catapult. They never pass a leftover's limit. That the
+  limit is the number it began with, what that number is, and who catches a star, are only tested.
+
+The clock and the jars:
+
+- Once a night has begun, each tick runs its clock down. Only a clatter, "End the night", or having
+  everyone on top, skips any. It's over just when the clock has run out and nothing is in the air.
+- A night can't end before seven seconds (420 ticks) of footsteps. Up to the last tick, you can still
+  hook, load, grab the cheese, retreat, and fling anything that's dangling.
+- A flight clatters at most once, and no move makes a clatter. A clatter takes five seconds (300
+  ticks) off the clock, or as much as is left before the footsteps.
+- A clatter is always at one of that night's jars, at the moment that was worked out for the flight's
+  first touch. Each small step of a flight is proved to spot a jar in its way. The rest is only
+  tested: that every flight that touches a jar clatters, on time, that no other flight does, and that
+  jars bounce a flight just as they did before they clattered.
+- A night's seconds to spare are read from the timer once, when everyone is first on top, with nobody
+  dangling or in the air. That the report shows them, and what it pays, are only tested.
+
+Two things are **proved** of the hints. When nothing is in the air, they point at someone whom the
+hand would bin, if there is anyone. And a tap on whoever they point at never tries to hook someone
+who's limp. Their words, whom they pick to throw, their countdown, and what Space then does, are only
 tested.
 
 These are **proved** of the calls that site/src/art makes. What reaches the screen is only tested.
@@ -163,12 +173,12 @@ These are **proved** of the calls that site/src/art makes. What reaches the scre
   for the catapult's own number is only tested.
 - A clatter's scrap is lettered with the seconds that it's given, between a minus sign and an "s".
   Like all the scene's paper, it goes under the tapes. Where it hangs is only tested.
-- By night and by morning, everyone on the stage gets a tape after the scene's other paper and ink,
-  except those that have been dropped in the bin or put in the freezer. That doesn't cover code that
-  uses the pen without paper.stet. Who's on the stage, where, at what age, and who counts as dropped
-  or frozen are only tested.
-- Those tapes are at least 76 units apart across or 36 up and down, which is a tilted tape's size.
-  That each is on its own leftover, and that it's the mover's that slides up, is only tested.
+- By night and by morning, everyone in the picture gets a tape, on top of the other paper and ink,
+  except those that have been dropped in the bin or put in the freezer. That leaves out anything
+  that's drawn without paper.stet, and any card or notice that the page lays over the canvas. Who's
+  in the picture, where, at what age, and who counts as dropped or frozen are only tested.
+- Those tapes are at least a tape's size apart, so none covers another. That each is on its own
+  leftover, and that it's the mover's that slides up, is only tested.
 
 A proof says nothing about a call that panics. Three things are **checked at run time**: a newcomer's
 age and seat, each time one joins; that there's a free seat, each time someone lands or climbs down;
@@ -196,8 +206,8 @@ These are **only tested**:
   the version before throws kept still opens, and weeks are kept in the same form today.
 - Which jar rocks, the number on its scrap, and the words that a screen reader is given. No real
   screen reader has been tried.
-- The score, the hints, the pointer, touch, the keys, pausing and saving, and that the page calls on
-  each rule when it should. The keys can hook, load and climb down wherever a drag can.
+- The score, the hints, the pointer, touch, the keys, pausing and saving. The keys can hook, load
+  and climb down wherever a drag can.
 - The fridge is at least 300 pixels wide, or nearly as tall as the window.
 - What's drawn. From the canvas's pixels, tests read the number on a tape and count the tufts, on
   Monday, on Sunday and beside the bin. In both Liberation Sans and DejaVu Sans, they check that each
