@@ -44,3 +44,50 @@ README.md allows the first four, and doesn't mention the last.
    version with other racks could do this to real weeks.
 5. **A report can be dismissed unread, and can't be seen again.** If Space is held down as the report
    comes up, letting go starts the next night. Escape on the week's ending starts a new week.
+
+## 2027-01-08, a second look
+
+One more bug, in the picture. Again there's none in the rules, the clatter or the score. The code is
+the same as above, so that review's bug and choices are still open.
+
+**Tried,** on the built page in Chromium, where the first review didn't look:
+
+- A graphics reset, leaving the page and coming Back, a frozen tab, a resize or a right click in the
+  middle of an aim, and windows from 1 × 1 to 5120 × 2880.
+- Real builds from before the throws and before the clatter. Seven mornings that they kept each opened
+  in today's build with the same report.
+- A whole week by the hints, with each flight worked out separately and aimed to miss the jars. It
+  swept all seven nights, with no clatter and at least 37 s to spare on each.
+- 25 nights of random touches by up to three fingers, mixed with keys, pauses and turning the phone.
+  There was no error, and the tapes' ages matched "Tonight's order" throughout each night.
+- Phones on their sides, dark mode, forced colors, Caps Lock and a Russian key.
+- Four minutes on Sunday with an aim showing, which still ran at 60 frames a second.
+- A night's sound, rendered to samples. The clatter is there, and nothing clips.
+
+Phones were emulated. Nobody listened to the sound, and no screen reader or other browser was tried.
+
+### Bug: after a graphics reset, the fridge and its racks are gone, and the night goes on
+
+- **Input:** during a night, have the browser lose its canvases and restore them, as it may when a
+  graphics driver restarts or a phone runs short of memory. To do that on purpose, start Chromium with
+  `--enable-gpu --use-gl=angle --use-angle=swiftshader --enable-unsafe-swiftshader
+  --ignore-gpu-blocklist --enable-gpu-rasterization`, and send it the DevTools command
+  `Browser.crashGpuProcess`. The canvas gets `contextlost`, and then `contextrestored`.
+- **Right answer:** the whole picture comes back. The game is to aim through the gaps in the racks,
+  and the hint says "Drag the noodles to the pegs under a gap".
+- **What it did:** the leftovers, jars and stars came back, and floated on the kitchen's tiles. The
+  racks, gaps, pegs and walls didn't. The clock ran on, and nothing was said. It happened in all three
+  tries. The fridge was still gone after 30 seconds, after a pause, and after starting Monday again.
+  It came back with the next night, or when a resize changed the fridge's width.
+
+### For the owner to decide
+
+1. **On a phone, a tap that slips 8 pixels is a fling.** At 390 pixels wide, a touch on the loaded curry
+   brought it down if it moved up to 6 pixels, did nothing at 7, and flung it at 8. So an unsteady
+   retreat can spend a throw, and start the clock. A real phone may filter out some of that slip.
+2. **A tape can say "7 days" on the top shelf, and get no crown.** After three sweeps, the hand passes
+   over the dumpling, whose tape has just gone from 6 to 7, while the door and the report go by 6.
+   That's right by the rules, but Help promises a crown "at 7 days old", and it happens in every week
+   that's played well.
+3. **P doesn't always pause.** It did nothing once Tab had put the focus on one of the door's buttons,
+   or when that key typed "з", as it does on a Russian keyboard.
