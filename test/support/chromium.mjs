@@ -9,16 +9,22 @@ import { extname, join } from "node:path"
 const patience = 240_000
 const types = { ".html": "text/html", ".js": "text/javascript", ".css": "text/css" }
 
-// This runs in the page. Its clock stands still until a test draws frames that take time, so a
-// slow machine gives the same answers.
+// This runs in the page. It gets a frame only when a test draws one, and no time passes unless the
+// test says so. So a slow machine gives the same answers.
 function holdTheClock() {
   const request = requestAnimationFrame
-  let now = 0
-  window.requestAnimationFrame = draw => request(() => draw(now))
+  const waiting = new Map()
+  let now = 0, lastId = 0
+  window.requestAnimationFrame = draw => (waiting.set(++lastId, draw), lastId)
+  window.cancelAnimationFrame = id => waiting.delete(id)
   window.drawFrames = async (count, milliseconds) => {
     for (let i = 0; i < count; i++) {
+      await new Promise(request)
       now += milliseconds
-      await new Promise(drawn => request(() => setTimeout(drawn)))
+      const due = [...waiting.values()]
+      waiting.clear()
+      for (const draw of due) draw(now)
+      await new Promise(drawn => setTimeout(drawn))
     }
   }
 }
