@@ -6,7 +6,7 @@ are experimental, and it has only been tried in Chromium.
 
     stet run --watch    # serves it at http://127.0.0.1:8080, and needs Node 22.15 or later
     stet test           # the page's tests need Chromium
-    stet test --scripts # also times the flights, and reads the tapes in DejaVu Sans
+    stet test --scripts # also times the flights, reads the tapes in DejaVu Sans, and resets the graphics
     stet prove
     slow/flights.sh     # times every flight, after a change to the menu, the racks or the physics
 
@@ -215,6 +215,9 @@ These are **only tested**:
   a window 320 pixels wide. Others look at the racks, pegs, aim, pull tab, wilting, recovery strip,
   cheese, stars, rosettes, freezer and footsteps. The other lettering, including the ages in the
   freezer, and the rest of the art were only checked by eye.
+- The picture always comes back whole after a graphics reset, and nothing else changes. test/reset.mjs
+  crashes Chromium's graphics process by night, while paused and in the morning, and also takes each
+  canvas away by itself. It compares every pixel, three frames after they're restored.
 - No survivor's body or tape overlaps the bin, though a slack catapult's pleats can sag to its rim.
 
 Nobody has listened to the sounds, and the difficulty has been tuned against a scripted player only.

@@ -15,7 +15,7 @@ pub fn Easel.on(canvas: HTMLCanvasElement) -> Easel? {
 pub fn Easel.begin_frame(edit self, layout: Layout) {
   width = (F64(@pen.canvas.client_width) * window.device_pixel_ratio).to_int_clamped(200, 1880)
   scale = F64(width) / F64(fridge.width)
-  if @painted != (layout, width) {
+  if @needs_painting(layout, width) {
     for canvas in [@pen.canvas, @backdrop.canvas] {
       canvas.width = width
       canvas.height = width * fridge.height / fridge.width
@@ -29,4 +29,12 @@ pub fn Easel.begin_frame(edit self, layout: Layout) {
   @pen.reset()
   @pen.draw_image(@backdrop.canvas, 0, 0)
   paper.prepare(@pen, scale)
+}
+
+// In a graphics reset, the browser loses a canvas for a while, and gives it back blank. That also
+// resets its pen, which is how to tell, even if no frame was drawn in between.
+fn Easel.needs_painting(self, layout: Layout, width: Int) -> Bool {
+  // A browser that can't be asked never loses one.
+  is_lost = @backdrop.is_context_lost() catch _ { false }
+  not is_lost and (@painted != (layout, width) or not paper.is_prepared(@backdrop))
 }

@@ -51,6 +51,9 @@ pub fn prepare(pen: Pen, scale: F64, softness: F64 = 0.0) {
   pen.text_baseline = :middle
 }
 
+// A new pen's lines have square ends.
+pub fn is_prepared(pen: Pen) -> Bool { pen.line_cap == :round }
+
 pub fn placed(pen: Pen, origin: Spot, draw: fn(), turn: F64 = 0.0, size: F64 = 1.0) {
   pen.save()
   pen.translate(origin.x, origin.y)
