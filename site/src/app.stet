@@ -1,9 +1,13 @@
+import storage
 import ./door { Door }
 import ./game
 import ./help { HelpCard }
 import ./keys
 import ./picture { Picture }
 import ./report { ReportCard }
+
+// The bar that Stet shows for a failed save would cover the tapes, so the door has a note instead.
+claim before storage.slot(shows_notice: shows_bar) { not shows_bar }
 
 view Page() {
   // This hears the keys when nothing has the focus.
