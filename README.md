@@ -6,7 +6,7 @@ are experimental, and it has only been tried in Chromium.
 
     stet run --watch    # serves it at http://127.0.0.1:8080, and needs Node 22.15 or later
     stet test           # the page's tests need Chromium
-    stet test --scripts # also times the flights, reads the tapes in DejaVu Sans, and resets the graphics
+    stet test --scripts # also tries the flights' times, DejaVu Sans, a graphics reset and blocked storage
     stet prove
     slow/flights.sh     # times every flight, after a change to the menu, the racks or the physics
 
@@ -72,8 +72,10 @@ timer lost, if it lost any. A screen reader is told of each clatter.
   week's ending if it's over, and never counts its points twice.
 - Starting again, or cooking up a new week, replaces the kept week at once. The best score and the
   sound setting stay.
-- A kept week that can't be read, or that breaks a rule, gives a new Monday. If the browser won't
-  save, the game still plays, and a note on the door says so.
+- A kept week that can't be read, or that breaks a rule, gives a new Monday.
+- If the browser won't save the week, the best score or the sound setting, the game still plays and
+  the Sound button still works. The only sign is a note on the door, so no age is covered. It stays
+  until whatever failed is next saved.
 - Each open tab plays its own week. A reload gives whichever was saved last.
 
 ## Choices that the brief left open
@@ -179,6 +181,9 @@ These are **proved** of the calls that site/src/art makes. What reaches the scre
   in the picture, where, at what age, and who counts as dropped or frozen are only tested.
 - Those tapes are at least a tape's size apart, so none covers another. That each is on its own
   leftover, and that it's the mover's that slides up, is only tested.
+
+It's **proved** that none of the page's storage slots asks for Stet's bar about a failed save. That
+the door's note shows instead, with the storage full or blocked, is only tested.
 
 A proof says nothing about a call that panics. Three things are **checked at run time**: a newcomer's
 age and seat, each time one joins; that there's a free seat, each time someone lands or climbs down;

@@ -18,7 +18,7 @@ pub view Door() {
     <Magnets/>
     <p class="hint" role="status">{game.hint}</p>
     <Buttons/>
-    if game.has_failed_to_save {
+    if game.has_failed_to_save or sound.has_failed_to_save {
       <section class="note" role="alert">
         <p>"This browser won't save, so a reload may lose your progress."</p>
       </section>

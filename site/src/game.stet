@@ -9,7 +9,6 @@ import ./rules/leftover { Move, Refusal }
 import ./rules/week { Week }
 import ./sound
 
-// A note on the door says when a save has failed, since the usual notice could cover the tapes.
 live kept = storage.slot("week", Diary.of(Week()), shows_notice: false)
 live best = storage.slot("best-score", 0, shows_notice: false)
 pub live has_failed_to_save = @kept.has_failed or @best.has_failed

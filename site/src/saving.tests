@@ -1,5 +1,5 @@
 // "Whatever fails to save, the only sign should be the usual note on the door."
-import test_tabs { css, wait }
+import test_tabs { css, open_blank_tab, wait }
 import ./player { start }
 
 with test_tabs
@@ -21,4 +21,26 @@ test "with the storage full, the Sound button still works, and only the door say
 
   note = tab.bounding_box(css(".note[role=alert]"))
   expect note.y + note.height < 650.0 and not note.overlaps(tab.bounding_box(player.canvas))
+}
+
+test "a sound setting that couldn't be saved lasts, and the note goes once it can be" {
+  set_time_limit(120s)
+  tab = open_blank_tab()
+  tab.store(:local, "muted", each(none, some("false"), some("nonsense")))
+  tab.set_storage_full(true)
+  tab.visit("/")
+  tab.set_frame_rate(10)
+  tab.click("Sound")
+  tab.hide()
+  tab.show()
+  player.end_night(tab)
+  tab.click("On to Tuesday")
+  expect tab.attribute("Sound", "aria-pressed") == "false"
+  expect tab.texts(css("[role=alert]")).filter(it => it != "") == [warning]
+
+  tab.set_storage_full(false)
+  player.end_night(tab)
+  tab.click("On to Wednesday")
+  tab.click("Sound")
+  expect tab.attribute("Sound", "aria-pressed") == "true" and not tab.is_visible(warning)
 }

@@ -3,8 +3,9 @@ import browser
 import storage
 import ./play/cues { Cue }
 
-live muted = storage.slot("muted", false)
+live muted = storage.slot("muted", false, shows_notice: false)
 pub live is_on = not @muted.value
+pub live has_failed_to_save = @muted.has_failed
 
 // A browser allows sound only after a click or a key, so this is made for the first note.
 var audio: AudioContext? = none
