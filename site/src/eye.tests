@@ -143,3 +143,8 @@ pub fn count_dots(tab: BrowserTab, x: F64, y: F64, outward: F64) -> Int {
     is_pale.chunks_by(it => it).count(run => run[0] and run.size >= 4)
   })
 }
+
+// How many of ten places along the strip over a seated leftover are pale.
+pub fn tenths_recovered(tab: BrowserTab, x: F64) -> Int {
+  List.filled_by(10, i => player.color(tab, x - 28.0 + 6.2 * F64(i), 917)).count(it => it.b == 0xdf)
+}

@@ -1,7 +1,7 @@
 // What the page makes of a flight that hits a jar.
 import json
 import test_tabs { BrowserTab, becomes_true, css, open_blank_tab, wait }
-import ./eye { read_scrap, read_tape }
+import ./eye { read_scrap, read_tape, tenths_recovered }
 import ./player { await_landing, drag, hint, load_curry_in_the_middle, start }
 import ./rules/calendar { Day }
 import ./rules/diary { Diary }
@@ -110,6 +110,45 @@ test "a late clatter starts the footsteps, and one during them costs nothing" {
   }
 
   expect spoken(tab) == [five_lost, "Clatter! 3 seconds lost.", "Clatter! No time lost."]
+}
+
+fn noodles_throws(tab: BrowserTab) -> Text { tab.texts(css(".order .throws"))[2] }
+
+test "the order and the strip show at once what a clatter takes off a limp spell" {
+  set_time_limit(120s)
+  tab = start()
+  player.hook_in_the_middle(tab, 630)
+  player.throw_duds(tab, 5)
+  tab.press("space")
+  wait_for(tab, 80)
+  fling_at_the_jar(tab)
+  wait(200ms)
+  expect noodles_throws(tab) == "recovers in 10 seconds" and tenths_recovered(tab, 630) <= 1
+  wait(200ms)
+  expect timer(tab) == "75 s" and noodles_throws(tab) == "recovers in 5 seconds"
+  wait(100ms)
+  expect tenths_recovered(tab, 630) == 6
+  wait_for(tab, 71)
+  expect noodles_throws(tab) == "recovers in 1 second"
+  wait_for(tab, 70)
+  expect noodles_throws(tab) == "2 throws"
+}
+
+test "so does the hint, when nobody else can throw" {
+  set_time_limit(120s)
+  tab = start()
+  player.load_curry(tab)
+  drag(tab, 390, 850, 30, 90)
+  await_landing(tab)
+
+  // With the curry gone up, Space loads the dumpling, and only the noodles are younger.
+  drag(tab, 390, 850, 80, 0)
+  player.throw_duds(tab, 4)
+  tab.press("space")
+  wait_for(tab, 80)
+  fling_at_the_jar(tab)
+  wait_for(tab, 73)
+  expect hint(tab) == "The noodles are recovering, and can throw again in 3 seconds."
 }
 
 // The nights before it were ended without a move. The fridge is drawn at a pixel to a unit.

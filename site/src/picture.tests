@@ -1,6 +1,6 @@
 // "Age is always readable at a glance, from tape labels and fringes of paper mold."
 import test_tabs { BrowserTab, wait }
-import ./eye { count_dots, count_tufts, read_tape }
+import ./eye { count_dots, count_tufts, read_tape, tenths_recovered }
 import ./player { start }
 
 with test_tabs
@@ -99,11 +99,6 @@ test "by either wall, the dots are the catapult's own, and leave its tape to be 
       expect (count_dots(tab, face, 850, outward), read_tape(tab, face, 850)) == (throws, age)
     }
   }
-}
-
-// How many of ten places along the strip over a seated leftover are pale.
-fn tenths_recovered(tab: BrowserTab, x: F64) -> Int {
-  List.filled_by(10, i => player.color(tab, x - 28.0 + 6.2 * F64(i), 917)).count(it => it.b == 0xdf)
 }
 
 test "limp noodles slump under a strip that fills, and their tape can still be read" {

@@ -128,25 +128,56 @@ test "a clatter can start the footsteps, but never shortens them" {
   expect night.clock.footsteps_heard == 7 * 60
 }
 
-test "a clatter takes nothing off a limp spell" {
-  var night = after_duds(5), ticks = 0
-  fling(edit night, noodles, curry, at_the_jar)
-  while night.stamina[noodles].is_limp() {
-    night.tick()
-    ticks += 1
-  }
-
-  expect ticks == 600 and losses(night) == [5] and night.stamina[noodles].throws == 2
+// Monday, just as the noodles have spent their last throw on that pull.
+fn gone_limp(seconds_left: Int, pull: Pull) -> Night {
+  var night = after_duds(5)
+  pass_until(edit night, seconds_left * 60)
+  fling(edit night, noodles, curry, pull)
+  night
 }
 
-test "one that starts the footsteps revives the limp on that tick" {
-  var night = after_duds(5)
-  pass_until(edit night, 11 * 60)
-  fling(edit night, noodles, curry, at_the_jar)
+fn pass_until_a_clatter(edit night: Night) {
   while night.clatters.is_empty() {
     expect night.stamina[noodles].is_limp()
     night.tick()
   }
+}
 
+test "noodles that go limp at 80 s recover at 70 s, with a clatter or without" {
+  var night = gone_limp(80, each(at_the_jar, fixtures.dud))
+  pass_until(edit night, 75 * 60)
+  expect night.clock.seconds_left() == 75 and night.seconds_to_recover(noodles) == 5
+  pass_until(edit night, 70 * 60 + 1)
+  expect night.stamina[noodles].is_limp()
+  night.tick()
+  expect night.stamina[noodles].throws == 2
+}
+
+test "a clatter that uses up someone else's ten seconds gives 2 throws, even into the footsteps" {
+  // These are the timer at the noodles' last throw, at the dumpling's throw, and after the hit.
+  (limp_at, thrown_at, after, throws) =
+    each((80, 73, 68, 2), (18, 10, 7, 2), (17, 10, 7, 2), (16, 10, 7, 1), (15, 10, 7, 1))
+  var night = gone_limp(limp_at, fixtures.dud)
+  pass_until(edit night, thrown_at * 60)
+  fling(edit night, dumpling, curry, Pull { x: 130, y: 0 })
+  pass_until_a_clatter(edit night)
+  expect night.clock.seconds_left() == after and night.stamina[noodles].throws == throws
+  night.play(noodles, :hook(5))
+}
+
+test "a clatter comes off every limp spell at once" {
+  var night = gone_limp(80, fixtures.dud)
+  land(edit night)
+  fixtures.throw_duds(edit night, dumpling, 1)
+  pass_until(edit night, 77 * 60)
+  fling(edit night, dumpling, curry, Pull { x: 130, y: 0 })
+  pass_until_a_clatter(edit night)
+  expect night.clock.seconds_left() == 72
+  expect [noodles, dumpling].map(rank => night.seconds_to_recover(rank)) == [2, 5]
+}
+
+test "one that starts the footsteps revives the limp on that tick" {
+  var night = gone_limp(11, at_the_jar)
+  pass_until_a_clatter(edit night)
   expect night.clock.has_footsteps() and night.stamina[noodles].throws == 1
 }
