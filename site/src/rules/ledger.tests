@@ -10,7 +10,7 @@ import ./night { Night }
 data Entry {
   start: Int,
   throws: Int,
-  ticks_since_throw: Int = 0,
+  clock_at_throw: Int = 0,
   thrower: Size? = none,
   // This is none unless it's on its way to a jar.
   ticks_to_clatter: Int? = none,
@@ -43,13 +43,14 @@ fn play(edit night: Night, edit ledger: List<Entry>, rank: Size, move: Move) {
   ledger[rank].thrower = catapult
   thrower = catapult else return
   if night.clock.left > 420 { ledger[thrower].throws -= 1 }
-  ledger[thrower].ticks_since_throw = 0
+  ledger[thrower].clock_at_throw = night.clock.left
   expect (night.crew.members[thrower].pose == :resting) == (ledger[thrower].throws == 0)
 }
 
-fn revive(night: Night, edit ledger: List<Entry>) {
+// `left` is the clock before any skip to the footsteps, whose seconds rest nobody.
+fn revive(night: Night, edit ledger: List<Entry>, left: Int) {
   for edit entry in ledger {
-    if entry.throws == 0 and entry.ticks_since_throw == 600 { entry.throws = 2 }
+    if entry.throws == 0 and entry.clock_at_throw - left >= 600 { entry.throws = 2 }
     if entry.throws == 0 and night.clock.left <= 420 { entry.throws = 1 }
   }
 }
@@ -59,7 +60,6 @@ fn tick(edit night: Night, edit ledger: List<Entry>) {
   var left = night.clock.left - (if night.has_begun and night.clock.left > 0 { 1 } else { 0 })
   var clatters = night.clatters.size
   for edit entry in ledger {
-    entry.ticks_since_throw += 1
     entry.ticks_to_clatter = entry.ticks_to_clatter.map(ticks => ticks - 1)
     if entry.ticks_to_clatter != 0 { continue }
     entry.ticks_to_clatter = none
@@ -71,7 +71,7 @@ fn tick(edit night: Night, edit ledger: List<Entry>) {
 
   night.tick()
   expect night.clatters.size == clatters and (night.clock.left == left or night.crew.is_home())
-  revive(night, edit ledger)
+  revive(night, edit ledger, left)
   for star in stars.filter(it => not night.stars_left.has(it)) {
     catcher =
       night.crew.members.find_where(it => it.is_flying() and it.position().distance(star) <= 48)
@@ -123,8 +123,9 @@ test "however a night is played, the throws and the timer are what the ledger gi
   var ledger = night.crew.members.map(opening_entry)
   for i, act in acts {
     if ended_at is some(last) and i == Int(last) {
+      left = copy night.clock.left
       night.call_footsteps()
-      revive(night, edit ledger)
+      revive(night, edit ledger, left)
     }
 
     for (rank, move, ticks) in steps_of(act, ledger.size) {

@@ -37,6 +37,10 @@ pub type Night {
   claim if not @has_begun or @clock.left <= 7 * 60 {
     every energy in @stamina { energy.throws > 0 }
   }
+  // Nobody stays limp for ten seconds of the clock, whatever has run it down.
+  claim every energy in @stamina {
+    energy.throws > 0 or 0 <= energy.limp_since - @clock.left < 10 * 60
+  }
 
 pub fn Night.new(day: Day, take crew: Crew) -> Night {
   claim result.clock.footsteps_heard == 0
@@ -143,7 +147,7 @@ pub fn Night.play(edit self, rank: Size, move: Move) {
         and @stamina[i].throws == was.throws - 1
         and @stamina[i].full == was.full
         and (was.throws > 1
-          or (@stamina[i].limp_ticks == 10 * 60 and @crew.members[i].pose is :resting))
+          or (@stamina[i].limp_ticks == 10 * 60 and @stamina[i].limp_since == @clock.left and @crew.members[i].pose is :resting))
     } else {
       @stamina[i] == was
     }
@@ -170,7 +174,7 @@ pub fn Night.play(edit self, rank: Size, move: Move) {
   // Off the cheese there's no catapult, and once the footsteps begin, flings are free.
   thrower = @thrown_by[rank] else return
   if @clock.has_footsteps() { return }
-  @stamina[thrower].spend()
+  @stamina[thrower].spend(@clock.left)
   if @stamina[thrower].is_limp() { @crew.play(@layout, thrower, :rest) }
 }
 

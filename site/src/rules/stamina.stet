@@ -9,6 +9,8 @@ pub type Stamina {
   pub readonly full: Int,
   pub readonly throws: Int,
   pub readonly limp_ticks: Int = 0,
+  // The ticks that were left on the night's clock when it last went limp.
+  pub readonly limp_since: Size = 0,
 }
   // Nobody has more throws than it started the night with.
   claim 0 <= @throws <= @full and @full >= 2
@@ -23,11 +25,11 @@ pub fn Stamina.new(throws: Int) -> Stamina {
 
 pub fn Stamina.is_limp(self) -> Bool { @throws == 0 }
 
-pub fn Stamina.spend(edit self) {
+pub fn Stamina.spend(edit self, ticks_left: Size) {
   proved require @throws > 0
 
   @throws -= 1
-  if @throws == 0 { @limp_ticks = limp_time }
+  if @throws == 0 { (@limp_ticks, @limp_since) = (limp_time, ticks_left) }
 }
 
 pub fn Stamina.tick(edit self) {
