@@ -40,8 +40,8 @@ that it skips. They pay only if the night ends in a clean sweep.
 - A fling costs its catapult one throw as it's let go. Hooking, loading and calling off an aim are
   free, the cheese never tires, and tiredness changes no flight.
 - A catapult that spends its last throw drops to its seat, **limp**. It can't be hooked, but it can
-  be loaded, flung, rescued or brought down. After ten seconds of play it has 2 throws. Only the
-  limp recover by waiting.
+  be loaded, flung, rescued or brought down. After ten seconds of the night's clock, clatters
+  included, it has 2 throws. Only the limp recover by waiting.
 - A **star** gives one throw back to the catapult that threw the catcher, up to the number with which
   it started. That ends a limp spell, without the 2 throws. A star caught off the cheese gives none.
 - When the **footsteps** begin, everyone who's limp has 1 throw, and from then on flings are free.
@@ -58,6 +58,8 @@ passenger, or else say who'll recover first, and when.
   Nothing else makes one, and a clatter changes no flight.
 - **A clatter never shortens the footsteps,** since they always leave time for one last fling. With
   under 12 seconds left it takes the timer only to 7, and they begin. After that it costs nothing.
+- Whatever a clatter takes off the timer also comes off every limp spell. If that uses up the ten
+  seconds, the leftover has its 2 throws at the hit, even if the footsteps begin then too.
 - There's no other fine. The seconds to spare are still what the timer shows.
 
 The jar rocks, with a sound of its own. For a moment, a red scrap beside it shows the seconds that the
@@ -99,8 +101,8 @@ timer lost, if it lost any. A screen reader is told of each clatter.
 - Whoever's ten seconds end just as the footsteps begin gets the 2 throws.
 - If two leftovers reach a star on the same tick, it's the elder's catapult that gets the throw.
 - Once the door is open, no throws are shown, since none carry over.
-- A clatter brings the door nearer, but no time passes, so it takes nothing off a limp spell's ten
-  seconds. If it starts the footsteps, they revive the limp as usual.
+- The seconds that are skipped, by "End the night" or by having everyone on top, rest nobody. So the
+  limp then get 1 throw.
 - A flight touches a jar when the jar gets in its way. One that skims past, or stops beside it
   without pushing, doesn't. If it comes down on two lids at once, the nearer jar rocks.
 - Only the jars and the racks can be hit. The other groceries are a print on the wall.
@@ -143,7 +145,8 @@ Throws:
 
 - Before the footsteps, a fling costs its catapult one throw, and no other move or clatter costs any.
   Spending the last one drops it to its seat, and the limp can't be hooked.
-- Nobody stays limp for over ten seconds (600 ticks), or once the footsteps have begun.
+- Nobody stays limp for over ten seconds (600 ticks) of the night's clock, clatters included, or once
+  the footsteps have begun.
 - Throws come back in only three ways: 2 after those ten seconds, 1 to the limp when the footsteps
   begin, and 1 for a star, to the catcher's catapult. They never pass a leftover's limit. That the
   limit is the number it began with, what that number is, and who catches a star, are only tested.

@@ -123,11 +123,10 @@ test "the order and the strip show at once what a clatter takes off a limp spell
   wait_for(tab, 80)
   fling_at_the_jar(tab)
   wait(200ms)
-  expect noodles_throws(tab) == "recovers in 10 seconds" and tenths_recovered(tab, 630) <= 1
+  expect noodles_throws(tab) == "recovers in 10 seconds" and tenths_recovered(tab, 630) == 0
   wait(200ms)
   expect timer(tab) == "75 s" and noodles_throws(tab) == "recovers in 5 seconds"
-  wait(100ms)
-  expect tenths_recovered(tab, 630) == 6
+  expect tenths_recovered(tab, 630) == 5
   wait_for(tab, 71)
   expect noodles_throws(tab) == "recovers in 1 second"
   wait_for(tab, 70)

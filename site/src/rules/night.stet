@@ -101,7 +101,7 @@ pub fn Night.ticks_to_recover(self, rank: Size) -> Int {
   require rank < @crew.members.size
 
   if @stamina[rank].is_limp() {
-    min(@stamina[rank].limp_ticks, @clock.left - footsteps_time)
+    min(@stamina[rank].rest_needed(@clock.left), @clock.left - footsteps_time)
   } else {
     0
   }
@@ -147,7 +147,7 @@ pub fn Night.play(edit self, rank: Size, move: Move) {
         and @stamina[i].throws == was.throws - 1
         and @stamina[i].full == was.full
         and (was.throws > 1
-          or (@stamina[i].limp_ticks == 10 * 60 and @stamina[i].limp_since == @clock.left and @crew.members[i].pose is :resting))
+          or (@stamina[i].limp_since == @clock.left and @crew.members[i].pose is :resting))
     } else {
       @stamina[i] == was
     }
@@ -224,20 +224,19 @@ pub fn Night.tick(edit self) {
         else timer_if_home(@crew, max(old @clock.left - 1, 0)))
   }
 
-  // Throws come back by a full rest, by fright and by stars, and in no other way.
+  // Throws come back by a full rest, by fright and by stars, and in no other way. The clatters count
+  // toward a rest, and a skip to the footsteps doesn't.
+  spec rested_until = after_clatters(max(old @clock.left - 1, 0), hits.size)
   claim @thrown_by == old @thrown_by
   claim every rank, was in old @stamina {
     stars = (old @stars_left).count(star => is_earned_by(@crew, @thrown_by, star, rank))
     not @has_begun
       or (@stamina[rank].full == was.full
-        and @stamina[rank].throws == min(after_a_tick(was, @clock.left) + stars, was.full))
+        and @stamina[rank].throws == min(after_a_tick(was, rested_until, @clock.left) + stars, was.full))
   }
 
-  // Every tick brings the limp nearer to recovering, so no spell outlasts its ten seconds.
-  claim every rank, was in old @stamina {
-    @stamina[rank].throws > 0
-      or (was.throws == 0 and @stamina[rank].limp_ticks == was.limp_ticks - 1)
-  }
+  // No tick makes anyone limp, or starts a spell over.
+  claim every rank, was in old @stamina { @stamina[rank].throws > 0 or @stamina[rank] == was }
 
   if not @has_begun { return }
   @note_spare_seconds()
@@ -284,9 +283,9 @@ spec fn after_clatters(ticks_left: Int, clatters: Int) -> Int {
   if ticks_left <= 7 * 60 { ticks_left } else { max(ticks_left - clatters * 5 * 60, 7 * 60) }
 }
 
-spec fn after_a_tick(was: Stamina, ticks_left: Int) -> Int {
+spec fn after_a_tick(was: Stamina, rested_until: Int, ticks_left: Int) -> Int {
   if was.throws > 0 { return was.throws }
-  if was.limp_ticks == 1 { 2 } else if ticks_left <= 7 * 60 { 1 } else { 0 }
+  if was.limp_since - rested_until >= 10 * 60 { 2 } else if ticks_left <= 7 * 60 { 1 } else { 0 }
 }
 
 spec fn is_earned_by(crew: Crew, thrown_by: [Size?], star: Point, thrower: Int) -> Bool {
@@ -298,12 +297,12 @@ spec fn is_earned_by(crew: Crew, thrown_by: [Size?], star: Point, thrower: Int) 
 fn recover(edit everyone: [Stamina], clock: Countdown) {
   claim every rank, was in old everyone {
     everyone[rank].full == was.full
-      and everyone[rank].throws == after_a_tick(was, clock.left)
-      and (everyone[rank].throws > 0 or everyone[rank].limp_ticks == was.limp_ticks - 1)
+      and everyone[rank].throws == after_a_tick(was, clock.left, clock.left)
+      and (everyone[rank].throws > 0 or everyone[rank] == was)
   }
 
   for edit energy in everyone {
-    energy.tick()
+    energy.rest_until(clock.left)
     if clock.has_footsteps() { energy.take_fright() }
   }
 }
