@@ -1,16 +1,15 @@
 // "A report goes away only by a click or a key press that began after it appeared."
-import test_tabs { BrowserTab, css, wait }
-import ./player { end_night, start }
+import json
+import test_tabs { BrowserTab, css, open_blank_tab, wait }
+import ./player { canvas, end_night, start }
+import ./rules/calendar { Day }
+import ./rules/diary { Diary }
+import ./rules/fixtures
 
 with test_tabs
 
 fn has_report(tab: BrowserTab) -> Bool { tab.is_visible(css(".verdicts")) }
 fn day(tab: BrowserTab) -> Text { tab.texts(css(".day dd")).join("") }
-
-fn keep_holding(tab: BrowserTab, key: Str) {
-  wait(100ms)
-  tab.key_repeat(key)
-}
 
 test "a key that's held as the report comes up leaves it there, and a fresh press goes on" {
   set_time_limit(120s)
@@ -20,7 +19,11 @@ test "a key that's held as the report comes up leaves it there, and a fresh pres
   tab.click("End the night")
   wait(6s)
   tab.key_down(key)
-  for _ in 0..50 { keep_holding(tab, key) }
+  for _ in 0..50 {
+    wait(100ms)
+    tab.key_repeat(key)
+  }
+
   tab.key_up(key)
   expect has_report(tab) and day(tab) == "Monday"
   tab.press(key)
@@ -48,4 +51,90 @@ test "Escape goes on to each next night, but never leaves the week's ending" {
   expect tab.is_focused("Cook up a new week")
   tab.press("enter")
   expect not has_report(tab) and tab.texts(css(".magnets dd")) == ["Monday", "90 s", "0"]
+}
+
+// The report on that night, which was ended without a move, comes up as the page loads.
+fn before_report(night: Day) -> BrowserTab {
+  var week = fixtures.idle_until(night)
+  fixtures.wait_for_morning(edit week)
+  tab = open_blank_tab(browser: "with a report")
+  tab.store(:local, "week", json.encode(Diary.of(week)))
+  tab.resize(390, 700)
+  tab
+}
+
+type Key = space | enter | escape
+type Fidget = repeat(Key) | let_go(Key) | press_tab | click_the_paper | switch_tabs | press_escape
+type Fidgets = List<Fidget> where it.size <= 12
+type Exit = click | tap | press_space | press_enter
+
+test "however someone fidgets with keys that were already down, the report waits for a fresh press" (
+  is_ending: Bool,
+  fidgets: Fidgets,
+  exit: Exit,
+) {
+  set_time_limit(120s)
+  tab = before_report(if is_ending { :sunday } else { :monday })
+  var held = Set.of(Key.all)
+  for key in held { tab.key_down(key.name) }
+  tab.visit("/")
+  tab.set_frame_rate(10)
+  for fidget in fidgets + Key.all.map(key => Fidget.let_go(key)) {
+    match fidget {
+      :repeat(key) if held.has(key) => tab.key_repeat(key.name)
+      :let_go(key) if held.has(key) => {
+        tab.key_up(key.name)
+        held.swap_remove(key)
+      }
+      :press_tab => tab.press("tab")
+      :click_the_paper => tab.click(css(".total"))
+      :switch_tabs => {
+        tab.hide()
+        tab.show()
+      }
+      :press_escape if is_ending and not held.has(:escape) => tab.press("escape")
+      else => continue
+    }
+
+    expect has_report(tab)
+  }
+
+  button = if is_ending { "Cook up a new week" } else { "On to Tuesday" }
+  match exit {
+    :click => tab.click(button)
+    :tap => tab.tap(button)
+    :press_space => tab.press_in(button, "space")
+    :press_enter => tab.press_in(button, "enter")
+  }
+
+  expect not has_report(tab) and day(tab) == (if is_ending { "Monday" } else { "Tuesday" })
+}
+
+test "a finger or a mouse that's already down where the button comes up doesn't press it" {
+  set_time_limit(120s)
+  twin = before_report(:monday)
+  twin.visit("/")
+  button = twin.bounding_box("On to Tuesday")
+  twin.close()
+
+  tab = start()
+  tab.resize(390, 700)
+  tab.click("End the night")
+  wait(10600ms)
+  fridge = tab.bounding_box(canvas)
+  (x, y) = (button.x + 30.0 - fridge.x, button.y + 10.0 - fridge.y)
+  is_finger = each(true, false)
+  if is_finger {
+    tab.finger_down(canvas, x, y)
+  } else {
+    tab.point_at(canvas, x, y)
+    tab.pointer_down()
+  }
+
+  expect not has_report(tab)
+  player.await_report(tab)
+  if is_finger { tab.finger_up() } else { tab.pointer_up() }
+  expect has_report(tab)
+  tab.tap("On to Tuesday")
+  expect day(tab) == "Tuesday"
 }
