@@ -65,6 +65,13 @@ passenger, or else say who'll recover first, and when.
 The jar rocks, with a sound of its own. For a moment, a red scrap beside it shows the seconds that the
 timer lost, if it lost any. A screen reader is told of each clatter.
 
+## The morning's report
+
+- A report goes away only by a click or a key press that began after it appeared. A key or a finger
+  that's already down does nothing to it.
+- Its button goes on to the next night, and so does Escape. Only "Cook up a new week" leaves the
+  week's ending.
+
 ## What a reload keeps
 
 - During a night, it gives the start of that night: everyone on the floor with their starting
@@ -216,6 +223,7 @@ These are **only tested**:
   screen reader has been tried.
 - The score, the hints, the pointer, touch, the keys, pausing and saving. The keys can hook, load
   and climb down wherever a drag can.
+- A report outlasts keys, a finger or a mouse that were already down, and the ending outlasts Escape.
 - The fridge is at least 300 pixels wide, or nearly as tall as the window.
 - What's drawn. From the canvas's pixels, tests read the number on a tape and count the tufts, on
   Monday, on Sunday and beside the bin. In both Liberation Sans and DejaVu Sans, they check that each

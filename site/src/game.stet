@@ -101,11 +101,11 @@ fn keep_week() { @kept.set(Diary.of(@week)) }
 
 pub fn call_footsteps() { @week.night.call_footsteps() }
 
-// Leaves the morning's report, for the next night or a new week.
+// Leaves the morning's report for the next night, if there is one.
 pub fn go_on() {
-  if @report is none { return }
+  if @report is none or @week.next_day() is none { return }
   @morning = none
-  if @week.next_day() is none { @week = Week() } else { @week.begin_next_night() }
+  @week.begin_next_night()
   keep_week()
 }
 
@@ -113,6 +113,7 @@ pub fn pause() { @is_paused = @morning is none }
 pub fn resume() { @is_paused = false }
 
 pub fn start_over() {
+  @morning = none
   @week = Week()
   keep_week()
   resume()

@@ -60,7 +60,21 @@ fn before_report(night: Day) -> BrowserTab {
   tab = open_blank_tab(browser: "with a report")
   tab.store(:local, "week", json.encode(Diary.of(week)))
   tab.resize(390, 700)
+  tab.set_frame_rate(1)
   tab
+}
+
+test "Escape doesn't even close and reopen the ending, which would lose the reader's place" {
+  tab = before_report(:sunday)
+  tab.resize(320, 400)
+  tab.visit("/")
+  tab.click(css(".card-of-paper h2"))
+  wait(500ms)
+  place = tab.bounding_box(css(".total"))
+  for _ in 0..3 {
+    tab.press("escape")
+    expect tab.bounding_box(css(".total")) == place
+  }
 }
 
 type Key = space | enter | escape
@@ -78,7 +92,6 @@ test "however someone fidgets with keys that were already down, the report waits
   var held = Set.of(Key.all)
   for key in held { tab.key_down(key.name) }
   tab.visit("/")
-  tab.set_frame_rate(10)
   for fidget in fidgets + Key.all.map(key => Fidget.let_go(key)) {
     match fidget {
       :repeat(key) if held.has(key) => tab.key_repeat(key.name)

@@ -2,13 +2,20 @@
 import widgets/dialog
 import ./door { Tape }
 import ./game
+import ./presses
 import ./rules/calendar { Day }
 import ./rules/fridge
 import ./rules/inspection { Report, Verdict }
 import ./rules/week
 
 pub view ReportCard(report: Report) {
-  <dialog.AlertDialog class="card-of-paper" aria-label="Morning report" on.close={game.go_on()}>
+  <dialog.AlertDialog
+    class="card-of-paper"
+    aria-label="Morning report"
+    closedby={if game.week.next_day() is none { "none" } else { "closerequest" }}
+    on.mount={presses.ignore_those_under_way()}
+    on.close={game.go_on()}
+  >
     <h2>{headline(report)}</h2>
     <ol class="roll verdicts">
       for verdict in report.verdicts key verdict.leftover.food {
@@ -65,7 +72,7 @@ view Ending() {
     <h3>{week.standing(score)}</h3>
     <p>"{score.with_commas()} points, {game.week.crowned().size} of 3 crowned, {binned} binned"</p>
   </div>
-  <button class="primary" autofocus on.click={game.go_on()}>"Cook up a new week"</button>
+  <button class="primary" autofocus on.click={game.start_over()}>"Cook up a new week"</button>
 }
 
 fn headline(report: Report) -> Text {
