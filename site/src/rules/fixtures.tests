@@ -2,7 +2,7 @@ import ./calendar { Day }
 import ./crew { Crew }
 import ./flight { Pull }
 import ./fridge { Bay, Seat, Shelf }
-import ./leftover { Leftover }
+import ./leftover { Leftover, Move }
 import ./night { Night }
 import ./week { Week }
 
@@ -60,4 +60,57 @@ pub fn idle_until(day: Day) -> Week {
   }
 
   week
+}
+
+// The player below takes half a second over each move, and another second to aim.
+pub fn play_slowly(edit night: Night, rank: Size, move: Move) {
+  for _ in 0..(if move is :fling(_) { 90 } else { 30 }) { night.tick() }
+  night.play(rank, move)
+  while night.crew.members[rank].is_flying() { night.tick() }
+}
+
+// Flings a leftover up just one shelf, which is the slowest way to win.
+fn raise(edit night: Night, rank: Size) {
+  goal = night.crew.members[rank].seat.shelf + 1
+  for y in 70..=130 by 10 {
+    for x in -60..=60 by 10 {
+      pull = Pull.toward(x, y)
+      if night.crew.aim(night.layout, rank, pull)?.shelf() == goal {
+        return play_slowly(edit night, rank, :fling(pull))
+      }
+    }
+  }
+
+  panic("no pull reaches shelf {goal} on {night.day.label}")
+}
+
+pub fn climb(edit night: Night) {
+  youngest = night.crew.members.size - 1
+  for _ in 0..3 {
+    bay: Bay = night.layout.open_bay(night.crew.members[youngest].seat)
+    for rank in 0..youngest {
+      if night.crew.catapult_for(rank) is none {
+        while night.stamina[rank + 1..].all(it => it.is_limp()) { night.tick() }
+        thrower = night.stamina.find_last_where(it => not it.is_limp()) else panic("all are limp")
+        play_slowly(edit night, thrower, :hook(bay))
+      }
+
+      play_slowly(edit night, rank, :load)
+      raise(edit night, rank)
+    }
+
+    play_slowly(edit night, youngest, :grab_cheese(bay))
+    raise(edit night, youngest)
+  }
+}
+
+// The morning after that night, when it and all those before it were swept.
+pub fn sweep_through(day: Day) -> Week {
+  var week = Week()
+  loop {
+    climb(edit week.night)
+    wait_for_morning(edit week)
+    if week.night.day == day { return week }
+    week.begin_next_night()
+  }
 }

@@ -1,6 +1,6 @@
 import json
 import ./diary { Diary }
-import ./fixtures { wait_for_morning }
+import ./fixtures { climb, play_slowly, wait_for_morning }
 import ./flight { Pull }
 import ./fridge { Bay }
 import ./leftover { Move }
@@ -44,48 +44,6 @@ test "whoever is binned doesn't come back" {
   wait_for_morning(edit week)
   week.begin_next_night()
   expect roll_call(week) == "curry 10, noodles 2, jelly 1"
-}
-
-// The player below takes half a second over each move, and another second to aim.
-fn play_slowly(edit night: Night, rank: Size, move: Move) {
-  for _ in 0..(if move is :fling(_) { 90 } else { 30 }) { night.tick() }
-  night.play(rank, move)
-  while night.crew.members[rank].is_flying() { night.tick() }
-}
-
-// Flings a leftover up just one shelf, which is the slowest way to win.
-fn raise(edit night: Night, rank: Size) {
-  goal = night.crew.members[rank].seat.shelf + 1
-  for y in 70..=130 by 10 {
-    for x in -60..=60 by 10 {
-      pull = Pull.toward(x, y)
-      if night.crew.aim(night.layout, rank, pull)?.shelf() == goal {
-        return play_slowly(edit night, rank, :fling(pull))
-      }
-    }
-  }
-
-  panic("no pull reaches shelf {goal} on {night.day.label}")
-}
-
-fn climb(edit night: Night) {
-  youngest = night.crew.members.size - 1
-  for _ in 0..3 {
-    bay: Bay = night.layout.open_bay(night.crew.members[youngest].seat)
-    for rank in 0..youngest {
-      if night.crew.catapult_for(rank) is none {
-        while night.stamina[rank + 1..].all(it => it.is_limp()) { night.tick() }
-        thrower = night.stamina.find_last_where(it => not it.is_limp()) else panic("all are limp")
-        play_slowly(edit night, thrower, :hook(bay))
-      }
-
-      play_slowly(edit night, rank, :load)
-      raise(edit night, rank)
-    }
-
-    play_slowly(edit night, youngest, :grab_cheese(bay))
-    raise(edit night, youngest)
-  }
 }
 
 test "every night can be won in time, and Monday's catapult is crowned on Sunday" {
