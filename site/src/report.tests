@@ -3,9 +3,12 @@ import test_tabs { BrowserTab, css, open_blank_tab, wait }
 import ./play/advice
 import ./play/gesture
 import ./player { await_report, load_curry, start }
+import ./rules/crew { Crew }
 import ./rules/diary { Diary }
 import ./rules/fixtures
 import ./rules/flight { Pull }
+import ./rules/fridge { Seat }
+import ./rules/leftover { Leftover }
 import ./rules/night { Night }
 
 with test_tabs
@@ -131,4 +134,22 @@ test "on Thursday the dumpling is crowned" {
   set_time_limit(120s)
   line = after_sweeping(:thursday).texts(css(".verdicts li"))[0]
   expect line.starts_with("7 days dumpling crowned ") and line.ends_with(" 460")
+}
+
+test "just those who see their tape reach seven days on top, and get no crown, are told why" {
+  for age in 2..=15 {
+    for (shelf, elder_shelf) in [(0, 3), (1, 3), (2, 3), (3, 3), (3, 2)] {
+      for is_dangling in [false, true] {
+        var three = Crew()
+        three.join(Leftover { food: :curry, age: 16, seat: Seat { shelf: elder_shelf, column: 1 } })
+        three.join(Leftover { food: :dumpling, age, seat: Seat { shelf, column: 2 } })
+        three.join(Leftover { food: :noodles, age: 1, seat: Seat { shelf, column: 8 } })
+        three.play(Day.monday.layout(), 2, :hook(5))
+        if is_dangling { three.play(Day.monday.layout(), 1, :load) }
+        verdict = inspection.judge(three)[1]
+        is_passed_by = shelf == 3 and verdict.fate.stays and age + 1 >= 7
+        expect outcome(verdict).contains("short of a crown") == is_passed_by
+      }
+    }
+  }
 }
