@@ -25,8 +25,9 @@ and lists the rest. While someone is dangling the arrows only aim, so fling it o
 
 A survivor scores 10 × its age for each shelf that it climbed, and a gold star caught in flight is
 worth 40. The top shelf wins a rosette. At seven days old it wins a crown instead, with a title, 250
-points and a place in the freezer. Getting everyone to the top is worth 300, plus 5 for each second
-to spare.
+points and a place in the freezer. A crown goes by the age during the night, before the morning adds
+a day, so the report says that a six-day-old's rosette is "a day short of a crown". Getting everyone
+to the top is worth 300, plus 5 for each second to spare.
 
 The seconds to spare are what the timer shows at the first moment when everyone is on top, with
 nobody dangling or in the air, before it skips to the footsteps. "End the night" gives up the seconds

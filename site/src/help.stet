@@ -47,7 +47,9 @@ pub view HelpCard() {
     <p>
       "Each survivor scores 10 × its age for every shelf that it has climbed. The top shelf wins a "
       "rosette, or at {inspection.crowning_age} days old, a crown, {inspection.crown_points} points "
-      "and eternity in the freezer. Getting everyone up there is worth {inspection.sweep_points}, "
+      "and eternity in the freezer. "
+      "A crown goes by the age during the night, before the morning adds a day. "
+      "Getting everyone up there is worth {inspection.sweep_points}, "
       "plus {inspection.points_per_spare_second} for each second to spare. "
       "A gold star is worth {inspection.star_points}."
     </p>

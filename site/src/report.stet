@@ -5,7 +5,7 @@ import ./game
 import ./presses
 import ./rules/calendar { Day }
 import ./rules/fridge
-import ./rules/inspection { Report, Verdict }
+import ./rules/inspection { Report, Verdict, crowning_age }
 import ./rules/week
 
 pub view ReportCard(report: Report) {
@@ -89,6 +89,7 @@ fn outcome(verdict: Verdict) -> Text {
     :dangling => "binned, dangling"
     :out_of_rank => "binned, out of rank"
     :kept => fridge.shelf_name(verdict.leftover.seat.shelf)
+    :rosette if verdict.leftover.age == crowning_age - 1 => "won a rosette, a day short of a crown"
     :rosette => "won a rosette"
     :crowned => "crowned {verdict.leftover.food.title}"
   }
