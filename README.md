@@ -23,6 +23,13 @@ are experimental, and it has only been tried in Chromium.
 On a keyboard, Space taps or lets go, the arrows choose and aim, X climbs down a shelf, and P pauses
 and lists the rest. While someone is dangling the arrows only aim, so fling it or press S first.
 
+The controls have two limits:
+
+- A tap that slips is a drag. On a passenger, a slip of about 8 pixels on a phone that's 390 wide
+  flings it, and spends a throw, where a steady tap would have brought it down.
+- P doesn't pause while one of the door's buttons has the focus, or on a keyboard where that key types
+  another letter, as a Russian one does. The Help button still pauses.
+
 A survivor scores 10 × its age for each shelf that it climbed, and a gold star caught in flight is
 worth 40. The top shelf wins a rosette. At seven days old it wins a crown instead, with a title, 250
 points and a place in the freezer. A crown goes by the age during the night, before the morning adds
@@ -249,7 +256,8 @@ Nobody has listened to the sounds, and the difficulty has been tuned against a s
 | game.stet, controls.stet | The state |
 | app.stet and the rest | The views, the keys and the sound |
 
-tools/flights is the program that times the flights. It isn't part of the page.
+tools/flights is the program that times the flights. It isn't part of the page. The .mjs scripts in
+test/ drive Chromium from Node, since a page test can't lose a canvas or block the storage.
 
 It uses Stet's look, icons, dialog and shortcuts. It leaves out toasts, because a refused move is
 explained on the sticky note where the hints already are, and a toast could cover the fridge.
