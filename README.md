@@ -6,7 +6,7 @@ are experimental, and it has only been tried in Chromium.
 
     stet run --watch    # serves it at http://127.0.0.1:8080, and needs Node 22.15 or later
     stet test           # the page's tests need Chromium
-    stet test --scripts # also tries the flights' times, DejaVu Sans, a graphics reset and blocked storage
+    stet test --scripts # also tries flight times, DejaVu Sans, graphics resets and blocked storage
     stet prove
     slow/flights.sh     # times every flight, after a change to the menu, the racks or the physics
 
@@ -27,8 +27,8 @@ The controls have two limits:
 
 - A tap that slips is a drag. On a passenger, a slip of about 8 pixels on a phone that's 390 wide
   flings it, and spends a throw, where a steady tap would have brought it down.
-- P doesn't pause while one of the door's buttons has the focus, or on a keyboard where that key types
-  another letter, as a Russian one does. The Help button still pauses.
+- P doesn't pause while one of the door's buttons has the focus, or on a keyboard where that key
+  types another letter, as a Russian one does. The Help button still pauses.
 
 A survivor scores 10 × its age for each shelf that it climbed, and a gold star caught in flight is
 worth 40. The top shelf wins a rosette. At seven days old it wins a crown instead, with a title, 250
@@ -160,8 +160,8 @@ Throws:
 
 - Before the footsteps, a fling costs its catapult one throw, and no other move or clatter costs any.
   Spending the last one drops it to its seat, and the limp can't be hooked.
-- Nobody stays limp for over ten seconds (600 ticks) of the night's clock, clatters included, or once
-  the footsteps have begun.
+- Nobody stays limp for over ten seconds (600 ticks) of the night's clock, clatters included, or
+  once the footsteps have begun.
 - Throws come back in only three ways: 2 after those ten seconds, 1 to the limp when the footsteps
   begin, and 1 for a star, to the catcher's catapult. They never pass a leftover's limit. That the
   limit is the number it began with, what that number is, and who catches a star, are only tested.
@@ -231,7 +231,8 @@ These are **only tested**:
   screen reader has been tried.
 - The score, the hints, the pointer, touch, the keys, pausing and saving. The keys can hook, load
   and climb down wherever a drag can.
-- A report outlasts keys, a finger or a mouse that were already down, and the ending outlasts Escape.
+- A report outlasts keys, a finger or a mouse that were already down, and the ending outlasts
+  Escape.
 - The fridge is at least 300 pixels wide, or nearly as tall as the window.
 - What's drawn. From the canvas's pixels, tests read the number on a tape and count the tufts, on
   Monday, on Sunday and beside the bin. In both Liberation Sans and DejaVu Sans, they check that each
@@ -239,9 +240,10 @@ These are **only tested**:
   a window 320 pixels wide. Others look at the racks, pegs, aim, pull tab, wilting, recovery strip,
   cheese, stars, rosettes, freezer and footsteps. The other lettering, including the ages in the
   freezer, and the rest of the art were only checked by eye.
-- The picture always comes back whole after a graphics reset, and nothing else changes. test/reset.mjs
-  crashes Chromium's graphics process by night, while paused and in the morning, and also takes each
-  canvas away by itself. It compares every pixel, three frames after they're restored.
+- The picture always comes back whole after a graphics reset, and nothing else changes.
+  test/reset.mjs crashes Chromium's graphics process by night, while paused and in the morning, and
+  also takes each canvas away by itself. It compares every pixel, three frames after they're
+  restored.
 - No survivor's body or tape overlaps the bin, though a slack catapult's pleats can sag to its rim.
 
 Nobody has listened to the sounds, and the difficulty has been tuned against a scripted player only.

@@ -23,7 +23,8 @@ await withPage({ width: 1366, height: 650, prepare: blockStorage }, async page =
   for (const isOn of ["false", "true"]) {
     await page.click("Sound")
     await expectOnlyTheNote()
-    assert.equal(await page.run(() => document.querySelector("[aria-label=Sound]").ariaPressed), isOn)
+    const shown = await page.run(() => document.querySelector("[aria-label=Sound]").ariaPressed)
+    assert.equal(shown, isOn)
   }
 
   await page.click("End the night")

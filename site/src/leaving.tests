@@ -82,7 +82,7 @@ type Fidget = repeat(Key) | let_go(Key) | press_tab | click_the_paper | switch_t
 type Fidgets = List<Fidget> where it.size <= 12
 type Exit = click | tap | press_space | press_enter
 
-test "however someone fidgets with keys that were already down, the report waits for a fresh press" (
+test "however someone fidgets with keys that were already down, a report waits for a new press" (
   is_ending: Bool,
   fidgets: Fidgets,
   exit: Exit,

@@ -224,15 +224,16 @@ pub fn Night.tick(edit self) {
         else timer_if_home(@crew, max(old @clock.left - 1, 0)))
   }
 
-  // Throws come back by a full rest, by fright and by stars, and in no other way. The clatters count
-  // toward a rest, and a skip to the footsteps doesn't.
+  // Throws come back by a full rest, by fright and by stars, and in no other way. The clatters
+  // count toward a rest, and a skip to the footsteps doesn't.
   spec rested_until = after_clatters(max(old @clock.left - 1, 0), hits.size)
   claim @thrown_by == old @thrown_by
   claim every rank, was in old @stamina {
     stars = (old @stars_left).count(star => is_earned_by(@crew, @thrown_by, star, rank))
     not @has_begun
       or (@stamina[rank].full == was.full
-        and @stamina[rank].throws == min(after_a_tick(was, rested_until, @clock.left) + stars, was.full))
+        and @stamina[rank].throws
+          == min(after_a_tick(was, rested_until, @clock.left) + stars, was.full))
   }
 
   // No tick makes anyone limp, or starts a spell over.
