@@ -1,7 +1,7 @@
 // What a clatter looks like: a jar that rocks, and a scrap that says what it cost.
 import math { tau }
 import ../rules/fridge { Seat }
-import ../rules/night { Clatter }
+import ../rules/clatter { Clatter }
 import ./paper { Pen, Spot, at, placed, red }
 
 pub const lifetime = 1.8

@@ -1,8 +1,9 @@
 // Moments that are worth a sound, or a shower of paper.
+import ../rules/clatter { Clatter }
 import ../rules/countdown { footsteps_time }
 import ../rules/fridge { Point }
 import ../rules/leftover { Leftover }
-import ../rules/night { Clatter, Night }
+import ../rules/night { Night }
 
 pub const ticks_per_footstep = 42
 

@@ -2,7 +2,6 @@
 import ./fixtures { after_duds, curry, dumpling, fling, idle_until, land, noodles }
 import ./flight { Pull }
 import ./fridge { Seat }
-import ./night { Clatter, Night }
 
 // On Monday, from the middle bay, this hits the left jar.
 const at_the_jar = Pull { x: 110, y: 0 }

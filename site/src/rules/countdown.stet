@@ -44,3 +44,15 @@ pub fn Countdown.hurry(edit self) {
 
   @left = min(@left, footsteps_time)
 }
+
+// A tick of the night takes at least itself off the clock.
+pub spec fn has_run_down(was: Countdown, now: Countdown) -> Bool {
+  now.left <= max(was.left - 1, 0)
+}
+
+// Whatever happens in a tick of the night, it takes no more than itself out of the footsteps. They
+// can't be hurried, and none is counted while the page says that all is quiet.
+pub spec fn spares_the_footsteps(was: Countdown, now: Countdown) -> Bool {
+  now.left >= min(was.left - 1, 7 * 60)
+    and now.footsteps_heard <= was.footsteps_heard + (if was.has_footsteps() { 1 } else { 0 })
+}

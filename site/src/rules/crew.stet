@@ -223,8 +223,13 @@ pub fn Crew.tick(edit self, layout: Layout) {
   }
 }
 
+pub spec fn has_flown_on(was: Crew, now: Crew) -> Bool {
+  now.members.size == was.members.size
+    and every rank, member in was.members { keeps_its_course(member, now.members[rank]) }
+}
+
 // A flier goes one point along its path, or lands on the shelf where that ends. Nobody else moves.
-pub spec fn keeps_its_course(was: Leftover, now: Leftover) -> Bool {
+spec fn keeps_its_course(was: Leftover, now: Leftover) -> Bool {
   if now.food != was.food or now.age != was.age { return false }
   :flying(course, tick) =
     was.pose else return now.seat == was.seat and now.pose is not :flying(_, _)

@@ -1,16 +1,28 @@
 // One night's climb, from the door's closing to its opening.
+//
+// This file gives the order in which things happen. Each rule has a file of its own, with its code
+// beside the spec functions that judge it:
+//
+//   countdown.stet      the clock and the footsteps
+//   crew.stet           moves and flights
+//   stamina.stet        throws, and going limp
+//   stars.stet          gold stars
+//   clatter.stet        what touching a jar costs
+//   spare_seconds.stet  the seconds to spare
+//
+// In all of them, a claim spells out its numbers from README.md, such as 7 * 60 where the code has
+// `footsteps_time`. If the two shared a constant, a slip in it would change both, and still prove.
 import ./calendar { Day }
-import ./countdown { Countdown, footsteps_time }
+import ./clatter { Clatter }
+import ./countdown { Countdown }
 import ./crew { Crew }
-import ./flight { Flight, ticks_per_second }
-import ./fridge { Layout, Point, Seat }
-import ./leftover { Leftover, Move, Refusal }
+import ./flight { ticks_per_second }
+import ./fridge { Layout, Point }
+import ./leftover { Move, Refusal }
 import ./menu
+import ./spare_seconds
 import ./stamina { Stamina }
-
-const star_reach = 48
-
-pub data Clatter { jar: Seat, seconds_lost: Int }
+import ./stars
 
 pub type Night {
   pub readonly day: Day,
@@ -19,7 +31,7 @@ pub type Night {
   // By rank. It's no part of a leftover, so it reaches no flight, no report and no other night.
   pub readonly stamina: List<Stamina>,
   // By rank, the catapult that last threw each. It's none after a fling off the cheese.
-  thrown_by: List<Size?>,
+  pub readonly thrown_by: List<Size?>,
   pub readonly clock: Countdown,
   pub readonly stars_left: List<Point>,
   pub readonly clatters: List<Clatter> = [],
@@ -33,14 +45,7 @@ pub type Night {
   claim every rank, member in @crew.members {
     member.pose is not :hooked(_) or @stamina[rank].throws > 0
   }
-  // Nobody is limp while the clock is waiting, or once the footsteps have begun.
-  claim if not @has_begun or @clock.left <= 7 * 60 {
-    every energy in @stamina { energy.throws > 0 }
-  }
-  // Nobody stays limp for ten seconds of the clock, whatever has run it down.
-  claim every energy in @stamina {
-    energy.throws > 0 or 0 <= energy.limp_since - @clock.left < 10 * 60
-  }
+  claim stamina.is_never_limp_for_long(@stamina, @has_begun, @clock.left)
 
 pub fn Night.new(day: Day, take crew: Crew) -> Night {
   claim result.clock.footsteps_heard == 0
@@ -96,15 +101,10 @@ pub fn Night.is_over(self) -> Bool {
   @clock.left == 0 and not @crew.members.any(member => member.is_flying())
 }
 
-// How long someone has yet to lie limp, which the footsteps may cut short.
 pub fn Night.ticks_to_recover(self, rank: Size) -> Int {
   require rank < @crew.members.size
 
-  if @stamina[rank].is_limp() {
-    min(@stamina[rank].rest_needed(@clock.left), @clock.left - footsteps_time)
-  } else {
-    0
-  }
+  @stamina[rank].ticks_to_recover(@clock)
 }
 
 pub fn Night.seconds_to_recover(self, rank: Size) -> Int {
@@ -138,31 +138,12 @@ pub fn Night.play(edit self, rank: Size, move: Move) {
   claim if succeeds { crew.has_made(old @crew, @crew, @layout, rank, move) }
   claim if fails { identical(self, old self) }
   claim every i, was in old @crew.members { crew.is_undisturbed(was, @crew.members[i], i == rank) }
-  claim @has_begun == (old @has_begun or (succeeds and move is :fling(_)))
 
-  // Before the footsteps, a fling costs its catapult a throw that it had. Nothing else costs any.
-  claim every i, was in old @stamina {
-    if succeeds and move is :fling(_) and @clock.left > 7 * 60 and would_throw(old @crew, i, rank) {
-      was.throws >= 1
-        and @stamina[i].throws == was.throws - 1
-        and @stamina[i].full == was.full
-        and (was.throws > 1
-          or (@stamina[i].limp_since == @clock.left and @crew.members[i].pose is :resting))
-    } else {
-      @stamina[i] == was
-    }
-  }
-
-  // It's remembered who threw whom, for the stars.
-  claim every i in 0..@crew.members.size {
-    if succeeds and move is :fling(_) and i == rank {
-      every thrower in 0..@crew.members.size {
-        (@thrown_by[i] == thrower) == would_throw(old @crew, thrower, rank)
-      }
-    } else {
-      @thrown_by[i] == (old @thrown_by)[i]
-    }
-  }
+  // Only a fling starts the clock, costs a throw, or can earn one back.
+  spec is_flung = succeeds and move is :fling(_)
+  claim @has_begun == (old @has_begun or is_flung)
+  claim stamina.is_spent_by_a_fling(old self, self, rank, is_flung)
+  claim stars.know_who_threw(old self, self, rank, is_flung)
 
   if @clock.left == 0 { fail Refusal.door_open }
   if move is :hook(_) and @stamina[rank].is_limp() { fail Refusal.limp }
@@ -178,201 +159,41 @@ pub fn Night.play(edit self, rank: Size, move: Move) {
   if @stamina[thrower].is_limp() { @crew.play(@layout, thrower, :rest) }
 }
 
-spec fn would_throw(crew: Crew, thrower: Int, passenger: Int) -> Bool {
-  0 <= passenger < thrower < crew.members.size
-    and crew.members[thrower].pose is :hooked(_)
-    and crew.members[thrower].seat.shelf == crew.members[passenger].seat.shelf
-}
-
+// Nothing happens until the night has begun.
 pub fn Night.tick(edit self) {
-  // The footsteps can't be hurried, and none is counted while the page says that all is quiet.
-  claim @clock.footsteps_heard
-    <= old @clock.footsteps_heard + (if old @clock.has_footsteps() { 1 } else { 0 })
-
-  // Once it has begun, the clock runs down, and every flight goes on by one point.
-  claim @has_begun == old @has_begun and @crew.members.size == old @crew.members.size
-  claim if @has_begun {
-    @clock.left <= max(old @clock.left - 1, 0)
-  } else {
-    identical(self, old self)
-  }
-
-  claim if @has_begun {
-    every rank, was in old @crew.members { crew.keeps_its_course(was, @crew.members[rank]) }
-  }
-
-  // Each flight that has just come to its first touch makes one clatter, and nothing else does.
-  spec hits = (old @crew).members.filter_map(member => next_hit(member))
-  claim if @has_begun {
-    @clatters.map(it => it.jar) == (old @clatters).map(it => it.jar) + hits
-  }
-
-  // While anyone is in the air or has climbing to do, only those clatters cut a night short.
-  claim if @has_begun
-      and any member in @crew.members { member.seat.shelf < 3 or member.is_flying() } {
-    @clock.left == after_clatters(max(old @clock.left - 1, 0), hits.size)
-  }
-
-  // Whatever happens, no tick takes more than itself out of the footsteps.
-  claim @clock.left >= min(old @clock.left - 1, 7 * 60)
-
-  // The seconds to spare are read just once, whether a move or a landing brought everyone home.
-  claim if @has_begun {
-    @spare_seconds
-      == (old @spare_seconds
-        else timer_if_home(old @crew, old @clock.left)
-        else timer_if_home(@crew, max(old @clock.left - 1, 0)))
-  }
-
-  // Throws come back by a full rest, by fright and by stars, and in no other way. The clatters
-  // count toward a rest, and a skip to the footsteps doesn't.
-  spec rested_until = after_clatters(max(old @clock.left - 1, 0), hits.size)
-  claim @thrown_by == old @thrown_by
-  claim every rank, was in old @stamina {
-    stars = (old @stars_left).count(star => is_earned_by(@crew, @thrown_by, star, rank))
-    not @has_begun
-      or (@stamina[rank].full == was.full
-        and @stamina[rank].throws
-          == min(after_a_tick(was, rested_until, @clock.left) + stars, was.full))
-  }
-
-  // No tick makes anyone limp, or starts a spell over.
-  claim every rank, was in old @stamina { @stamina[rank].throws > 0 or @stamina[rank] == was }
+  claim @has_begun == old @has_begun and @thrown_by == old @thrown_by
+  claim if not @has_begun { identical(self, old self) }
+  claim if @has_begun { crew.has_flown_on(old @crew, @crew) }
+  claim if @has_begun { countdown.has_run_down(old @clock, @clock) }
+  claim countdown.spares_the_footsteps(old @clock, @clock)
+  claim if @has_begun { clatter.is_made_by_each_touch(old self, self) }
+  claim if @has_begun { clatter.is_the_only_shortcut(old self, self) }
+  claim if @has_begun { stamina.comes_back_in_three_ways(old self, self) }
+  claim if @has_begun { spare_seconds.are_read_once(old self, self) }
 
   if not @has_begun { return }
-  @note_spare_seconds()
+  spare_seconds.note(edit @spare_seconds, @crew, @clock)
   @crew.tick(@layout)
+  proof clatter.each_touch_was_foreseen(old @crew.members, @crew.members)
   @clock.tick()
-  @clatters += clatter(@crew, edit @clock)
-  recover(edit @stamina, @clock)
-  @catch_stars()
+  @clatters += clatter.charge(@crew, edit @clock)
+  stamina.recover_by_waiting(edit @stamina, @clock)
+  stamina.take_fright(edit @stamina, @clock)
+  stars.collect(edit @stars_left, @crew, @thrown_by, edit @stamina)
   if @crew.is_home() { @call_footsteps() }
-}
-
-fn clatter(crew: Crew, edit clock: Countdown) -> List<Clatter> {
-  claim result.map(it => it.jar) == crew.members.filter_map(member => member.jar_struck())
-  claim clock.left == after_clatters(old clock.left, result.size)
-  claim clock.footsteps_heard == old clock.footsteps_heard
-
-  // Between them, they own up to just what the timer dropped by.
-  claim result.sum(it => it.seconds_lost) == old clock.seconds_left() - clock.seconds_left()
-
-  var made = List<Clatter>()
-  for member in crew.members {
-    jar = member.jar_struck() else continue
-    made.push(Clatter { jar, seconds_lost: clock.clatter() })
-  }
-
-  made
-}
-
-// The jar that a flier will first touch on the next tick.
-spec fn next_hit(member: Leftover) -> Seat? {
-  :flying(course, tick) = member.pose else return none
-  touch = try course.first_touch
-  if touch.tick == tick + 1 and touch.tick < course.path.size { touch.jar } else { none }
-}
-
-// A flight only goes forward, a point at a time, so it comes to its first touch just once.
-pub proof fn a_flight_clatters_once(course: Flight, member: Leftover, earlier: Size, later: Size) {
-  require earlier < later
-  claim next_hit(Leftover { ..member, pose: :flying(course, earlier) }) is none
-    or next_hit(Leftover { ..member, pose: :flying(course, later) }) is none
-}
-
-spec fn after_clatters(ticks_left: Int, clatters: Int) -> Int {
-  if ticks_left <= 7 * 60 { ticks_left } else { max(ticks_left - clatters * 5 * 60, 7 * 60) }
-}
-
-spec fn after_a_tick(was: Stamina, rested_until: Int, ticks_left: Int) -> Int {
-  if was.throws > 0 { return was.throws }
-  if was.limp_since - rested_until >= 10 * 60 { 2 } else if ticks_left <= 7 * 60 { 1 } else { 0 }
-}
-
-spec fn is_earned_by(crew: Crew, thrown_by: [Size?], star: Point, thrower: Int) -> Bool {
-  catcher_of(crew, star) is some(catcher)
-    and catcher < thrown_by.size
-    and thrown_by[catcher] == thrower
-}
-
-fn recover(edit everyone: [Stamina], clock: Countdown) {
-  claim every rank, was in old everyone {
-    everyone[rank].full == was.full
-      and everyone[rank].throws == after_a_tick(was, clock.left, clock.left)
-      and (everyone[rank].throws > 0 or everyone[rank] == was)
-  }
-
-  for edit energy in everyone {
-    energy.rest_until(clock.left)
-    if clock.has_footsteps() { energy.take_fright() }
-  }
-}
-
-fn Night.catch_stars(edit self) {
-  claim identical(self, Night { ..old self, stamina: @stamina, stars_left: @stars_left })
-  claim every rank, was in old @stamina {
-    has_won_back(
-      was,
-      @stamina[rank],
-      (old @stars_left).count(star => is_earned_by(@crew, @thrown_by, star, rank)),
-    )
-  }
-
-  for done, star in @stars_left {
-    invariant every rank, was in old @stamina {
-      has_won_back(
-        was,
-        @stamina[rank],
-        @stars_left[..done].count(it => is_earned_by(@crew, @thrown_by, it, rank)),
-      )
-    }
-
-    catcher = catcher_of(@crew, star) else continue
-    if @thrown_by[catcher] is some(thrower) { @stamina[thrower].win_back() }
-  }
-
-  @stars_left.retain(star => catcher_of(@crew, star) is none)
-}
-
-spec fn has_won_back(was: Stamina, now: Stamina, stars: Int) -> Bool {
-  now.full == was.full
-    and now.throws == min(was.throws + stars, was.full)
-    and (now.throws > 0 or now == was)
-}
-
-// If two reach a star on the same tick, it's the elder's.
-fn catcher_of(crew: Crew, star: Point) -> Size? {
-  crew.members.find_where(
-    member => member.is_flying() and member.position().distance(star) <= star_reach
-  )
 }
 
 pub fn Night.stars_caught(self) -> Int { @day.stars().size - @stars_left.size }
 
+// Skips to the footsteps, for "End the night" or because everyone is on top.
 pub fn Night.call_footsteps(edit self) {
   claim @clock.footsteps_heard == old @clock.footsteps_heard and @clatters == old @clatters
   claim @has_begun and @clock.left == min(old @clock.left, 7 * 60)
-
-  // The seconds that are skipped count for nothing, unless everyone was home already.
-  claim @spare_seconds == (old @spare_seconds else timer_if_home(@crew, old @clock.left))
-
-  // The limp get one throw, and the others keep what they have.
-  claim every rank, was in old @stamina { @stamina[rank].throws == max(was.throws, 1) }
+  claim spare_seconds.are_given_up_by_a_skip(old self, self)
+  claim stamina.comes_back_by_fright_alone(old @stamina, @stamina)
 
   @has_begun = true
-  @note_spare_seconds()
+  spare_seconds.note(edit @spare_seconds, @crew, @clock)
   @clock.hurry()
-  for edit energy in @stamina { energy.take_fright() }
-}
-
-fn Night.note_spare_seconds(edit self) {
-  if @spare_seconds is none and @crew.is_home() { @spare_seconds = @clock.seconds_left() }
-}
-
-spec fn timer_if_home(crew: Crew, ticks_left: Int) -> Int? {
-  is_home = every member in crew.members {
-    member.seat.shelf == 3 and not member.is_dangling() and not member.is_flying()
-  }
-
-  if is_home { (ticks_left + 59) / 60 } else { none }
+  stamina.take_fright(edit @stamina, @clock)
 }

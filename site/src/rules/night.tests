@@ -1,7 +1,6 @@
 import ./fixtures { curry, noodles, trio }
 import ./flight { Pull }
 import ./inspection
-import ./menu
 
 const lob = Pull { x: 30, y: 90 }
 
@@ -114,19 +113,4 @@ test "while someone dangles on top, the seconds aren't counted until it gets dow
   night.play(fixtures.dumpling, :rest)
   if each(true, false) { night.call_footsteps() }
   expect sweep_pay(night) == (50, 550)
-}
-
-test "every gold star can be caught from the shelf below it" {
-  (day, shelf) = (each(Day.all), each(0..3))
-  (star, body) = (day.stars()[shelf], menu.body(:dumpling, 4))
-  launches = List.filled_by(9 * 19 * 3, i => flight.Launch {
-    from: fridge.pouch(shelf, 1 + i % 9),
-    pull: Pull.toward(i / 9 % 19 * 10 - 90, 80 + i / (9 * 19) * 15),
-    spring: menu.spring(day.newcomer, 1),
-    body,
-  })
-
-  expect launches.any(launch => {
-    flight.fly(day.layout(), launch).path.any(point => point.distance(star) <= star_reach)
-  })
 }
