@@ -1,5 +1,6 @@
 // What the page says of the throws, as they're spent and come back.
 import test_tabs { BrowserTab, becomes_true, css, open_blank_tab, wait }
+import ./play/advice { hint_to_hook }
 import ./player {
   await_landing, canvas, drag, hint, hook_in_the_middle, let_go_a_dud, start, tap, throw_duds,
 }
@@ -10,10 +11,6 @@ const too_limp = "It's gone limp, and can't be hooked until it has recovered."
 
 fn throws(tab: BrowserTab) -> Text { tab.texts(css(".order .throws")).join(" | ") }
 fn timer(tab: BrowserTab) -> Text { tab.texts(css(".timer")).join("") }
-
-fn hook(food: Str) -> Text {
-  "Drag the {food} to the pegs under a gap, to make a catapult."
-}
 
 fn wait_for(tab: BrowserTab, seconds: Int) {
   expect becomes_true(90s, () => timer(tab).ends_with(" {seconds} s"))
@@ -31,12 +28,12 @@ test "six duds wear the noodles out, and the footsteps revive them for a fling a
 
   expect throws(tab) == "2 throws | 2 throws | recovers in 10 seconds"
   await_landing(tab)
-  expect hint(tab) == hook("dumpling")
+  expect hint(tab) == hint_to_hook("dumpling")
   hook_in_the_middle(tab, 630)
   expect hint(tab) == too_limp
 
   tab.click("End the night")
-  expect throws(tab) == "2 throws | 2 throws | 1 throw" and hint(tab) == hook("noodles")
+  expect throws(tab) == "2 throws | 2 throws | 1 throw" and hint(tab) == hint_to_hook("noodles")
   hook_in_the_middle(tab, 630)
   throw_duds(tab, 2)
   expect throws(tab) == "2 throws | 2 throws | 1 throw"
@@ -94,7 +91,7 @@ test "the hint and the order count down together, and then Space hooks the noodl
   tab.press("space")
   expect hint(tab) == too_limp
   wait(1s)
-  expect hint(tab) == hook("noodles") and throws(tab) == "2 throws | 2 throws | 2 throws"
+  expect hint(tab) == hint_to_hook("noodles") and throws(tab) == "2 throws | 2 throws | 2 throws"
   tab.press("space")
   expect hint(tab) == "Oldest first. Tap the dumpling to load the catapult."
 }

@@ -1,6 +1,6 @@
 import ../rules/calendar { Day }
 import ../rules/crew { Crew }
-import ../rules/fixtures { idle_until, trio, wait_for_morning }
+import ../rules/fixtures { idle_until, pass_until_over, trio, wait_for_morning }
 import ../rules/fridge { Bay, Column }
 import ../rules/night { Night }
 import ./stage { Stage }
@@ -10,7 +10,7 @@ test "the hand bins, crowns and delivers just whom the report says" {
   week.night = Night(:monday, trio(3, 1, 2))
   week.night.call_footsteps()
   expect Morning.after(week) is none
-  while not week.night.is_over() { week.night.tick() }
+  pass_until_over(edit week.night)
   week.file_report()
 
   var morning = Morning.after(week) else panic("the door is still shut")

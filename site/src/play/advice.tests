@@ -1,5 +1,8 @@
 import ../rules/calendar { Day }
-import ../rules/fixtures { after_duds, curry, dumpling, fling, land, noodles, throw_duds, trio }
+import ../rules/fixtures {
+  after_duds, curry, curry_lob, dumpling, dumpling_lob, fling, land, noodles, pass, pass_until,
+  throw_duds, trio,
+}
 import ../rules/flight { Pull }
 import ../rules/fridge { Seat }
 import ../rules/leftover { Leftover }
@@ -23,19 +26,15 @@ test "tapping whoever is pointed at readies the eldest of the lowest for a fling
   expect night.crew.members[expected].is_dangling()
 }
 
-fn hook(food: Str) -> Text {
+pub fn hint_to_hook(food: Str) -> Text {
   "Drag the {food} to the pegs under a gap, to make a catapult."
 }
 
-fn pass_until(edit night: Night, ticks_left: Int) {
-  while night.clock.left > ticks_left { night.tick() }
-}
-
-expect advise(after_duds(6)) == Advice { text: hook("dumpling"), rank: dumpling }
+expect advise(after_duds(6)) == Advice { text: hint_to_hook("dumpling"), rank: dumpling }
 
 test "if only the limp could throw the next passenger, the hint counts down their seconds" {
   var night = after_duds(5)
-  fling(edit night, noodles, curry, Pull { x: 30, y: 90 }, bay: 4)
+  fling(edit night, noodles, curry, curry_lob, bay: 4)
   recovery = night.clock.left - 600
   land(edit night)
   expect night.crew.members[curry].seat.shelf == 1 and night.stars_caught() == 0
@@ -46,7 +45,7 @@ test "if only the limp could throw the next passenger, the hint counts down thei
   }
 
   night.tick()
-  expect advise(night) == Advice { text: hook("noodles"), rank: noodles }
+  expect advise(night) == Advice { text: hint_to_hook("noodles"), rank: noodles }
 }
 
 test "of two who are limp, it names the first to recover" {
@@ -65,16 +64,16 @@ test "of two who are limp, it names the first to recover" {
 test "it counts down to the footsteps, if they'll come sooner" {
   var night = after_duds(5)
   pass_until(edit night, 13 * 60)
-  fling(edit night, noodles, curry, Pull { x: 30, y: 90 }, bay: 4)
+  fling(edit night, noodles, curry, curry_lob, bay: 4)
   pass_until(edit night, 10 * 60)
   expect advise(night).text == "The noodles are recovering, and can throw again in 3 seconds."
   pass_until(edit night, 7 * 60)
-  expect advise(night).text == hook("noodles")
+  expect advise(night).text == hint_to_hook("noodles")
 }
 
 test "danger comes before anyone's recovery" {
   var night = after_duds(5)
-  fling(edit night, noodles, dumpling, Pull { x: 30, y: 85 }, bay: 4)
+  fling(edit night, noodles, dumpling, dumpling_lob, bay: 4)
   land(edit night)
   expect advise(night).text.starts_with("Out of rank!") and night.stamina[noodles].is_limp()
 }
@@ -106,7 +105,7 @@ fn follow_the_hints(edit night: Night, slowness: Int) {
       continue
     }
 
-    for _ in 0..60 { night.tick() }
+    pass(edit night, 60)
     if night.clock.left == 0 { return }
     if night.crew.members[rank].is_dangling() {
       pulls = plain_pulls(night, rank)

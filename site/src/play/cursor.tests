@@ -1,4 +1,4 @@
-import ../rules/fixtures { trio }
+import ../rules/fixtures { pass, trio }
 import ../rules/fridge { Shelf }
 
 test "whatever keys are pressed, someone who's dangling can be flung" (
@@ -11,7 +11,7 @@ test "whatever keys are pressed, someone who's dangling can be flung" (
       night.play(plan.rank, plan.move) catch _ { continue }
     }
 
-    for _ in 0..ticks { night.tick() }
+    pass(edit night, ticks)
     if cursor.plan(night) is some(plan) {
       expect night.crew.aim(night.layout, plan.rank, cursor.pull) is not none
     }

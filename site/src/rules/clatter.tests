@@ -1,5 +1,8 @@
 // What a flight that touches a jar does to the night.
-import ./fixtures { after_duds, curry, dumpling, fling, idle_until, land, noodles }
+import ./fixtures {
+  after_duds, curry, curry_lob, dumpling, dumpling_lob, fling, idle_until, land, noodles, pass,
+  pass_until, pass_until_over, throws,
+}
 import ./flight { Pull }
 import ./fridge { Seat }
 
@@ -25,24 +28,20 @@ fn readings(edit night: Night) -> List<Int> {
   shown
 }
 
-fn pass_until(edit night: Night, ticks_left: Int) {
-  while night.clock.left > ticks_left { night.tick() }
-}
-
 test "the timer drops by five as the curry reaches the jar, and there's no other fine" {
   var night = after_duds(0)
   fling(edit night, noodles, curry, at_the_jar)
-  for _ in 1..ticks_to_the_jar { night.tick() }
+  pass(edit night, ticks_to_the_jar - 1)
   expect night.clock.seconds_left() == 90 and night.clatters.is_empty()
   night.tick()
   expect night.clock.left == 85 * 60 - ticks_to_the_jar
   expect readings(edit night) == [85] and night.crew.members[curry].seat.shelf == 0
   expect night.clatters == [Clatter { jar: left_jar, seconds_lost: 5 }]
-  expect night.stamina.map(it => it.throws) == [2, 2, 5]
+  expect throws(night) == [2, 2, 5]
 }
 
 test "a flight that falls short, or goes up a shelf, makes no clatter" {
-  (bay, pull, shelf) = each((5, Pull { x: 70, y: 0 }, 0), (4, Pull { x: 30, y: 90 }, 1))
+  (bay, pull, shelf) = each((5, Pull { x: 70, y: 0 }, 0), (4, curry_lob, 1))
   var night = after_duds(0)
   fling(edit night, noodles, curry, pull, bay: bay)
   expect readings(edit night) == [90] and night.clatters.is_empty()
@@ -80,8 +79,8 @@ test "bouncing on a lid clatters once for each flight" {
 
 test "a flight off the cheese clatters too" {
   var night = after_duds(0)
-  for (passenger, y) in [(curry, 90), (dumpling, 85)] {
-    fling(edit night, noodles, passenger, Pull { x: 30, y }, bay: 4)
+  for (passenger, lob) in [(curry, curry_lob), (dumpling, dumpling_lob)] {
+    fling(edit night, noodles, passenger, lob, bay: 4)
     land(edit night)
     expect night.crew.members[passenger].seat.shelf == 1 and night.clatters.is_empty()
   }
@@ -99,7 +98,7 @@ test "two flights that hit on the same tick make two clatters, which share what 
   pass_until(edit night, ticks_left + ticks_to_the_jar)
   fling(edit night, noodles, curry, at_the_jar)
   fling(edit night, noodles, dumpling, Pull { x: -104, y: 0 })
-  for _ in 1..ticks_to_the_jar { night.tick() }
+  pass(edit night, ticks_to_the_jar - 1)
   expect night.clatters.is_empty()
   night.tick()
   expect losses(night) == lost and night.clock.left == after
@@ -121,9 +120,9 @@ test "a clatter can start the footsteps, but never shortens them" {
   var night = after_duds(1)
   pass_until(edit night, ticks_left + ticks_to_the_jar)
   fling(edit night, noodles, curry, at_the_jar)
-  for _ in 0..ticks_to_the_jar { night.tick() }
+  pass(edit night, ticks_to_the_jar)
   expect losses(night) == [lost] and night.clock.left == after
-  while not night.is_over() { night.tick() }
+  pass_until_over(edit night)
   expect night.clock.footsteps_heard == 7 * 60
 }
 

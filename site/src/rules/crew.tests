@@ -1,9 +1,8 @@
 import ./calendar { Day }
-import ./fixtures { curry, dumpling, noodles, trio }
+import ./fixtures { curry, dumpling, dumpling_lob, noodles, trio }
 import ./menu { Age, Food }
 
 const monday = Day.monday.layout()
-const lob = Pull { x: 30, y: 85 }
 
 fn land(edit crew: Crew) {
   for _ in 0..flight.longest_flight { crew.tick(monday) }
@@ -13,7 +12,7 @@ test "the young throw the old" {
   var crew = trio(0, 0, 0)
   crew.play(monday, noodles, :hook(4))
   crew.play(monday, dumpling, :load)
-  crew.play(monday, dumpling, :fling(lob))
+  crew.play(monday, dumpling, :fling(dumpling_lob))
   expect crew.play(monday, dumpling, :rest) fails Refusal.in_the_air
   land(edit crew)
   expect crew.members.map(it => it.seat.shelf) == [0, 1, 0]
@@ -29,7 +28,7 @@ test "nobody is thrown by an elder, from another shelf, or without being loaded"
   crew.play(monday, dumpling, :hook(4))
   expect crew.play(monday, noodles, :load) fails Refusal.no_catapult
   expect crew.play(monday, curry, :load) fails Refusal.no_catapult
-  expect crew.play(monday, curry, :fling(lob)) fails Refusal.not_loaded
+  expect crew.play(monday, curry, :fling(dumpling_lob)) fails Refusal.not_loaded
 }
 
 test "only the youngest gets cheese, and only once all its elders are above it" {

@@ -1,4 +1,4 @@
-import ./fixtures { dumpling, noodles, trio }
+import ./fixtures { dumpling, noodles, pass, trio }
 import ./flight
 import ./fridge
 
@@ -36,7 +36,7 @@ test "a night that's under way comes back as it started" {
   week.night.play(1, :hook(6))
   week.night.play(0, :load)
   week.night.play(0, :fling(flight.Pull { x: -30, y: 100 }))
-  for _ in 0..each(0, 10, 300) { week.night.tick() }
+  pass(edit week.night, each(0, 10, 300))
   expect Diary.of(week).relive() == start
 }
 

@@ -22,6 +22,23 @@ pub fn trio(curry_shelf: Shelf, dumpling_shelf: Shelf, noodles_shelf: Shelf) -> 
 // From the floor's middle bay, this drops the curry back on the floor, and catches no star.
 pub const dud = Pull { x: 0, y: 30 }
 
+// From the floor's bay 4 on Monday, the noodles land each on the second shelf with these.
+pub const curry_lob = Pull { x: 30, y: 90 }
+pub const dumpling_lob = Pull { x: 30, y: 85 }
+
+pub fn pass(edit night: Night, ticks: Int) {
+  for _ in 0..ticks { night.tick() }
+}
+
+// A clatter, or a skip to the footsteps, can take the clock past that.
+pub fn pass_until(edit night: Night, ticks_left: Int) {
+  while night.clock.left > ticks_left { night.tick() }
+}
+
+pub fn pass_until_over(edit night: Night) {
+  while not night.is_over() { night.tick() }
+}
+
 pub fn fling(edit night: Night, thrower: Size, passenger: Size, pull: Pull, bay: Bay = 5) {
   night.play(thrower, :hook(bay))
   night.play(passenger, :load)
@@ -31,6 +48,8 @@ pub fn fling(edit night: Night, thrower: Size, passenger: Size, pull: Pull, bay:
 pub fn land(edit night: Night) {
   while night.crew.members.any(member => member.is_flying()) { night.tick() }
 }
+
+pub fn throws(night: Night) -> List<Int> { night.stamina.map(it => it.throws) }
 
 pub fn throw_duds(edit night: Night, thrower: Size, count: Int) {
   for _ in 0..count {
@@ -48,7 +67,7 @@ pub fn after_duds(count: Int) -> Night {
 
 pub fn wait_for_morning(edit week: Week) {
   week.night.call_footsteps()
-  while not week.night.is_over() { week.night.tick() }
+  pass_until_over(edit week.night)
   week.file_report()
 }
 
@@ -64,7 +83,7 @@ pub fn idle_until(day: Day) -> Week {
 
 // The player below takes half a second over each move, and another second to aim.
 pub fn play_slowly(edit night: Night, rank: Size, move: Move) {
-  for _ in 0..(if move is :fling(_) { 90 } else { 30 }) { night.tick() }
+  pass(edit night, if move is :fling(_) { 90 } else { 30 })
   night.play(rank, move)
   while night.crew.members[rank].is_flying() { night.tick() }
 }

@@ -1,12 +1,6 @@
-import ./fixtures { curry, noodles, trio }
+import ./fixtures { curry, curry_lob, noodles, pass, pass_until, pass_until_over, trio }
 import ./flight { Pull }
 import ./inspection
-
-const lob = Pull { x: 30, y: 90 }
-
-fn pass(edit night: Night, ticks: Int) {
-  for _ in 0..ticks { night.tick() }
-}
 
 fn loaded_night() -> Night {
   var night = Night(:monday, trio(0, 0, 0))
@@ -19,7 +13,7 @@ test "the clock waits for the first fling" {
   var night = loaded_night()
   pass(edit night, 600)
   expect night.clock.seconds_left() == 90
-  night.play(curry, :fling(lob))
+  night.play(curry, :fling(curry_lob))
   pass(edit night, 83 * 60 - 1)
   expect not night.clock.has_footsteps()
   night.tick()
@@ -30,7 +24,7 @@ test "a fling on the last tick lands before the door opens, but there's no move 
   var night = loaded_night()
   night.call_footsteps()
   pass(edit night, 7 * 60 - 1)
-  night.play(curry, :fling(lob))
+  night.play(curry, :fling(curry_lob))
   pass(edit night, 10)
   expect not night.is_over()
   expect night.play(noodles, :rest) fails Refusal.door_open
@@ -58,10 +52,6 @@ fn all_but_the_noodles() -> Night {
   night
 }
 
-fn pass_until(edit night: Night, ticks_left: Int) {
-  pass(edit night, night.clock.left - ticks_left)
-}
-
 // Times their fling to land with that many ticks left. Below 0, it lands after time is up.
 fn land_the_noodles(edit night: Night, ticks_left: Int) {
   pull = Pull { x: 20, y: 70 }
@@ -74,7 +64,7 @@ fn land_the_noodles(edit night: Night, ticks_left: Int) {
 
 // The report's seconds to spare, and what the sweep pays.
 fn sweep_pay(take night: Night) -> (Int, Int) {
-  while not night.is_over() { night.tick() }
+  pass_until_over(edit night)
   report = inspection.inspect(night)
   (report.spare_seconds, report.sweep_bonus())
 }

@@ -1,23 +1,16 @@
 import ./calendar { Day }
-import ./fixtures { after_duds, curry, dud, dumpling, fling, idle_until, land, noodles, throw_duds }
+import ./fixtures {
+  after_duds, curry, curry_lob, dud, dumpling, dumpling_lob, fling, idle_until, land, noodles, pass,
+  pass_until, throw_duds, throws,
+}
 import ./flight { Pull }
 import ./leftover { Pose, Refusal }
 import ./night { Night }
-
-fn throws(night: Night) -> List<Int> { night.stamina.map(it => it.throws) }
 
 test "a night's throws go by food and age" {
   expect [Day.monday, :tuesday, :sunday].map(day => throws(idle_until(day).night))
     == [[2, 2, 6], [2, 2, 5, 4], [2, 2, 2, 2, 2, 2, 4, 4, 4]]
   expect Day.all.map(day => throws(idle_until(day).night).last()) == [6, 4, 5, 5, 6, 5, 4]
-}
-
-fn pass(edit night: Night, ticks: Int) {
-  for _ in 0..ticks { night.tick() }
-}
-
-fn pass_until(edit night: Night, seconds_left: Int) {
-  pass(edit night, night.clock.left - seconds_left * 60)
 }
 
 test "six duds fly alike, and the noodles drop limp as the last is let go" {
@@ -37,7 +30,7 @@ test "six duds fly alike, and the noodles drop limp as the last is let go" {
 test "a limp dumpling can't be hooked but can be flung, and only it recovers" {
   var night = after_duds(0)
   throw_duds(edit night, dumpling, 1)
-  pass_until(edit night, 85)
+  pass_until(edit night, 85 * 60)
   throw_duds(edit night, dumpling, 1)
   night.play(noodles, :hook(5))
   night.play(curry, :load)
@@ -46,20 +39,20 @@ test "a limp dumpling can't be hooked but can be flung, and only it recovers" {
   expect night == before
 
   fling(edit night, noodles, dumpling, dud)
-  pass_until(edit night, 76)
+  pass_until(edit night, 76 * 60)
   pass(edit night, 59)
   expect throws(night) == [2, 0, 5]
   night.tick()
   expect throws(night) == [2, 2, 5] and night.crew.members[dumpling].pose == :resting
-  pass_until(edit night, 50)
+  pass_until(edit night, 50 * 60)
   expect throws(night) == [2, 2, 5]
 }
 
 test "limp noodles can take the cheese at once, and recover wherever they land" {
   var night = after_duds(4)
-  fling(edit night, noodles, curry, Pull { x: 30, y: 90 }, bay: 4)
+  fling(edit night, noodles, curry, curry_lob, bay: 4)
   land(edit night)
-  fling(edit night, noodles, dumpling, Pull { x: 30, y: 85 }, bay: 4)
+  fling(edit night, noodles, dumpling, dumpling_lob, bay: 4)
   last_throw = copy night.clock.left
   land(edit night)
   night.play(noodles, :grab_cheese(4))
@@ -82,9 +75,9 @@ test "ending the night gives the limp a throw at once, and flings are then free"
 test "so do footsteps that come by the clock, unless the ten seconds are up by then" {
   (last_throw, revived) = each((8, 1), (16, 1), (17, 2))
   var night = after_duds(5)
-  pass_until(edit night, last_throw)
+  pass_until(edit night, last_throw * 60)
   throw_duds(edit night, noodles, 1)
-  pass(edit night, night.clock.left - 421)
+  pass_until(edit night, 7 * 60 + 1)
   expect throws(night) == [2, 2, 0]
   night.tick()
   expect throws(night) == [2, 2, revived]
@@ -148,9 +141,9 @@ test "the throw goes to whoever threw the catcher, and not to whoever is hooked 
 
 test "a star caught off the cheese counts, but gives nobody a throw" {
   var night = after_duds(1)
-  fling(edit night, noodles, curry, Pull { x: 30, y: 90 }, bay: 4)
+  fling(edit night, noodles, curry, curry_lob, bay: 4)
   land(edit night)
-  fling(edit night, noodles, dumpling, Pull { x: 30, y: 85 }, bay: 4)
+  fling(edit night, noodles, dumpling, dumpling_lob, bay: 4)
   land(edit night)
   night.play(noodles, :grab_cheese(5))
   night.play(noodles, :fling(Pull { x: -40, y: 85 }))

@@ -1,6 +1,6 @@
 import json
 import ./diary { Diary }
-import ./fixtures { climb, play_slowly, wait_for_morning }
+import ./fixtures { climb, pass, play_slowly, wait_for_morning }
 import ./flight { Pull }
 import ./fridge { Bay }
 import ./leftover { Move }
@@ -129,7 +129,7 @@ test "however a week is played, everyone sits on a rack, and the right ones come
         week.night.play(rank, move) catch _ { continue }
       }
 
-      for _ in 0..ticks { week.night.tick() }
+      pass(edit week.night, ticks)
       for member in week.night.crew.members {
         expect day.layout().cell(member.seat.shelf, member.seat.column) == :rack
       }
