@@ -1,5 +1,5 @@
 import test_tabs { BrowserTab, becomes_true, css, open_tab, wait }
-import ./player { color, start }
+import ./player { color, end_night, start }
 
 test "the racks are drawn where the rules have them" with test_tabs {
   tab = open_tab("/")
@@ -52,8 +52,7 @@ test "an idle week ends on Sunday, and another can begin" with test_tabs {
   tab.resize(320, 640)
   for day in ["Monday", "Tuesday", "Wednesday", "Thursday", "Friday", "Saturday", "Sunday"] {
     if day != "Monday" { tab.click("On to {day}") }
-    tab.click("End the night")
-    player.await_report(tab)
+    end_night(tab)
   }
 
   expect tab.texts(css(".ending"))

@@ -1,5 +1,5 @@
 import test_tabs { css, wait }
-import ./player { canvas, hint, hold, load_curry, start, tap }
+import ./player { canvas, hint, hold, load_curry, lob_curry, start, tap }
 
 with test_tabs
 
@@ -36,7 +36,7 @@ test "neither a second finger nor an interrupted touch lets go" {
   expect hint(tab) == aiming
   tab.cancel_touch()
   expect hint(tab) == aiming
-  player.drag(tab, 390, 850, 30, 90)
+  lob_curry(tab)
   expect hint(tab) == "Make way for the curry!"
 }
 

@@ -1,5 +1,5 @@
 import test_tabs { css, wait }
-import ./player { drag, load_curry, start, tap }
+import ./player { drag, load_curry, start, tap, timer }
 
 with test_tabs
 
@@ -23,14 +23,14 @@ test "the timer starts with the first fling" {
   tab = start()
   load_curry(tab)
   wait(2s)
-  expect tab.texts(css(".timer")) == ["From first fling 90 s"]
+  expect timer(tab) == "From first fling 90 s"
   player.hold(tab, 390, 850, 30, 110)
   wait(500ms)
   tab.pointer_up()
   wait(2500ms)
-  expect tab.texts(css(".timer")) == ["Door opens in 88 s"]
+  expect timer(tab) == "Door opens in 88 s"
   tab.click("End the night")
-  expect tab.texts(css(".timer")) == ["Footsteps! 7 s"] and tab.is_disabled("End the night")
+  expect timer(tab) == "Footsteps! 7 s" and tab.is_disabled("End the night")
 }
 
 test "the whole fridge fits the window" {

@@ -1,10 +1,8 @@
 // The rules count in ticks. These tests time the same rules by the player's own clock.
 import test_tabs { BrowserTab, css, wait }
-import ./player { hint, load_curry, start }
+import ./player { hint, load_curry, lob_curry, start, timer }
 
 with test_tabs
-
-fn timer(tab: BrowserTab) -> Text { tab.texts(css(".timer")).join("") }
 
 test "the footsteps last seven seconds on any screen, and a fling at the end of them lands" {
   set_time_limit(120s)
@@ -32,7 +30,7 @@ test "a whole fling can be made from scratch in the last second, by pointer or b
   wait(6800ms)
   if each(true, false) {
     load_curry(tab)
-    player.drag(tab, 390, 850, 30, 90)
+    lob_curry(tab)
   } else {
     for _ in 0..3 { tab.press("space") }
   }
@@ -45,7 +43,7 @@ test "a night that runs out by itself ends with seven seconds of footsteps too" 
   tab = start()
   tab.resize(320, 640)
   load_curry(tab)
-  player.drag(tab, 390, 850, 30, 90)
+  lob_curry(tab)
   wait(82850ms)
   expect timer(tab) == "Door opens in 8 s"
   wait(300ms)

@@ -1,5 +1,5 @@
 import test_tabs { css, wait }
-import ./player { drag, load_curry, start }
+import ./player { drag, end_night, load_curry, lob_curry, start, start_over, timer }
 
 with test_tabs
 
@@ -13,23 +13,20 @@ test "neither a pause nor a hidden tab uses up the footsteps" {
   wait(1m)
   tab.show()
   wait(300ms)
-  expect tab.texts(css(".timer")) == ["Footsteps! 7 s"]
+  expect timer(tab) == "Footsteps! 7 s"
 }
 
 test "starting again clears the week, but keeps the best score" {
   set_time_limit(120s)
   tab = start()
   load_curry(tab)
-  drag(tab, 390, 850, 30, 90)
-  tab.click("End the night")
-  player.await_report(tab)
+  lob_curry(tab)
+  end_night(tab)
   tab.click("On to Tuesday")
   expect tab.texts(css(".magnets dd")) == ["Tuesday", "70 s", "90"]
-  tab.click("Help")
-  tab.click("Throw it all out and start again")
+  start_over(tab)
   expect tab.texts(css(".magnets dd")) == ["Monday", "90 s", "0"]
-  tab.click("End the night")
-  player.await_report(tab)
+  end_night(tab)
   tab.reload()
   expect tab.texts(css(".best")) == ["Best week: 90"]
 }

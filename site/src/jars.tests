@@ -2,36 +2,34 @@
 import json
 import test_tabs { BrowserTab, becomes_true, css, open_blank_tab, wait }
 import ./eye { read_scrap, read_tape, tenths_recovered }
-import ./player { await_landing, drag, hint, load_curry_in_the_middle, start }
+import ./player {
+  await_landing, await_timer, drag, hint, load_curry_in_the_middle, lob_curry, start, start_on,
+  start_over, timer,
+}
 import ./rules/calendar { Day }
 import ./rules/diary { Diary }
-import ./rules/fixtures
+import ./rules/fixtures { idle_until }
 
 with test_tabs
 
 const five_lost = "Clatter! 5 seconds lost."
 
-fn timer(tab: BrowserTab) -> Text { tab.texts(css(".timer dd")).join("") }
 fn spoken(tab: BrowserTab) -> List<Text> { tab.texts(css("[role=log] p")) }
 
 // It reaches the left jar in 0.32 s.
 fn fling_at_the_jar(tab: BrowserTab) { drag(tab, 470, 850, 110, 0) }
-
-fn wait_for(tab: BrowserTab, seconds: Int) {
-  expect becomes_true(90s, () => timer(tab) == "{seconds} s")
-}
 
 test "the timer drops at the hit, a screen reader is told, and a reload undoes it" {
   tab = start()
   load_curry_in_the_middle(tab)
   fling_at_the_jar(tab)
   wait(200ms)
-  expect timer(tab) == "90 s" and spoken(tab).is_empty()
+  expect timer(tab) == "Door opens in 90 s" and spoken(tab).is_empty()
   wait(200ms)
-  expect timer(tab) == "85 s" and spoken(tab) == [five_lost]
+  expect timer(tab) == "Door opens in 85 s" and spoken(tab) == [five_lost]
   expect hint(tab) == "Make way for the curry!"
   await_landing(tab)
-  expect timer(tab) == "85 s" and tab.texts(css(".order em"))[0] == "bottom shelf"
+  expect timer(tab) == "Door opens in 85 s" and tab.texts(css(".order em"))[0] == "bottom shelf"
   expect tab.texts(css(".order .throws"))[2] == "5 throws"
 
   tab.press("space")
@@ -54,7 +52,7 @@ test "aiming at a jar makes no clatter, and nor does landing short of it" {
   tab.pointer_up()
   expect hint(tab) == "Make way for the curry!"
   await_landing(tab)
-  expect timer(tab) == "90 s" and spoken(tab).is_empty()
+  expect timer(tab) == "Door opens in 90 s" and spoken(tab).is_empty()
 }
 
 test "a pause holds off the hit, and a sweep afterward pays for what the timer shows" {
@@ -65,10 +63,10 @@ test "a pause holds off the hit, and a sweep afterward pays for what the timer s
   wait(100ms)
   tab.click("Help")
   wait(3s)
-  expect timer(tab) == "90 s"
+  expect timer(tab) == "Door opens in 90 s"
   tab.click("Carry on")
   wait(300ms)
-  expect timer(tab) == "85 s"
+  expect timer(tab) == "Door opens in 85 s"
   await_landing(tab)
 
   // Everyone goes by way of the third shelf. Space follows the hints, until someone is dangling.
@@ -85,7 +83,7 @@ test "a pause holds off the hit, and a sweep afterward pays for what the timer s
   }
 
   tab.press("space")
-  wait_for(tab, 50)
+  await_timer(tab, 50)
   drag(tab, 470, 420, 20, 70)
   player.await_report(tab)
   expect tab.is_visible("50 s to spare, and a clean sweep")
@@ -98,13 +96,13 @@ test "a late clatter starts the footsteps, and one during them costs nothing" {
   tab.resize(320, 640)
   load_curry_in_the_middle(tab)
   fling_at_the_jar(tab)
-  wait_for(tab, 10)
+  await_timer(tab, 10)
   tab.resize(1400, 1100)
   for (timer_shows, scrap) in [("Footsteps! 7 s", "3"), ("Footsteps! 5 s", "")] {
     tab.press("space")
     fling_at_the_jar(tab)
     wait(400ms)
-    expect tab.texts(css(".timer")) == [timer_shows] and read_scrap(tab, 70, 838) == scrap
+    expect timer(tab) == timer_shows and read_scrap(tab, 70, 838) == scrap
     expect rocking(tab, [(70.0, 990.0)]) == [true]
     wait(1500ms)
   }
@@ -120,16 +118,16 @@ test "the order and the strip show at once what a clatter takes off a limp spell
   player.hook_in_the_middle(tab, 630)
   player.throw_duds(tab, 5)
   tab.press("space")
-  wait_for(tab, 80)
+  await_timer(tab, 80)
   fling_at_the_jar(tab)
   wait(200ms)
   expect noodles_throws(tab) == "recovers in 10 seconds" and tenths_recovered(tab, 630) == 0
   wait(200ms)
-  expect timer(tab) == "75 s" and noodles_throws(tab) == "recovers in 5 seconds"
+  expect timer(tab) == "Door opens in 75 s" and noodles_throws(tab) == "recovers in 5 seconds"
   expect tenths_recovered(tab, 630) == 5
-  wait_for(tab, 71)
+  await_timer(tab, 71)
   expect noodles_throws(tab) == "recovers in 1 second"
-  wait_for(tab, 70)
+  await_timer(tab, 70)
   expect noodles_throws(tab) == "2 throws"
 }
 
@@ -137,28 +135,17 @@ test "so does the hint, when nobody else can throw" {
   set_time_limit(120s)
   tab = start()
   player.load_curry(tab)
-  drag(tab, 390, 850, 30, 90)
+  lob_curry(tab)
   await_landing(tab)
 
   // With the curry gone up, Space loads the dumpling, and only the noodles are younger.
   drag(tab, 390, 850, 80, 0)
   player.throw_duds(tab, 4)
   tab.press("space")
-  wait_for(tab, 80)
+  await_timer(tab, 80)
   fling_at_the_jar(tab)
-  wait_for(tab, 73)
+  await_timer(tab, 73)
   expect hint(tab) == "The noodles are recovering, and can throw again in 3 seconds."
-}
-
-// The nights before it were ended without a move. The fridge is drawn at a pixel to a unit.
-fn start_on(day: Day) -> BrowserTab {
-  tab = open_blank_tab()
-  tab.store(:local, "week", json.encode(Diary.of(fixtures.idle_until(day))))
-  tab.resize(1400, 1100)
-  tab.visit("/")
-  tab.set_frame_rate(10)
-  wait(300ms)
-  tab
 }
 
 // Watches the lids of the jars that stand at those places, for 0.4 s.
@@ -173,7 +160,7 @@ fn rocking(tab: BrowserTab, jars: [(F64, F64)]) -> List<Bool> {
 
 test "the jar that's hit rocks under a scrap, which is soon gone, and the other keeps still" {
   set_time_limit(120s)
-  tab = start_on(:monday)
+  tab = start_on(idle_until(:monday))
   jars = [(70.0, 990.0), (870.0, 990.0)]
   load_curry_in_the_middle(tab)
   fling_at_the_jar(tab)
@@ -189,19 +176,19 @@ test "the jar that's hit rocks under a scrap, which is soon gone, and the other 
 
 test "of two jars that a flight hits, only the first rocks" {
   set_time_limit(120s)
-  tab = start_on(:tuesday)
+  tab = start_on(idle_until(:tuesday))
   player.hook_in_the_middle(tab, 470)
   player.tap(tab, 390, 960)
   drag(tab, 470, 850, -120, 10)
   await_landing(tab)
-  expect timer(tab) == "65 s" and spoken(tab) == [five_lost]
+  expect timer(tab) == "Door opens in 65 s" and spoken(tab) == [five_lost]
   expect [790.0, 870.0].map(x => read_scrap(tab, x, 838)) == ["5", ""]
   expect rocking(tab, [(790.0, 990.0), (870.0, 990.0)]) == [true, false]
 }
 
 test "two clatters on one lid have a scrap each, clear of the next passenger and the tapes" {
   set_time_limit(120s)
-  tab = start_on(:saturday)
+  tab = start_on(idle_until(:saturday))
   player.hook_in_the_middle(tab, 710)
   for passenger in [630.0, 550.0] {
     player.tap(tab, passenger, 960)
@@ -217,13 +204,12 @@ test "two clatters on one lid have a scrap each, clear of the next passenger and
 
 test "starting again leaves no scrap behind" {
   set_time_limit(120s)
-  tab = start_on(:monday)
+  tab = start_on(idle_until(:monday))
   load_curry_in_the_middle(tab)
   fling_at_the_jar(tab)
   wait(400ms)
   expect read_scrap(tab, 70, 838) == "5"
-  tab.click("Help")
-  tab.click("Throw it all out and start again")
+  start_over(tab)
   wait(100ms)
-  expect read_scrap(tab, 70, 838) == "" and timer(tab) == "90 s"
+  expect read_scrap(tab, 70, 838) == "" and timer(tab) == "From first fling 90 s"
 }

@@ -1,15 +1,15 @@
 // "A report goes away only by a click or a key press that began after it appeared."
 import json
 import test_tabs { BrowserTab, css, open_blank_tab, wait }
-import ./player { canvas, end_night, start }
+import ./player { blank_tab_keeping, canvas, end_night, start, start_on, text }
 import ./rules/calendar { Day }
 import ./rules/diary { Diary }
-import ./rules/fixtures
+import ./rules/fixtures { idle_through }
 
 with test_tabs
 
 fn has_report(tab: BrowserTab) -> Bool { tab.is_visible(css(".verdicts")) }
-fn day(tab: BrowserTab) -> Text { tab.texts(css(".day dd")).join("") }
+fn day(tab: BrowserTab) -> Text { text(tab, ".day dd") }
 
 test "a key that's held as the report comes up leaves it there, and a fresh press goes on" {
   set_time_limit(120s)
@@ -53,21 +53,8 @@ test "Escape goes on to each next night, but never leaves the week's ending" {
   expect not has_report(tab) and tab.texts(css(".magnets dd")) == ["Monday", "90 s", "0"]
 }
 
-// The report on that night, which was ended without a move, comes up as the page loads.
-fn before_report(night: Day) -> BrowserTab {
-  var week = fixtures.idle_until(night)
-  fixtures.wait_for_morning(edit week)
-  tab = open_blank_tab(browser: "with a report")
-  tab.store(:local, "week", json.encode(Diary.of(week)))
-  tab.resize(390, 700)
-  tab.set_frame_rate(1)
-  tab
-}
-
 test "Escape doesn't even close and reopen the ending, which would lose the reader's place" {
-  tab = before_report(:sunday)
-  tab.resize(320, 400)
-  tab.visit("/")
+  tab = start_on(idle_through(:sunday), width: 320, height: 400)
   tab.click(css(".card-of-paper h2"))
   wait(500ms)
   place = tab.bounding_box(css(".total"))
@@ -88,7 +75,9 @@ test "however someone fidgets with keys that were already down, a report waits f
   exit: Exit,
 ) {
   set_time_limit(120s)
-  tab = before_report(if is_ending { :sunday } else { :monday })
+  tab = blank_tab_keeping(idle_through(if is_ending { :sunday } else { :monday }))
+  tab.resize(390, 700)
+  tab.set_frame_rate(1)
   var held = Set.of(Key.all)
   for key in held { tab.key_down(key.name) }
   tab.visit("/")
@@ -125,8 +114,7 @@ test "however someone fidgets with keys that were already down, a report waits f
 
 test "a finger or a mouse that's already down where the button comes up doesn't press it" {
   set_time_limit(120s)
-  twin = before_report(:monday)
-  twin.visit("/")
+  twin = start_on(idle_through(:monday), width: 390, height: 700)
   button = twin.bounding_box("On to Tuesday")
   twin.close()
 

@@ -1,23 +1,16 @@
 // "Age is always readable at a glance, from tape labels and fringes of paper mold."
 import test_tabs { BrowserTab, wait }
 import ./eye { count_dots, count_tufts, read_tape, tenths_recovered }
-import ./player { start }
+import ./player { end_night, load_curry_in_the_middle, look_closely, start }
 
 with test_tabs
-
-// The fridge is then drawn at a pixel to a unit.
-fn look_closely(tab: BrowserTab) {
-  tab.resize(1400, 1100)
-  wait(500ms)
-}
 
 // All nine sit on the floor, 80 apart, from the curry at 150 to the mochi at 790.
 fn idle_until_sunday() -> BrowserTab {
   tab = start()
   tab.resize(320, 640)
   for day in ["Tuesday", "Wednesday", "Thursday", "Friday", "Saturday", "Sunday"] {
-    tab.click("End the night")
-    player.await_report(tab)
+    end_night(tab)
     tab.click("On to {day}")
   }
 
@@ -143,8 +136,7 @@ fn has_arrow(tab: BrowserTab, left: Int, top: Int, right: Int, bottom: Int) -> B
 test "the arrow that means pull is on the passenger's tab, and never on the dumpling below" {
   set_time_limit(120s)
   tab = start()
-  player.hook_in_the_middle(tab, 630)
-  player.tap(tab, 310, 960)
+  load_curry_in_the_middle(tab)
   for _ in 0..4 {
     wait(400ms)
     expect has_arrow(tab, 365, 830, 397, 890) and not has_arrow(tab, 430, 905, 520, 990)

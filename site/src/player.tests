@@ -1,13 +1,47 @@
 // Plays the page as a person would. Positions are in the fridge's own units.
-import test_tabs { BrowserTab, TestColor, becomes_true, css, open_tab, wait }
+import json
+import test_tabs { BrowserTab, TestColor, becomes_true, css, open_blank_tab, wait }
+import ./rules/diary { Diary }
+import ./rules/week { Week }
 
 pub const canvas = css("#fridge")
 
 pub fn start() -> BrowserTab {
-  tab = open_tab("/")
+  tab = open_blank_tab()
+  load_page(tab)
+  tab
+}
+
+// Opens the page on a kept week. In the default window, the fridge is drawn at a pixel to a unit.
+pub fn start_on(week: Week, width: Int = 1400, height: Int = 1100) -> BrowserTab {
+  tab = blank_tab_keeping(week)
+  tab.resize(width, height)
+  load_page(tab)
+  tab
+}
+
+// It's in a browser of its own, so `start` still gives a new Monday.
+pub fn blank_tab_keeping(week: Week) -> BrowserTab {
+  tab = open_blank_tab(browser: "with a kept week")
+  tab.store(:local, "week", json.encode(Diary.of(week)))
+  tab
+}
+
+pub fn load_page(tab: BrowserTab) {
+  tab.visit("/")
   tab.set_frame_rate(10)
   wait(300ms)
-  tab
+}
+
+pub fn reload(tab: BrowserTab) {
+  tab.reload()
+  wait(300ms)
+}
+
+// The fridge is then drawn at a pixel to a unit.
+pub fn look_closely(tab: BrowserTab) {
+  tab.resize(1400, 1100)
+  wait(500ms)
 }
 
 pub fn scale(tab: BrowserTab) -> F64 { tab.bounding_box(canvas).width / 940.0 }
@@ -20,7 +54,10 @@ pub fn color(tab: BrowserTab, x: F64, y: F64) -> TestColor {
   tab.color_at(canvas, x * scale(tab), y * scale(tab))
 }
 
-pub fn hint(tab: BrowserTab) -> Text { tab.texts(css(".hint")).join("") }
+pub fn text(tab: BrowserTab, selector: Str) -> Text { tab.texts(css(selector)).join(" | ") }
+pub fn hint(tab: BrowserTab) -> Text { text(tab, ".hint") }
+pub fn timer(tab: BrowserTab) -> Text { text(tab, ".timer") }
+pub fn throws(tab: BrowserTab) -> Text { text(tab, ".order .throws") }
 
 pub fn tap(tab: BrowserTab, x: F64, y: F64) { drag(tab, x, y, 0, 0) }
 
@@ -47,6 +84,13 @@ pub fn load_curry_in_the_middle(tab: BrowserTab) {
   tap(tab, 310, 960)
 }
 
+// After `load_curry`, this lands it on the second shelf.
+pub fn lob_curry(tab: BrowserTab) { drag(tab, 390, 850, 30, 90) }
+
+pub fn await_timer(tab: BrowserTab, seconds: Int) {
+  expect becomes_true(90s, () => timer(tab).ends_with(" {seconds} s"))
+}
+
 pub fn await_report(tab: BrowserTab) {
   expect becomes_true(30s, () => tab.count(css(".verdicts")) == 1)
 }
@@ -54,6 +98,11 @@ pub fn await_report(tab: BrowserTab) {
 pub fn end_night(tab: BrowserTab) {
   tab.click("End the night")
   await_report(tab)
+}
+
+pub fn start_over(tab: BrowserTab) {
+  tab.click("Help")
+  tab.click("Throw it all out and start again")
 }
 
 pub fn await_landing(tab: BrowserTab) {

@@ -1,29 +1,20 @@
 // "A reload never changes a night that the hand has judged, and never counts its points twice."
 import test_tabs { BrowserTab, becomes_true, css, open_blank_tab, wait }
-import ./player { await_report, drag, end_night, load_curry, start }
+import ./player {
+  await_report, drag, end_night, load_curry, load_page, lob_curry, reload, start, start_over, text,
+  timer,
+}
 
 with test_tabs
 
 const new_monday = "Night 1 of 7 Monday From first fling 90 s Score 0"
 
-fn text(tab: BrowserTab, selector: Str) -> Text { tab.texts(css(selector)).join(" | ") }
-
-fn reload(tab: BrowserTab) {
-  tab.reload()
-  wait(300ms)
-}
-
 // The curry gets to the second shelf, for 90 points.
 fn play_monday(tab: BrowserTab) {
   load_curry(tab)
-  drag(tab, 390, 850, 30, 90)
+  lob_curry(tab)
   end_night(tab)
   tab.click("On to Tuesday")
-}
-
-fn start_over(tab: BrowserTab) {
-  tab.click("Help")
-  tab.click("Throw it all out and start again")
 }
 
 test "a reload during a night gives the start of that night, until the week is thrown out" {
@@ -32,7 +23,7 @@ test "a reload during a night gives the start of that night, until the week is t
   play_monday(tab)
   for _ in 0..3 { tab.press("space") }
   wait(2500ms)
-  expect text(tab, ".timer") == "Door opens in 68 s"
+  expect timer(tab) == "Door opens in 68 s"
   reload(tab)
   expect text(tab, ".magnets") == "Night 2 of 7 Tuesday From first fling 70 s Score 90"
   expect tab.texts(css(".order li")) == [
@@ -52,7 +43,7 @@ test "the verdict stands from the moment that the door opens" {
   tab = start()
   load_curry(tab)
   tab.click("End the night")
-  expect becomes_true(8s, () => text(tab, ".timer") == "Door open! 0 s")
+  expect becomes_true(8s, () => timer(tab) == "Door open! 0 s")
   tab.reload()
   expect tab.is_visible("Farewell, curry")
   tab.press("enter")
@@ -65,7 +56,7 @@ test "the verdict stands from the moment that the door opens" {
 
 // Everyone goes by way of the third shelf. The curry catches a star on each of its flights.
 fn sweep_monday(tab: BrowserTab) {
-  drag(tab, 630, 960, -160, -110)
+  player.hook_in_the_middle(tab, 630)
   for (right, down, time) in [(35.0, 115.0, 900ms), (-30.0, 110.0, 1s), (-30.0, 115.0, 800ms)] {
     tab.press("space")
     drag(tab, 470, 850, right, down)
@@ -84,7 +75,7 @@ test "a sweep is counted once however often it's reloaded, and its honors are ke
   set_time_limit(120s)
   tab = start()
   sweep_monday(tab)
-  expect text(tab, ".timer") == "Door opens in 86 s"
+  expect timer(tab) == "Door opens in 86 s"
   await_report(tab)
   for _ in 0..3 {
     expect tab.is_visible("86 s to spare, and a clean sweep")
@@ -127,8 +118,7 @@ test "a week's ending is kept until a new week is cooked up, and the old setting
   tab.store(:local, "best-score", "2500")
   tab.store(:local, "muted", "true")
   tab.resize(320, 640)
-  tab.visit("/")
-  tab.set_frame_rate(10)
+  load_page(tab)
   for night in 1..=7 {
     end_night(tab)
     if night < 7 { tab.press("enter") }

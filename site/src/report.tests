@@ -1,11 +1,9 @@
-import json
 import test_tabs { BrowserTab, css, open_blank_tab, wait }
 import ./play/advice
 import ./play/gesture
-import ./player { await_report, load_curry, start }
+import ./player { await_report, end_night, load_curry, start, start_on }
 import ./rules/crew { Crew }
-import ./rules/diary { Diary }
-import ./rules/fixtures
+import ./rules/fixtures { sweep_through }
 import ./rules/flight { Pull }
 import ./rules/fridge { Seat }
 import ./rules/leftover { Leftover }
@@ -104,25 +102,14 @@ test "a gold star that's caught leaves the picture, and is scored once" {
   player.drag(tab, 390, 850, -60, 85)
   wait(3s)
   expect player.color(tab, 710, 685).r < 0x40
-  tab.click("End the night")
-  await_report(tab)
+  end_night(tab)
   expect tab.texts(css(".verdicts .points")) == ["90", "0", "0", "40", "130"]
   expect tab.is_visible("1 gold star")
 }
 
-// The report on that night, when it and all those before it were swept.
-fn after_sweeping(day: Day) -> BrowserTab {
-  tab = open_blank_tab()
-  tab.store(:local, "week", json.encode(Diary.of(fixtures.sweep_through(day))))
-  tab.resize(320, 640)
-  tab.set_frame_rate(10)
-  tab.visit("/")
-  tab
-}
-
 test "Wednesday's report says that the dumpling is a day short of a crown, even on a small phone" {
   set_time_limit(120s)
-  tab = after_sweeping(:wednesday)
+  tab = start_on(sweep_through(:wednesday), width: 320, height: 640)
   expect tab.texts(css(".verdicts li"))[..2] == [
     "6 days dumpling won a rosette, a day short of a crown 180",
     "3 days noodles won a rosette 90",
@@ -132,7 +119,8 @@ test "Wednesday's report says that the dumpling is a day short of a crown, even 
 
 test "on Thursday the dumpling is crowned" {
   set_time_limit(120s)
-  line = after_sweeping(:thursday).texts(css(".verdicts li"))[0]
+  tab = start_on(sweep_through(:thursday), width: 320, height: 640)
+  line = tab.texts(css(".verdicts li"))[0]
   expect line.starts_with("7 days dumpling crowned ") and line.ends_with(" 460")
 }
 

@@ -1,6 +1,6 @@
 // "Whatever fails to save, the only sign should be the usual note on the door."
 import test_tabs { css, open_blank_tab, wait }
-import ./player { start }
+import ./player { end_night, load_page, start }
 
 with test_tabs
 
@@ -28,18 +28,17 @@ test "a sound setting that couldn't be saved lasts, and the note goes once it ca
   tab = open_blank_tab()
   tab.store(:local, "muted", each(none, some("false"), some("nonsense")))
   tab.set_storage_full(true)
-  tab.visit("/")
-  tab.set_frame_rate(10)
+  load_page(tab)
   tab.click("Sound")
   tab.hide()
   tab.show()
-  player.end_night(tab)
+  end_night(tab)
   tab.click("On to Tuesday")
   expect tab.attribute("Sound", "aria-pressed") == "false"
   expect tab.texts(css("[role=alert]")).filter(it => it != "") == [warning]
 
   tab.set_storage_full(false)
-  player.end_night(tab)
+  end_night(tab)
   tab.click("On to Wednesday")
   tab.click("Sound")
   expect tab.attribute("Sound", "aria-pressed") == "true" and not tab.is_visible(warning)

@@ -2,19 +2,13 @@
 import test_tabs { BrowserTab, becomes_true, css, open_blank_tab, wait }
 import ./play/advice { hint_to_hook }
 import ./player {
-  await_landing, canvas, drag, hint, hook_in_the_middle, let_go_a_dud, start, tap, throw_duds,
+  await_landing, await_timer, canvas, drag, hint, hook_in_the_middle, let_go_a_dud, load_page,
+  lob_curry, start, tap, throw_duds, throws, timer,
 }
 
 with test_tabs
 
 const too_limp = "It's gone limp, and can't be hooked until it has recovered."
-
-fn throws(tab: BrowserTab) -> Text { tab.texts(css(".order .throws")).join(" | ") }
-fn timer(tab: BrowserTab) -> Text { tab.texts(css(".timer")).join("") }
-
-fn wait_for(tab: BrowserTab, seconds: Int) {
-  expect becomes_true(90s, () => timer(tab).ends_with(" {seconds} s"))
-}
 
 test "six duds wear the noodles out, and the footsteps revive them for a fling at the very end" {
   set_time_limit(120s)
@@ -37,10 +31,10 @@ test "six duds wear the noodles out, and the footsteps revive them for a fling a
   hook_in_the_middle(tab, 630)
   throw_duds(tab, 2)
   expect throws(tab) == "2 throws | 2 throws | 1 throw"
-  wait_for(tab, 1)
+  await_timer(tab, 1)
   wait(600ms)
   let_go_a_dud(tab)
-  wait_for(tab, 0)
+  await_timer(tab, 0)
   expect timer(tab) == "Footsteps! 0 s" and hint(tab) == "Make way for the curry!"
   await_landing(tab)
   expect timer(tab) == "Door open! 0 s" and throws(tab) == ""
@@ -52,7 +46,7 @@ test "a limp dumpling is refused and can be flung, and a pause doesn't rest it" 
   tab.resize(390, 800)
   hook_in_the_middle(tab, 470)
   throw_duds(tab, 1)
-  wait_for(tab, 85)
+  await_timer(tab, 85)
   throw_duds(tab, 1)
   hook_in_the_middle(tab, 630)
   drag(tab, 470, 960, -240, -110)
@@ -65,10 +59,10 @@ test "a limp dumpling is refused and can be flung, and a pause doesn't rest it" 
   tab.click("Help")
   wait(1m)
   tab.click("Carry on")
-  wait_for(tab, 76)
+  await_timer(tab, 76)
   expect throws(tab).starts_with("2 throws | recovers in ") and throws(tab).ends_with("| 5 throws")
   for seconds in [74, 50] {
-    wait_for(tab, seconds)
+    await_timer(tab, seconds)
     expect throws(tab) == "2 throws | 2 throws | 5 throws"
   }
 }
@@ -79,7 +73,7 @@ test "the hint and the order count down together, and then Space hooks the noodl
   hook_in_the_middle(tab, 630)
   throw_duds(tab, 5)
   for key in ["space", "a"] { tab.press(key) }
-  drag(tab, 390, 850, 30, 90)
+  lob_curry(tab)
   wait(2500ms)
   for wait_left in ["8 seconds", "7 seconds", "6 seconds"] {
     expect hint(tab) == "The noodles are recovering, and can throw again in {wait_left}."
@@ -122,9 +116,7 @@ test "a week from before throws still opens, and a reload gives back what was sp
   set_time_limit(120s)
   tab = open_blank_tab()
   tab.store(:local, "week", old_week)
-  tab.visit("/")
-  tab.set_frame_rate(10)
-  wait(300ms)
+  load_page(tab)
   expect tab.texts(css(".magnets dd")) == ["Tuesday", "70 s", "1,480"]
   expect tab.texts(css(".order b")) == ["dumpling", "noodles", "jelly"]
   expect throws(tab) == "2 throws | 5 throws | 4 throws"

@@ -81,6 +81,13 @@ pub fn idle_until(day: Day) -> Week {
   week
 }
 
+// The morning after that night, when it and all those before it were ended without a move.
+pub fn idle_through(day: Day) -> Week {
+  var week = idle_until(day)
+  wait_for_morning(edit week)
+  week
+}
+
 // The player below takes half a second over each move, and another second to aim.
 pub fn play_slowly(edit night: Night, rank: Size, move: Move) {
   pass(edit night, if move is :fling(_) { 90 } else { 30 })
