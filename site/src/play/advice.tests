@@ -48,7 +48,7 @@ test "if only the limp could throw the next passenger, the hint counts down thei
   expect advise(night) == Advice { text: hint_to_hook("noodles"), rank: noodles }
 }
 
-test "of two who are limp, it names the first to recover" {
+test "of two who are limp, the hint names the first to recover" {
   var night = after_duds(5)
   throw_duds(edit night, dumpling, 1)
   (first, second, words) =
@@ -61,7 +61,7 @@ test "of two who are limp, it names the first to recover" {
   expect advise(night).rank == first
 }
 
-test "it counts down to the footsteps, if they'll come sooner" {
+test "the hint counts down to the footsteps, if they'll revive the limp sooner" {
   var night = after_duds(5)
   pass_until(edit night, 13 * 60)
   fling(edit night, noodles, curry, curry_lob, bay: 4)
@@ -71,7 +71,7 @@ test "it counts down to the footsteps, if they'll come sooner" {
   expect advise(night).text == hint_to_hook("noodles")
 }
 
-test "danger comes before anyone's recovery" {
+test "the hint warns of someone out of rank before it counts down a recovery" {
   var night = after_duds(5)
   fling(edit night, noodles, dumpling, dumpling_lob, bay: 4)
   land(edit night)

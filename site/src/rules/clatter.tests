@@ -1,4 +1,3 @@
-// What a flight that touches a jar does to the night.
 import ./fixtures {
   after_duds, curry, curry_lob, dumpling, dumpling_lob, fling, idle_until, land, noodles, pass,
   pass_until, pass_until_over, throws,
@@ -174,7 +173,7 @@ test "a clatter comes off every limp spell at once" {
   expect [noodles, dumpling].map(rank => night.seconds_to_recover(rank)) == [2, 5]
 }
 
-test "one that starts the footsteps revives the limp on that tick" {
+test "a clatter that starts the footsteps revives the limp on that tick" {
   var night = gone_limp(11, at_the_jar)
   pass_until_a_clatter(edit night)
   expect night.clock.has_footsteps() and night.stamina[noodles].throws == 1

@@ -84,7 +84,7 @@ test "a diary that breaks a rule is refused" {
   expect read_back(text) is not none and altered.relive() is none
 }
 
-test "so is one that repeats a night, leaves one out, or has them out of order" {
+test "a diary that repeats a night, leaves one out, or has them out of order is refused" {
   [monday, tuesday] = tuesday_morning().reports else panic("there were two nights")
   reports: List<Report> =
     each([], [tuesday], [tuesday, monday], [monday, monday], [monday, tuesday, tuesday])

@@ -127,8 +127,8 @@ fn spread_of_launches() -> List<Launch> {
   })
 }
 
-// The version before the clatter gave these sums.
-test "every path and every bump is as it was before the jars clattered" {
+// These sums were recorded before flights noted the jars that they touch.
+test "a spread of flights keeps every path and bump that was recorded for it" {
   set_time_limit(120s)
   sums = Day.all.map(day => {
     var sum = 0
@@ -185,7 +185,7 @@ test "a flight touches a jar just when it first differs from one in a fridge wit
   expect 50 < launches.count(launch => fly(layout, launch).first_touch is not none) < 1000
 }
 
-test "so does any other flight" (
+test "any flight off the cheese touches a jar just when it first differs from one with no jars" (
   day: Day,
   shelf: Shelf,
   bay: Bay,

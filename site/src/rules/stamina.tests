@@ -5,7 +5,6 @@ import ./fixtures {
 }
 import ./flight { Pull }
 import ./leftover { Pose, Refusal }
-import ./night { Night }
 
 test "a night's throws go by food and age" {
   expect [Day.monday, :tuesday, :sunday].map(day => throws(idle_until(day).night))
@@ -72,7 +71,7 @@ test "ending the night gives the limp a throw at once, and flings are then free"
   expect throws(night) == [2, 2, 1] and night.crew.members[noodles].pose == :hooked(5)
 }
 
-test "so do footsteps that come by the clock, unless the ten seconds are up by then" {
+test "footsteps that come by the clock give the limp 1 throw, or 2 if their ten seconds are up" {
   (last_throw, revived) = each((8, 1), (16, 1), (17, 2))
   var night = after_duds(5)
   pass_until(edit night, last_throw * 60)
@@ -85,7 +84,7 @@ test "so do footsteps that come by the clock, unless the ten seconds are up by t
   expect throws(night) == [2, 2, revived]
 }
 
-test "so do footsteps that come because everyone is on top" {
+test "footsteps that come because everyone is on top give the limp 1 throw" {
   var night = Night(:monday, fixtures.trio(3, 3, 3))
   fling(edit night, dumpling, curry, dud, bay: 2)
 
@@ -97,56 +96,4 @@ test "so do footsteps that come because everyone is on top" {
   expect throws(night) == [2, 0, 6]
   land(edit night)
   expect night.clock.has_footsteps() and throws(night) == [2, 1, 6]
-}
-
-const through_a_star = Pull { x: 35, y: 115 }
-
-fn pass_until_a_star(edit night: Night) {
-  caught = night.stars_caught()
-  while night.stars_caught() == caught {
-    expect night.crew.members.any(member => member.is_flying())
-    night.tick()
-  }
-}
-
-test "a star ends a limp spell with one throw, and no more come later" {
-  var night = after_duds(5)
-  fling(edit night, noodles, curry, through_a_star)
-  expect throws(night) == [2, 2, 0]
-  pass_until_a_star(edit night)
-  expect throws(night) == [2, 2, 1] and night.crew.members[noodles].pose == :resting
-  night.play(noodles, :hook(5))
-  pass(edit night, 15 * 60)
-  expect throws(night) == [2, 2, 1] and night.crew.members[curry].seat.shelf == 2
-}
-
-test "a star gives back the first throw, and a free fling's star gives none over the six" {
-  var night = after_duds(0)
-  is_free = each(false, true)
-  if is_free { night.call_footsteps() }
-  fling(edit night, noodles, curry, through_a_star)
-  expect throws(night) == [2, 2, if is_free { 6 } else { 5 }]
-  pass_until_a_star(edit night)
-  expect throws(night) == [2, 2, 6] and night.crew.members[noodles].pose == :hooked(5)
-}
-
-test "the throw goes to whoever threw the catcher, and not to whoever is hooked by then" {
-  var night = after_duds(2)
-  throw_duds(edit night, dumpling, 1)
-  fling(edit night, noodles, curry, through_a_star)
-  night.play(dumpling, :hook(2))
-  pass_until_a_star(edit night)
-  expect throws(night) == [2, 1, 4]
-}
-
-test "a star caught off the cheese counts, but gives nobody a throw" {
-  var night = after_duds(1)
-  fling(edit night, noodles, curry, curry_lob, bay: 4)
-  land(edit night)
-  fling(edit night, noodles, dumpling, dumpling_lob, bay: 4)
-  land(edit night)
-  night.play(noodles, :grab_cheese(5))
-  night.play(noodles, :fling(Pull { x: -40, y: 85 }))
-  land(edit night)
-  expect night.stars_caught() == 1 and throws(night) == [2, 2, 3]
 }

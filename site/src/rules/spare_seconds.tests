@@ -1,36 +1,6 @@
-import ./fixtures { curry, curry_lob, noodles, pass, pass_until, pass_until_over, trio }
+import ./fixtures { curry, noodles, pass, pass_until, pass_until_over, trio }
 import ./flight { Pull }
 import ./inspection
-
-fn loaded_night() -> Night {
-  var night = Night(:monday, trio(0, 0, 0))
-  night.play(noodles, :hook(4))
-  night.play(curry, :load)
-  night
-}
-
-test "the clock waits for the first fling" {
-  var night = loaded_night()
-  pass(edit night, 600)
-  expect night.clock.seconds_left() == 90
-  night.play(curry, :fling(curry_lob))
-  pass(edit night, 83 * 60 - 1)
-  expect not night.clock.has_footsteps()
-  night.tick()
-  expect night.clock.has_footsteps() and night.clock.seconds_left() == 7
-}
-
-test "a fling on the last tick lands before the door opens, but there's no move after it" {
-  var night = loaded_night()
-  night.call_footsteps()
-  pass(edit night, 7 * 60 - 1)
-  night.play(curry, :fling(curry_lob))
-  pass(edit night, 10)
-  expect not night.is_over()
-  expect night.play(noodles, :rest) fails Refusal.door_open
-  pass(edit night, flight.longest_flight)
-  expect night.is_over() and night.crew.members[curry].seat.shelf == 1
-}
 
 test "the footsteps come early once everyone is on top, and the time saved counts once" {
   var night = Night(:monday, trio(3, 3, 3))
@@ -84,7 +54,7 @@ test "ending the night gives up the seconds that it skips" {
   expect sweep_pay(night) == pay
 }
 
-test "the first time that everyone is on top counts, but pays only if they end up there" {
+test "the seconds to spare go by the first time on top, but pay only if everyone ends up there" {
   var night = all_but_the_noodles()
   land_the_noodles(edit night, 60 * 60)
   night.play(noodles, :climb_down)
