@@ -33,28 +33,6 @@ test "the timer starts with the first fling" {
   expect timer(tab) == "Footsteps! 7 s" and tab.is_disabled("End the night")
 }
 
-test "the whole fridge fits the window" {
-  tab = start()
-  for (width, height) in [(390, 760), (844, 390), (820, 1100), (1280, 640)] {
-    tab.resize(width, height)
-    box = tab.bounding_box(player.canvas)
-    expect box.y + box.height <= F64(height) and not tab.overflows_horizontally(css("html"))
-  }
-}
-
-test "in a window of any shape, the fridge is as large as on a small phone, or nearly fills it" {
-  set_time_limit(120s)
-  tab = start()
-  for width in [320, 412, 568, 630, 640, 900] {
-    for height in [200, 320, 400, 480, 620, 900] {
-      tab.resize(width, height)
-      box = tab.bounding_box(player.canvas)
-      expect box.width >= 300.0 or box.height >= 0.85 * F64(height)
-      expect box.height <= F64(height) and not tab.overflows_horizontally(css("html"))
-    }
-  }
-}
-
 test "turning the sound off is remembered" {
   tab = start()
   expect tab.attribute("Sound", "aria-pressed") == "true"

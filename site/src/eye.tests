@@ -1,5 +1,5 @@
-// Reads a leftover's age from the canvas's pixels, as a player would. `x` and `y` are its middle.
-import test_tabs { BrowserTab, TestColor }
+// Reads the canvas's pixels, as a player would. `x` and `y` are the middle of what's looked at.
+import test_tabs { BrowserTab, TestColor, wait }
 import ./player { canvas }
 
 // A blend of Liberation Sans and DejaVu Sans. A digit is read as whichever it's most like.
@@ -23,7 +23,7 @@ const mold_colors = [(0xa5, 0xcf, 0x6b), (0xdc, 0xeb, 0xc8), (0x6f, 0xbf, 0x9a)]
 // The number is what comes before the widest strip of bare tape, and `gap` is that strip's width.
 pub data Lettering { number: Text, height: Int, gap: Int, is_inside: Bool }
 
-// The number on its tape, or "?" if there's no ink there.
+// The number on a leftover's tape, or "?" if there's no ink there.
 pub fn read_tape(tab: BrowserTab, x: F64, y: F64) -> Text { look_at_tape(tab, x, y).number }
 
 pub fn look_at_tape(tab: BrowserTab, x: F64, y: F64) -> Lettering {
@@ -112,7 +112,7 @@ pub fn read_scrap(tab: BrowserTab, x: F64, y: F64) -> Text {
   if marks.size == 3 { read_digit(marks[1]) } else { "?" }
 }
 
-// Follows a few arcs over its head, since a bun or a topping can be in the way of one.
+// Follows a few arcs over a leftover's head, since a bun or a topping can be in the way of one.
 pub fn count_tufts(tab: BrowserTab, x: F64, y: F64) -> Int {
   [41.0, 44.0, 48.0].map(radius => tufts_along(tab, x, y, radius)).max() else panic("no arcs")
 }
@@ -147,4 +147,14 @@ pub fn count_dots(tab: BrowserTab, x: F64, y: F64, outward: F64) -> Int {
 // How many of ten places along the strip over a seated leftover are pale.
 pub fn tenths_recovered(tab: BrowserTab, x: F64) -> Int {
   List.filled_by(10, i => player.color(tab, x - 28.0 + 6.2 * F64(i), 917)).count(it => it.b == 0xdf)
+}
+
+// Watches the lids of the jars that stand at those places, for 0.4 s.
+pub fn rocking(tab: BrowserTab, jars: [(F64, F64)]) -> List<Bool> {
+  frames = List.filled_by(4, _ => {
+    wait(100ms)
+    jars.map(((x, y)) => [-20.0, 0.0, 20.0].map(across => player.color(tab, x + across, y - 83.0)))
+  })
+
+  List.filled_by(jars.size, i => frames.any(frame => frame[i] != frames[0][i]))
 }

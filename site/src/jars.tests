@@ -1,23 +1,18 @@
-// What the page makes of a flight that hits a jar.
+// What the door and a screen reader make of a clatter. What it looks like is in picture.tests.
 import json
-import test_tabs { BrowserTab, becomes_true, css, open_blank_tab, wait }
-import ./eye { read_scrap, read_tape, tenths_recovered }
+import test_tabs { BrowserTab, css, wait }
+import ./eye { read_scrap, rocking, tenths_recovered }
 import ./player {
-  await_landing, await_timer, drag, hint, load_curry_in_the_middle, lob_curry, start, start_on,
-  start_over, timer,
+  await_landing, await_timer, drag, fling_at_the_jar, hint, load_curry_in_the_middle, lob_curry,
+  spoken, start, timer,
 }
-import ./rules/calendar { Day }
-import ./rules/diary { Diary }
-import ./rules/fixtures { idle_until }
+import ./rules/calendar
+import ./rules/diary
+import ./rules/fixtures
 
 with test_tabs
 
 const five_lost = "Clatter! 5 seconds lost."
-
-fn spoken(tab: BrowserTab) -> List<Text> { tab.texts(css("[role=log] p")) }
-
-// It reaches the left jar in 0.32 s.
-fn fling_at_the_jar(tab: BrowserTab) { drag(tab, 470, 850, 110, 0) }
 
 test "the timer drops at the hit, a screen reader is told, and a reload undoes it" {
   tab = start()
@@ -131,7 +126,7 @@ test "the order and the strip show at once what a clatter takes off a limp spell
   expect noodles_throws(tab) == "2 throws"
 }
 
-test "so does the hint, when nobody else can throw" {
+test "the hint's countdown shows at once what a clatter takes off a limp spell" {
   set_time_limit(120s)
   tab = start()
   player.load_curry(tab)
@@ -146,70 +141,4 @@ test "so does the hint, when nobody else can throw" {
   fling_at_the_jar(tab)
   await_timer(tab, 73)
   expect hint(tab) == "The noodles are recovering, and can throw again in 3 seconds."
-}
-
-// Watches the lids of the jars that stand at those places, for 0.4 s.
-fn rocking(tab: BrowserTab, jars: [(F64, F64)]) -> List<Bool> {
-  frames = List.filled_by(4, _ => {
-    wait(100ms)
-    jars.map(((x, y)) => [-20.0, 0.0, 20.0].map(across => player.color(tab, x + across, y - 83.0)))
-  })
-
-  List.filled_by(jars.size, i => frames.any(frame => frame[i] != frames[0][i]))
-}
-
-test "the jar that's hit rocks under a scrap, which is soon gone, and the other keeps still" {
-  set_time_limit(120s)
-  tab = start_on(idle_until(:monday))
-  jars = [(70.0, 990.0), (870.0, 990.0)]
-  load_curry_in_the_middle(tab)
-  fling_at_the_jar(tab)
-  wait(200ms)
-  expect read_scrap(tab, 70, 838) == ""
-  wait(600ms)
-  expect rocking(tab, jars) == [true, false]
-  expect [70.0, 870.0].map(x => read_scrap(tab, x, 838)) == ["5", ""]
-  expect read_tape(tab, 150, 961) == "9"
-  wait(1200ms)
-  expect read_scrap(tab, 70, 838) == "" and rocking(tab, jars) == [false, false]
-}
-
-test "of two jars that a flight hits, only the first rocks" {
-  set_time_limit(120s)
-  tab = start_on(idle_until(:tuesday))
-  player.hook_in_the_middle(tab, 470)
-  player.tap(tab, 390, 960)
-  drag(tab, 470, 850, -120, 10)
-  await_landing(tab)
-  expect timer(tab) == "Door opens in 65 s" and spoken(tab) == [five_lost]
-  expect [790.0, 870.0].map(x => read_scrap(tab, x, 838)) == ["5", ""]
-  expect rocking(tab, [(790.0, 990.0), (870.0, 990.0)]) == [true, false]
-}
-
-test "two clatters on one lid have a scrap each, clear of the next passenger and the tapes" {
-  set_time_limit(120s)
-  tab = start_on(idle_until(:saturday))
-  player.hook_in_the_middle(tab, 710)
-  for passenger in [630.0, 550.0] {
-    player.tap(tab, passenger, 960)
-    drag(tab, 470, 850, 0, 30)
-  }
-
-  await_landing(tab)
-  player.tap(tab, 70, 960)
-  wait(500ms)
-  expect [310.0, 390.0, 470.0].map(x => read_scrap(tab, x, 838)) == ["5", "5", ""]
-  expect [470.0, 590.0].map(x => read_tape(tab, x, 850)) == ["14", "1"]
-}
-
-test "starting again leaves no scrap behind" {
-  set_time_limit(120s)
-  tab = start_on(idle_until(:monday))
-  load_curry_in_the_middle(tab)
-  fling_at_the_jar(tab)
-  wait(400ms)
-  expect read_scrap(tab, 70, 838) == "5"
-  start_over(tab)
-  wait(100ms)
-  expect read_scrap(tab, 70, 838) == "" and timer(tab) == "From first fling 90 s"
 }

@@ -1,12 +1,12 @@
 // These run in Liberation Sans, and test/dejavu.sh runs them again in DejaVu Sans.
 import json
-import test_tabs { BrowserTab, css, open_blank_tab, wait }
+import test_tabs { css }
 import ./eye
 import ./player { start_on }
 import ./rules/calendar { Day }
-import ./rules/diary { Diary }
-import ./rules/fixtures { idle_through, idle_until, wait_for_morning }
-import ./rules/week { Week }
+import ./rules/diary
+import ./rules/fixtures { idle_through, idle_until }
+import ./rules/week
 
 with test_tabs
 
@@ -38,7 +38,7 @@ test "each one-digit age is tall, clear of its word, and inside its tape" {
   expect_readable(each(1..=9), 19)
 }
 
-test "so is each two-digit age" {
+test "each two-digit age is tall, clear of its word, and inside its tape" {
   set_time_limit(300s)
   expect_readable(each(10..=16), 17)
 }

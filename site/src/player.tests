@@ -59,6 +59,9 @@ pub fn hint(tab: BrowserTab) -> Text { text(tab, ".hint") }
 pub fn timer(tab: BrowserTab) -> Text { text(tab, ".timer") }
 pub fn throws(tab: BrowserTab) -> Text { text(tab, ".order .throws") }
 
+// What a screen reader has been told of the clatters.
+pub fn spoken(tab: BrowserTab) -> List<Text> { tab.texts(css("[role=log] p")) }
+
 pub fn tap(tab: BrowserTab, x: F64, y: F64) { drag(tab, x, y, 0, 0) }
 
 pub fn hold(tab: BrowserTab, x: F64, y: F64, right: F64, down: F64) {
@@ -86,6 +89,9 @@ pub fn load_curry_in_the_middle(tab: BrowserTab) {
 
 // After `load_curry`, this lands it on the second shelf.
 pub fn lob_curry(tab: BrowserTab) { drag(tab, 390, 850, 30, 90) }
+
+// After `load_curry_in_the_middle`, this reaches the left jar in 0.32 s.
+pub fn fling_at_the_jar(tab: BrowserTab) { drag(tab, 470, 850, 110, 0) }
 
 pub fn await_timer(tab: BrowserTab, seconds: Int) {
   expect becomes_true(90s, () => timer(tab).ends_with(" {seconds} s"))
