@@ -1,5 +1,5 @@
 import test_tabs { css, wait }
-import ./player { drag, load_curry, start, tap, timer }
+import ./player { drag, hint, hook_in_the_middle, start, tap, throw_duds, throws }
 
 with test_tabs
 
@@ -19,24 +19,19 @@ test "the order says who's dangling or out of rank, and a tap puts that right" {
   expect tab.count(css(".at-risk")) == 0
 }
 
-test "the timer starts with the first fling" {
+test "the hint explains a refused move for three seconds" {
   tab = start()
-  load_curry(tab)
-  wait(2s)
-  expect timer(tab) == "From first fling 90 s"
-  player.hold(tab, 390, 850, 30, 110)
-  wait(500ms)
-  tab.pointer_up()
-  wait(2500ms)
-  expect timer(tab) == "Door opens in 88 s"
-  tab.click("End the night")
-  expect timer(tab) == "Footsteps! 7 s" and tab.is_disabled("End the night")
+  tap(tab, 310, 960)
+  expect hint(tab) == "It needs someone younger hooked across its own shelf."
+  wait(3s)
+  expect hint(tab) == "Drag the noodles to the pegs under a gap, to make a catapult."
 }
 
-test "turning the sound off is remembered" {
+test "on a small phone, the order keeps still as someone goes limp" {
   tab = start()
-  expect tab.attribute("Sound", "aria-pressed") == "true"
-  tab.click("Sound")
-  tab.reload()
-  expect tab.attribute("Sound", "aria-pressed") == "false"
+  tab.resize(320, 640)
+  before = tab.bounding_box(css(".order")).height
+  hook_in_the_middle(tab, 470)
+  throw_duds(tab, 2)
+  expect throws(tab).contains("recovers") and tab.bounding_box(css(".order")).height == before
 }

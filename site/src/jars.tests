@@ -1,14 +1,10 @@
 // What the door and a screen reader make of a clatter. What it looks like is in picture.tests.
-import json
 import test_tabs { BrowserTab, css, wait }
 import ./eye { read_scrap, rocking, tenths_recovered }
 import ./player {
   await_landing, await_timer, drag, fling_at_the_jar, hint, load_curry_in_the_middle, lob_curry,
   spoken, start, timer,
 }
-import ./rules/calendar
-import ./rules/diary
-import ./rules/fixtures
 
 with test_tabs
 

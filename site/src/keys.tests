@@ -1,9 +1,83 @@
+import test_tabs { css, wait }
 import ./play/cursor { Cursor }
 import ./play/gesture { Grip }
+import ./player { canvas, drag, hint, hint_to_aim, load_curry, start, tap }
 import ./rules/fixtures { after_duds, trio }
 import ./rules/fridge { Point }
 import ./rules/leftover { Pose }
 import ./rules/night { Night }
+
+test "the keys hook, load, slide, aim and fling" with test_tabs {
+  tab = start()
+  for key in ["space", "space", "a", "a"] { tab.press(key) }
+  expect hint(tab) == hint_to_aim
+  tab.key_down("right")
+  for _ in 0..4 { tab.key_repeat("right") }
+  tab.key_up("right")
+  tab.press("space")
+  wait(2s)
+  expect tab.texts(css(".order em")) == ["second shelf", "bottom shelf", "bottom shelf"]
+}
+
+test "the keys can choose another passenger and put it back, and a held Space acts once"
+    with test_tabs {
+  tab = start()
+  tab.key_down("space")
+  for _ in 0..3 { tab.key_repeat("space") }
+  tab.key_up("space")
+  for key in ["right", "space"] { tab.press(key) }
+  expect tab.texts(css(".order em")) == ["bottom shelf", "dangling", "bottom shelf"]
+  tab.click("Help")
+  tab.press("escape")
+  tab.press("s")
+  expect tab.count(css(".at-risk")) == 0
+}
+
+test "Space follows the hint when someone is out of rank" with test_tabs {
+  tab = start()
+  drag(tab, 630, 960, -240, -110)
+  tap(tab, 470, 960)
+  drag(tab, 390, 850, 30, 85)
+  wait(2s)
+  expect hint(tab) == "Out of rank! Send its elders up, or tap the dumpling to climb down."
+  tab.press("space")
+  expect tab.texts(css(".order em")) == ["bottom shelf", "bottom shelf", "bottom shelf"]
+}
+
+test "the keys can bring down someone who's in rank, a shelf for each press" with test_tabs {
+  tab = start()
+  load_curry(tab)
+  drag(tab, 390, 850, 16, 128)
+  wait(3s)
+  expect tab.texts(css(".order em"))[0] == "third shelf"
+  tab.press("left")
+  tab.key_down("x")
+  tab.key_repeat("x")
+  tab.key_up("x")
+  expect tab.texts(css(".order em"))[0] == "second shelf"
+}
+
+test "the keys still play, whatever was clicked last" with test_tabs {
+  set_time_limit(120s)
+  tab = start()
+  tab.press("space")
+  notes = [css("h1"), css(".magnets"), css(".hint"), css(".order")]
+  for target in notes[..] + ["Sound", "End the night", canvas] {
+    tab.click(target)
+    tab.press("space")
+    expect hint(tab) == hint_to_aim
+    tab.press("s")
+    expect hint(tab) != hint_to_aim
+  }
+}
+
+test "Space presses a button that has the focus, and makes no move" with test_tabs {
+  tab = start()
+  before = hint(tab)
+  tab.press_in("Sound", "space")
+  expect tab.attribute("Sound", "aria-pressed") == "false" and tab.is_focused("Sound")
+  expect hint(tab) == before
+}
 
 fn arrangement(night: Night) -> List<(Int, Pose)> {
   night.crew.members.map(member => (Int(member.seat.shelf), member.pose))
@@ -58,7 +132,7 @@ test "whatever a drag can do while nobody is dangling, the keys can do too" {
   expect_keys_to_match_drags(Night(:monday, trio(each(0, 1, 3), each(0, 1, 3), each(0, 1, 3))))
 }
 
-test "so they can while the noodles are limp" {
+test "whatever a drag can do while the noodles are limp, the keys can do too" {
   set_time_limit(120s)
   expect_keys_to_match_drags(after_duds(6))
 }

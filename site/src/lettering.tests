@@ -1,10 +1,8 @@
 // These run in Liberation Sans, and test/dejavu.sh runs them again in DejaVu Sans.
-import json
 import test_tabs { css }
 import ./eye
 import ./player { start_on }
 import ./rules/calendar { Day }
-import ./rules/diary
 import ./rules/fixtures { idle_through, idle_until }
 import ./rules/week
 

@@ -5,6 +5,8 @@ import ./rules/diary { Diary }
 import ./rules/week { Week }
 
 pub const canvas = css("#fridge")
+pub const new_monday = "Night 1 of 7 Monday From first fling 90 s Score 0"
+pub const hint_to_aim = "Pull the curry back, aim for a gap, and let go."
 
 pub fn start() -> BrowserTab {
   tab = open_blank_tab()
@@ -57,6 +59,8 @@ pub fn color(tab: BrowserTab, x: F64, y: F64) -> TestColor {
 pub fn text(tab: BrowserTab, selector: Str) -> Text { tab.texts(css(selector)).join(" | ") }
 pub fn hint(tab: BrowserTab) -> Text { text(tab, ".hint") }
 pub fn timer(tab: BrowserTab) -> Text { text(tab, ".timer") }
+pub fn has_report(tab: BrowserTab) -> Bool { tab.is_visible(css(".verdicts")) }
+pub fn day(tab: BrowserTab) -> Text { text(tab, ".day dd") }
 pub fn throws(tab: BrowserTab) -> Text { text(tab, ".order .throws") }
 
 // What a screen reader has been told of the clatters.

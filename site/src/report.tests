@@ -1,7 +1,9 @@
-import test_tabs { BrowserTab, css, open_blank_tab, wait }
+import test_tabs { BrowserTab, css, wait }
 import ./play/advice
 import ./play/gesture
-import ./player { await_report, end_night, load_curry, start, start_on }
+import ./player {
+  await_report, color, drag, end_night, hint, hold, load_curry, start, start_on, tap,
+}
 import ./rules/crew { Crew }
 import ./rules/fixtures { sweep_through }
 import ./rules/flight { Pull }
@@ -18,7 +20,7 @@ test "a dangling curry is binned, and the others meet the jelly a day older" {
   tab.click("End the night")
 
   // The pull is still held when the door opens, and letting go afterward does nothing.
-  player.hold(tab, 390, 850, 30, 90)
+  hold(tab, 390, 850, 30, 90)
   await_report(tab)
   expect tab.is_visible("Farewell, curry")
   expect tab.texts(css(".verdicts em"))
@@ -31,7 +33,7 @@ test "a dangling curry is binned, and the others meet the jelly a day older" {
     "1 day jelly 4 throws bottom shelf",
   ]
   expect tab.texts(css(".magnets dd")) == ["Tuesday", "70 s", "0"]
-  expect player.hint(tab) == "Drag the jelly to the pegs under a gap, to make a catapult."
+  expect hint(tab) == "Drag the jelly to the pegs under a gap, to make a catapult."
 }
 
 // Finds the pull that lands a leftover as high as its rank allows.
@@ -50,26 +52,26 @@ fn win_monday(tab: BrowserTab) {
   var twin = week.Week().night
   while not twin.crew.is_home() {
     next = advice.advise(twin)
-    expect player.hint(tab) == next.text
+    expect hint(tab) == next.text
     rank = next.rank else panic("nobody is pointed at")
     from = twin.crew.members[rank].position()
     if twin.crew.members[rank].pose is :on_cheese(_) {
       // The string zigzags, so at any one height it may be to either side of the middle.
       wait(400ms)
-      expect [-3, 0, 3].any(x => player.color(tab, F64(from.x + x), F64(from.y - 120)).r > 200)
+      expect [-3, 0, 3].any(x => color(tab, F64(from.x + x), F64(from.y - 120)).r > 200)
     }
 
     if twin.crew.members[rank].is_dangling() {
       pull = best_pull(twin, rank)
-      player.drag(tab, F64(from.x), F64(from.y), F64(pull.x), F64(pull.y))
+      drag(tab, F64(from.x), F64(from.y), F64(pull.x), F64(pull.y))
       twin.play(rank, :fling(pull))
     } else {
-      player.tap(tab, F64(from.x), F64(from.y))
+      tap(tab, F64(from.x), F64(from.y))
       twin.play(rank, gesture.tap(twin, rank))
     }
 
     while twin.crew.members[rank].is_flying() { twin.tick() }
-    while player.hint(tab).starts_with("Make way") { wait(500ms) }
+    while hint(tab).starts_with("Make way") { wait(500ms) }
   }
 }
 
@@ -91,17 +93,17 @@ test "a clean sweep on Monday crowns the curry, and pays for the time to spare" 
 
   // Only the first throne in the freezer has a gold banner.
   wait(200ms)
-  expect [300.0, 590.0].map(x => player.color(tab, x, 65).r == 0xf6) == [true, false]
+  expect [300.0, 590.0].map(x => color(tab, x, 65).r == 0xf6) == [true, false]
 }
 
 test "a gold star that's caught leaves the picture, and is scored once" {
   set_time_limit(120s)
   tab = start()
-  expect player.color(tab, 710, 685).r == 0xf6
+  expect color(tab, 710, 685).r == 0xf6
   load_curry(tab)
-  player.drag(tab, 390, 850, -60, 85)
+  drag(tab, 390, 850, -60, 85)
   wait(3s)
-  expect player.color(tab, 710, 685).r < 0x40
+  expect color(tab, 710, 685).r < 0x40
   end_night(tab)
   expect tab.texts(css(".verdicts .points")) == ["90", "0", "0", "40", "130"]
   expect tab.is_visible("1 gold star")
@@ -117,7 +119,7 @@ test "Wednesday's report says that the dumpling is a day short of a crown, even 
   expect not tab.overflows_horizontally(css(".card-of-paper, .verdicts li, .verdicts em"))
 }
 
-test "on Thursday the dumpling is crowned" {
+test "after four sweeps, Thursday's report says that the dumpling is crowned" {
   set_time_limit(120s)
   tab = start_on(sweep_through(:thursday), width: 320, height: 640)
   line = tab.texts(css(".verdicts li"))[0]

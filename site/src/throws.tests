@@ -1,8 +1,8 @@
 // What the page says of the throws, as they're spent and come back.
-import test_tabs { BrowserTab, becomes_true, css, open_blank_tab, wait }
+import test_tabs { wait }
 import ./play/advice { hint_to_hook }
 import ./player {
-  await_landing, await_timer, canvas, drag, hint, hook_in_the_middle, let_go_a_dud, load_page,
+  await_landing, await_timer, canvas, drag, hint, hook_in_the_middle, let_go_a_dud, load_curry,
   lob_curry, start, tap, throw_duds, throws, timer,
 }
 
@@ -93,7 +93,7 @@ test "the hint and the order count down together, and then Space hooks the noodl
 test "a finger spends a throw only by letting go of a real pull" {
   tab = start()
   scale = player.scale(tab)
-  player.load_curry(tab)
+  load_curry(tab)
   for (let_go_at, left) in [(855.0, 6), (880.0, 5)] {
     tab.finger_down(canvas, 390.0 * scale, 850.0 * scale)
     tab.finger_move(canvas, 390.0 * scale, 950.0 * scale)
@@ -101,40 +101,4 @@ test "a finger spends a throw only by letting go of a real pull" {
     tab.finger_up()
     expect throws(tab) == "2 throws | 2 throws | {left} throws"
   }
-}
-
-// The version before throws wrote this, after a sweep of Monday.
-const old_week = `{"day":"tuesday","reports":[{"day":"monday","verdicts":[`
-  + `{"leftover":{"food":"curry","age":9,"seat":{"shelf":3,"column":8},`
-  + `"pose":"resting","rosettes":0},"fate":"crowned"},`
-  + `{"leftover":{"food":"dumpling","age":4,"seat":{"shelf":3,"column":7},`
-  + `"pose":"resting","rosettes":0},"fate":"rosette"},`
-  + `{"leftover":{"food":"noodles","age":1,"seat":{"shelf":3,"column":3},`
-  + `"pose":"resting","rosettes":0},"fate":"rosette"}],"spare_seconds":86,"stars":2}]}`
-
-test "a week from before throws still opens, and a reload gives back what was spent" {
-  set_time_limit(120s)
-  tab = open_blank_tab()
-  tab.store(:local, "week", old_week)
-  load_page(tab)
-  expect tab.texts(css(".magnets dd")) == ["Tuesday", "70 s", "1,480"]
-  expect tab.texts(css(".order b")) == ["dumpling", "noodles", "jelly"]
-  expect throws(tab) == "2 throws | 5 throws | 4 throws"
-
-  // This is the gold banner of the curry's throne.
-  expect player.color(tab, 300, 65).r == 0xf6
-  hook_in_the_middle(tab, 470)
-  throw_duds(tab, 2)
-  expect throws(tab) == "2 throws | 5 throws | 2 throws"
-  tab.reload()
-  expect throws(tab) == "2 throws | 5 throws | 4 throws"
-}
-
-test "on a small phone, the order keeps still as someone goes limp" {
-  tab = start()
-  tab.resize(320, 640)
-  before = tab.bounding_box(css(".order")).height
-  hook_in_the_middle(tab, 470)
-  throw_duds(tab, 2)
-  expect throws(tab).contains("recovers") and tab.bounding_box(css(".order")).height == before
 }

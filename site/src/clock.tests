@@ -1,8 +1,22 @@
 // The rules count in ticks. These tests time the same rules by the player's own clock.
-import test_tabs { BrowserTab, css, wait }
-import ./player { hint, load_curry, lob_curry, start, timer }
+import test_tabs { css, wait }
+import ./player { color, drag, hint, hold, load_curry, lob_curry, start, tap, timer }
 
 with test_tabs
+
+test "the timer starts with the first fling" {
+  tab = start()
+  load_curry(tab)
+  wait(2s)
+  expect timer(tab) == "From first fling 90 s"
+  hold(tab, 390, 850, 30, 110)
+  wait(500ms)
+  tab.pointer_up()
+  wait(2500ms)
+  expect timer(tab) == "Door opens in 88 s"
+  tab.click("End the night")
+  expect timer(tab) == "Footsteps! 7 s" and tab.is_disabled("End the night")
+}
 
 test "the footsteps last seven seconds on any screen, and a fling at the end of them lands" {
   set_time_limit(120s)
@@ -12,7 +26,7 @@ test "the footsteps last seven seconds on any screen, and a fling at the end of 
   wait(200ms)
   load_curry(tab)
   tab.click("End the night")
-  player.hold(tab, 390, 850, 30, 90)
+  hold(tab, 390, 850, 30, 90)
   wait(6850ms)
   expect timer(tab) == "Footsteps! 1 s"
 
@@ -73,19 +87,19 @@ test "once time is up, no fling is on offer while the last one lands" {
   load_curry(tab)
   tab.click("End the night")
   wait(6400ms)
-  player.drag(tab, 390, 850, 14, 128)
+  drag(tab, 390, 850, 14, 128)
   wait(200ms)
-  player.tap(tab, 470, 960)
+  tap(tab, 470, 960)
   if each(true, false) {
-    player.hold(tab, 390, 850, 30, 90)
+    hold(tab, 390, 850, 30, 90)
   } else {
     for _ in 0..5 { tab.press("right") }
   }
 
   // These are the star at the end of the aim, and the banner that says "One last fling!"
   wait(200ms)
-  expect player.color(tab, 117, 746).r > 200 and player.color(tab, 40, 1040).r == 0xdd
+  expect color(tab, 117, 746).r > 200 and color(tab, 40, 1040).r == 0xdd
   wait(400ms)
   expect timer(tab) == "Footsteps! 0 s" and hint(tab) == "Make way for the curry!"
-  expect player.color(tab, 117, 746).r < 100 and player.color(tab, 40, 1040).r < 150
+  expect color(tab, 117, 746).r < 100 and color(tab, 40, 1040).r < 150
 }

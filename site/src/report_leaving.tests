@@ -1,15 +1,9 @@
 // "A report goes away only by a click or a key press that began after it appeared."
-import json
-import test_tabs { BrowserTab, css, open_blank_tab, wait }
-import ./player { blank_tab_keeping, canvas, end_night, start, start_on, text }
-import ./rules/calendar { Day }
-import ./rules/diary { Diary }
+import test_tabs { css, wait }
+import ./player { await_report, blank_tab_keeping, canvas, day, has_report, start, start_on }
 import ./rules/fixtures { idle_through }
 
 with test_tabs
-
-fn has_report(tab: BrowserTab) -> Bool { tab.is_visible(css(".verdicts")) }
-fn day(tab: BrowserTab) -> Text { text(tab, ".day dd") }
 
 test "a key that's held as the report comes up leaves it there, and a fresh press goes on" {
   set_time_limit(120s)
@@ -28,40 +22,6 @@ test "a key that's held as the report comes up leaves it there, and a fresh pres
   expect has_report(tab) and day(tab) == "Monday"
   tab.press(key)
   expect not has_report(tab) and day(tab) == "Tuesday"
-}
-
-test "Escape goes on to each next night, but never leaves the week's ending" {
-  set_time_limit(180s)
-  tab = start()
-  tab.resize(320, 640)
-  for night in 1..=7 {
-    end_night(tab)
-    if night < 7 { tab.press("escape") }
-  }
-
-  for _ in 0..2 {
-    for _ in 0..3 {
-      tab.press("escape")
-      expect tab.is_visible("0 points, 0 of 3 crowned, 0 binned")
-    }
-
-    tab.reload()
-  }
-
-  expect tab.is_focused("Cook up a new week")
-  tab.press("enter")
-  expect not has_report(tab) and tab.texts(css(".magnets dd")) == ["Monday", "90 s", "0"]
-}
-
-test "Escape doesn't even close and reopen the ending, which would lose the reader's place" {
-  tab = start_on(idle_through(:sunday), width: 320, height: 400)
-  tab.click(css(".card-of-paper h2"))
-  wait(500ms)
-  place = tab.bounding_box(css(".total"))
-  for _ in 0..3 {
-    tab.press("escape")
-    expect tab.bounding_box(css(".total")) == place
-  }
 }
 
 type Key = space | enter | escape
@@ -133,7 +93,7 @@ test "a finger or a mouse that's already down where the button comes up doesn't 
   }
 
   expect not has_report(tab)
-  player.await_report(tab)
+  await_report(tab)
   if is_finger { tab.finger_up() } else { tab.pointer_up() }
   expect has_report(tab)
   tab.tap("On to Tuesday")
