@@ -1,5 +1,7 @@
 import test_tabs { css, wait }
-import ./player { drag, hint, hook_in_the_middle, start, tap, throw_duds, throws }
+import ./player { drag, hint, hook_in_the_middle, start, start_on, tap, throw_duds, throws }
+import ./rules/calendar { Day }
+import ./rules/fixtures { idle_until }
 
 with test_tabs
 
@@ -34,4 +36,16 @@ test "on a small phone, the order keeps still as someone goes limp" {
   hook_in_the_middle(tab, 470)
   throw_duds(tab, 2)
   expect throws(tab).contains("recovers") and tab.bounding_box(css(".order")).height == before
+}
+
+test "the door has the house rules until Wednesday, and Help has them every night" {
+  set_time_limit(120s)
+  night = each(Day.all)
+  rules = "The young throw the old, and nobody may settle above an elder."
+  tab = start_on(idle_until(night), width: 900, height: 600)
+  is_on_the_door = night is :monday | :tuesday | :wednesday
+  expect tab.is_visible("House rules") == is_on_the_door
+  expect tab.has_text(css(".door"), rules) == is_on_the_door
+  tab.click("Help")
+  expect tab.has_text(css(".card-of-paper"), rules)
 }

@@ -1,7 +1,8 @@
 // The week's ending.
-import test_tabs { css, open_blank_tab, wait }
+import test_tabs { BrowserTab, css, open_blank_tab, wait }
 import ./player {
-  end_night, has_report, load_curry, load_page, new_monday, reload, start, start_on, text,
+  await_landing, drag, end_night, has_report, load_curry, load_page, lob_curry, new_monday, reload,
+  start, start_on, text,
 }
 import ./rules/fixtures { idle_through }
 
@@ -21,6 +22,53 @@ test "an idle week ends on Sunday, and another can begin" {
     == ["The week is over. Compost Heap 0 points, 0 of 3 crowned, 1 binned"]
   tab.click("Cook up a new week")
   expect tab.texts(css(".order b")) == ["curry", "dumpling", "noodles"]
+}
+
+// Everyone goes up to the second shelf, and then the curry is dragged back down.
+fn leave_only_the_curry(tab: BrowserTab) {
+  load_curry(tab)
+  lob_curry(tab)
+  for _ in 0..2 {
+    await_landing(tab)
+    tab.press("space")
+    drag(tab, 390, 850, 30, 85)
+  }
+
+  await_landing(tab)
+  drag(tab, 150, 746, 0, 200)
+  expect text(tab, ".order em") == "bottom shelf | out of rank | out of rank"
+}
+
+// Both go by way of the second shelf, and the jelly ends up on the cheese.
+fn send_the_curry_to_the_top(tab: BrowserTab) {
+  drag(tab, 390, 960, 0, -110)
+  for right in [-40.0, -20.0] {
+    tab.press("space")
+    drag(tab, 390, 850, right, 70)
+    await_landing(tab)
+  }
+
+  drag(tab, 550, 746, -80, -110)
+  tab.press("space")
+  drag(tab, 470, 635, -40, 120)
+  await_landing(tab)
+  tab.press("space")
+  expect text(tab, ".order em") == "top shelf | dangling"
+}
+
+test "a week ends early once nobody is left, and only its button leaves that ending" {
+  set_time_limit(120s)
+  tab = start()
+  leave_only_the_curry(tab)
+  end_night(tab)
+  tab.click("On to Tuesday")
+  send_the_curry_to_the_top(tab)
+  end_night(tab)
+  tab.press("escape")
+  expect text(tab, ".card-of-paper h2") == "Farewell, jelly"
+  expect text(tab, ".ending")
+    == "Nobody is left on the shelves. Compost Heap 550 points, 1 of 3 crowned, 3 binned"
+  expect text(tab, ".card-of-paper button") == "Cook up a new week"
 }
 
 test "Escape goes on to each next night, but never leaves the week's ending" {

@@ -1,7 +1,12 @@
 import test_tabs { css, wait }
+import ./eye { read_tape }
+import ./play/advice { hint_to_hook }
 import ./play/cursor { Cursor }
 import ./play/gesture { Grip }
-import ./player { canvas, drag, hint, hint_to_aim, load_curry, start, tap }
+import ./player {
+  await_landing, canvas, drag, end_night, hint, hint_to_aim, load_curry, look_closely, start, tap,
+  text, throws,
+}
 import ./rules/fixtures { after_duds, trio }
 import ./rules/fridge { Point }
 import ./rules/leftover { Pose }
@@ -17,6 +22,42 @@ test "the keys hook, load, slide, aim and fling" with test_tabs {
   tab.press("space")
   wait(2s)
   expect tab.texts(css(".order em")) == ["second shelf", "bottom shelf", "bottom shelf"]
+}
+
+test "the keys keep their pull from one fling to the next" with test_tabs {
+  set_time_limit(120s)
+  tab = start()
+  for key in ["space", "space", "a", "a"] { tab.press(key) }
+  for _ in 0..5 { tab.press("right") }
+  tab.press("space")
+  await_landing(tab)
+  expect text(tab, ".order em") == "second shelf | bottom shelf | bottom shelf"
+  for _ in 0..2 { tab.press("space") }
+  await_landing(tab)
+  expect text(tab, ".order em") == "second shelf | second shelf | bottom shelf"
+  expect throws(tab) == "2 throws | 2 throws | 4 throws" and hint(tab).starts_with("Stranded!")
+  end_night(tab)
+  expect text(tab, ".verdicts .points") == "90 | 40 | 0 | 130"
+}
+
+test "X is refused on the floor, and A stops sliding at the leftmost bay" with test_tabs {
+  set_time_limit(120s)
+  tab = start()
+  tab.press("x")
+  wait(2900ms)
+  expect hint(tab) == "It can't get any lower."
+  wait(100ms)
+  expect hint(tab) == hint_to_hook("noodles")
+
+  for _ in 0..2 { tab.press("space") }
+  for _ in 0..8 { tab.press("a") }
+  expect hint(tab) == hint_to_aim and tab.texts(css(".order em"))[0] == "dangling"
+
+  // The leftmost bay's pouch is at 150, and the face of a catapult that's hooked there is at 270.
+  look_closely(tab)
+  expect read_tape(tab, 270, 850) == "1"
+  tap(tab, 150, 850)
+  expect tab.count(css(".at-risk")) == 0
 }
 
 test "the keys can choose another passenger and put it back, and a held Space acts once"

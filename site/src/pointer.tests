@@ -1,6 +1,9 @@
 // Playing with a mouse or a finger.
-import test_tabs { wait }
-import ./player { canvas, color, hint, hint_to_aim, hold, load_curry, lob_curry, start }
+import test_tabs { css, wait }
+import ./player {
+  canvas, color, drag, hint, hint_to_aim, hold, load_curry, load_curry_in_the_middle, lob_curry,
+  look_closely, start, throws,
+}
 
 with test_tabs
 
@@ -14,6 +17,23 @@ test "a mouse can hook, load, pull back and let go" {
   expect hint(tab) == "Make way for the curry!"
   wait(2s)
   expect hint(tab) == "Oldest first. Tap the dumpling to load the catapult."
+}
+
+test "a drag of 16 is a tap, one of 17 to 19 is called off, and one of 20 is a fling" {
+  set_time_limit(120s)
+  (down, place, left, words) = each(
+    (16.0, "bottom shelf", 6, "Oldest first. Tap the curry to load the catapult."),
+    (17.0, "dangling", 6, hint_to_aim),
+    (19.0, "dangling", 6, hint_to_aim),
+    (20.0, "bottom shelf", 5, "Make way for the curry!"),
+  )
+
+  tab = start()
+  look_closely(tab)
+  load_curry_in_the_middle(tab)
+  drag(tab, 470, 850, 0, down)
+  expect tab.texts(css(".order em"))[0] == place and hint(tab) == words
+  expect throws(tab) == "2 throws | 2 throws | {left} throws"
 }
 
 test "neither a second finger nor an interrupted touch lets go" {

@@ -2,7 +2,8 @@ import test_tabs { BrowserTab, css, wait }
 import ./play/advice
 import ./play/gesture
 import ./player {
-  await_report, color, drag, end_night, hint, hold, load_curry, start, start_on, tap,
+  await_landing, await_report, color, drag, end_night, hint, hold, load_curry, start, start_on, tap,
+  text,
 }
 import ./rules/crew { Crew }
 import ./rules/fixtures { sweep_through }
@@ -34,6 +35,27 @@ test "a dangling curry is binned, and the others meet the jelly a day older" {
   ]
   expect tab.texts(css(".magnets dd")) == ["Tuesday", "70 s", "0"]
   expect hint(tab) == "Drag the jelly to the pegs under a gap, to make a catapult."
+}
+
+test "the hand bins a dumpling that's above the dangling curry, and neither comes back" {
+  set_time_limit(120s)
+  tab = start()
+  drag(tab, 630, 960, -240, -110)
+  tap(tab, 470, 960)
+  drag(tab, 390, 850, 30, 85)
+  await_landing(tab)
+  tap(tab, 310, 960)
+  end_night(tab)
+  expect text(tab, ".card-of-paper h2") == "2 went in the bin"
+  expect tab.texts(css(".verdicts li")) == [
+    "9 days curry binned, dangling 0",
+    "4 days dumpling binned, out of rank 0",
+    "1 day noodles bottom shelf 0",
+    "Monday night 0",
+  ]
+  tab.click("On to Tuesday")
+  expect text(tab, ".order b") == "noodles | jelly"
+    and text(tab, ".order .tape") == "2 days | 1 day"
 }
 
 // Finds the pull that lands a leftover as high as its rank allows.

@@ -74,6 +74,17 @@ test "the week ends early if nobody is left" {
   expect week.report() is not none and week.next_day() is none
 }
 
+test standing {
+  995  => "Compost Heap"
+  1000 => "Passed the Sniff Test"
+  2995 => "Passed the Sniff Test"
+  3000 => "Well Preserved"
+  4995 => "Well Preserved"
+  5000 => "Vintage Reserve"
+  6995 => "Vintage Reserve"
+  7000 => "Legend of the Cold Chain"
+}
+
 test "a fling that falls back onto a full shelf returns to its own seat" {
   var week = Week()
   for _ in 0..6 {
