@@ -73,9 +73,9 @@ action explain(rank: Size, refused: Refusal) {
 pub fn advance(seconds: F64) {
   if @is_paused { return }
   if @morning is none { return advance_night(seconds) }
-  var finished = List<Cue>()
-  if edit @morning is some(morning) { finished = morning.advance(seconds) }
-  for cue in finished { announce(cue) }
+  var morning_cues = List<Cue>()
+  if edit @morning is some(morning) { morning_cues = morning.advance(seconds) }
+  for cue in morning_cues { announce(cue) }
 }
 
 fn advance_night(seconds: F64) {

@@ -37,7 +37,7 @@ fn footstep(loudness: F64) {
   tune([2350.0, 3100.0, 2640.0, 2900.0], 0.05, volume: 0.03 * loudness)
 }
 
-// Glass knocks on the rack as a jar rocks, quicker and fainter each time.
+// Glass taps on the rack as a jar rocks, quicker and fainter each time.
 fn clatter() {
   for i, delay in [0.0, 0.14, 0.26, 0.36, 0.44, 0.5] {
     (pitch, volume) = (if i % 2 == 0 { 1480.0 } else { 1170.0 }, 0.12 / F64(i + 1))

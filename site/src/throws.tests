@@ -40,7 +40,7 @@ test "six duds wear the noodles out, and the footsteps revive them for a fling a
   expect timer(tab) == "Door open! 0 s" and throws(tab) == ""
 }
 
-test "a limp dumpling is refused and can be flung, and a pause doesn't rest it" {
+test "a limp dumpling is refused and can be flung, and it doesn't recover during a pause" {
   set_time_limit(180s)
   tab = start()
   tab.resize(390, 800)

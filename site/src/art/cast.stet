@@ -23,7 +23,7 @@ pub data Actor {
   is_gone: Bool = false,
 }
 
-pub fn at_rest(member: Leftover, time: F64) -> Actor {
+pub fn idling(member: Leftover, time: F64) -> Actor {
   own_time = time + 1.7 * F64(Int(member.food))
   liveliness = 1.0 / F64(member.age).sqrt()
   Actor {

@@ -43,7 +43,7 @@ fn ice_cube(pen: Pen) {
   cut(pen, "#92cde3", "M-37-50L38-49L43-43L42 24L38 29H-38L-43 24L-42-44Z")
 }
 
-pub fn sticker(pen: Pen, center: Spot, time: F64) {
+pub fn gold_star(pen: Pen, center: Spot, time: F64) {
   placed(
     pen,
     center,

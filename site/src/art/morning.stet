@@ -110,7 +110,7 @@ pub fn Morning.direct(self, week: Week, time: F64) -> List<Actor> {
     mood = if verdict.fate.is_binned { figure.Mood.worried } else { :blinking }
     var member = verdict.decorated()
     if verdict.fate.stays and @seconds >= opening_time { member.age += 1 }
-    Actor { ..cast.at_rest(member, time), mood }
+    Actor { ..cast.idling(member, time), mood }
   })
 
   @make_way_for_the_bin(edit actors)

@@ -7,15 +7,15 @@ import ../rules/night { Night }
 import ../rules/stamina { limp_time }
 import ../rules/week { Week }
 import ./cast { Actor }
+import ./clatters
+import ./confetti
 import ./foods
-import ./groceries
 import ./hand
 import ./honors
-import ./knocks
+import ./jars
 import ./morning { Morning }
 import ./paper { Pen, Spot, faded, spot }
 import ./rigging
-import ./scraps
 import ./signs
 import ./stage { Stage }
 import ./tally
@@ -52,21 +52,21 @@ pub fn by_morning(pen: Pen, week: Week, stage: Stage, morning: Morning) {
 fn night_scenery(pen: Pen, week: Week, stage: Stage, plan: Plan?, pointed_at: Size?) {
   night = week.night
 
-  // A week that has just been thrown out can leave some on the stage.
-  knocked = if night.has_begun { stage.knocks[..] } else { [] }
+  // A week that has just been thrown out can leave its clatters on the stage.
+  recent_clatters = if night.has_begun { stage.clatters[..] } else { [] }
   honors.freezer(pen, week.crowned())
-  groceries.draw(pen, night.layout, signs.tremble(night.clock), knocked, stage.time)
-  for star in night.stars_left { honors.sticker(pen, spot(star), stage.time) }
+  jars.draw(pen, night.layout, signs.tremble(night.clock), recent_clatters, stage.time)
+  for star in night.stars_left { honors.gold_star(pen, spot(star), stage.time) }
   cheese(pen, night, stage)
   catapults(pen, stage)
   throws_left(pen, night, stage)
   if plan is some(planned) { preview(pen, night, stage.actors[planned.rank], planned) }
   if pointed_at is some(rank) { pull_tab(pen, stage.actors[rank], stage.time) }
   cast.bodies(pen, stage.actors, stage.time)
-  for burst in stage.bursts { scraps.draw(pen, burst, stage.time) }
+  for burst in stage.bursts { confetti.draw(pen, burst, stage.time) }
 
   // A later scrap hangs farther out, so its tail goes behind the others.
-  for knock in knocked.reversed() { knocks.scrap(pen, knock, stage.time) }
+  for shown in recent_clatters.reversed() { clatters.scrap(pen, shown, stage.time) }
   warnings(pen, night, stage)
   recoveries(pen, night, stage)
   if pointed_at is some(rank) { point_out(pen, night, stage, rank) }
@@ -75,7 +75,7 @@ fn night_scenery(pen: Pen, week: Week, stage: Stage, plan: Plan?, pointed_at: Si
 fn morning_scenery(pen: Pen, week: Week, stage: Stage, morning: Morning) {
   on_the_way = morning.errands[morning.errands_done()..].count(errand => errand.purpose == :crown)
   hand.light(pen, morning.openness())
-  groceries.draw(pen, week.night.layout, 0, stage.knocks, stage.time)
+  jars.draw(pen, week.night.layout, 0, stage.clatters, stage.time)
   honors.freezer(pen, week.crowned()[..week.crowned().size - on_the_way])
   if stage.actors.any(actor => actor.member.pose is :on_cheese(_)) {
     cheese(pen, week.night, stage)

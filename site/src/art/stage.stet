@@ -6,9 +6,9 @@ import ../rules/leftover { Leftover }
 import ../rules/menu { Food }
 import ../rules/night { Night }
 import ./cast { Actor }
-import ./knocks { Knock }
+import ./clatters { ShownClatter }
+import ./confetti { Burst }
 import ./paper { Spot, at, spot }
-import ./scraps { Burst }
 
 // The pouch moves less far than the pointer, which feels like tension.
 const give = 0.62
@@ -17,7 +17,7 @@ pub type Stage {
   pub readonly time: F64 = 0.0,
   pub readonly actors: List<Actor> = [],
   pub readonly bursts: List<Burst> = [],
-  pub readonly knocks: List<Knock> = [],
+  pub readonly clatters: List<ShownClatter> = [],
 }
 
 pub fn Stage.new() -> Stage { Stage {} }
@@ -25,8 +25,8 @@ pub fn Stage.new() -> Stage { Stage {} }
 // The rules move a leftover at once, and here it catches up over a few frames.
 pub fn Stage.advance(edit self, seconds: F64, take targets: List<Actor>) {
   @time += seconds
-  @bursts.retain(burst => @time - burst.born < scraps.lifetime)
-  @knocks.retain(knock => @time - knock.born < knocks.lifetime)
+  @bursts.retain(burst => @time - burst.born < confetti.lifetime)
+  @clatters.retain(shown => @time - shown.born < clatters.lifetime)
   for edit actor in targets {
     if actor.is_held { continue }
     before = @center_of(actor.member.food) else continue
@@ -38,15 +38,17 @@ pub fn Stage.advance(edit self, seconds: F64, take targets: List<Actor>) {
 }
 
 pub fn Stage.react(edit self, cues: [Cue]) {
-  @bursts += cues.filter_map(cue => scraps.burst_for(cue, @time))
+  @bursts += cues.filter_map(cue => confetti.burst_for(cue, @time))
   for cue in cues {
-    if cue is :clatter(clatter) { @knocks.push(Knock(clatter, @spots_in_use(), @time)) }
+    if cue is :clatter(clatter) {
+      @clatters.push(clatters.show(clatter, @spots_in_use(), @time))
+    }
   }
 }
 
 // The scraps, the faces that are keeping still, and the pouches that may be loaded at any moment.
 fn Stage.spots_in_use(self) -> List<Spot> {
-  var spots = @knocks.map(knock => knock.center)
+  var spots = @clatters.map(shown => shown.scrap_center)
   for member in @actors.map(actor => actor.member) {
     if not member.is_flying() { spots.push(spot(member.position())) }
     if member.pose is :hooked(bay) { spots.push(spot(fridge.pouch(member.seat.shelf, bay))) }
@@ -63,7 +65,7 @@ fn Stage.center_of(self, food: Food) -> Spot? {
 pub fn direct(night: Night, plan: Plan?, time: F64) -> List<Actor> {
   var actors = List<Actor>()
   for rank, member in night.crew.members {
-    var actor = cast.at_rest(member, time)
+    var actor = cast.idling(member, time)
     actor.is_limp = night.stamina[rank].is_limp()
     if night.crew.is_home() {
       actor.mood = :thrilled

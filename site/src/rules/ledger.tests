@@ -47,7 +47,7 @@ fn play(edit night: Night, edit ledger: List<Entry>, rank: Size, move: Move) {
   expect (night.crew.members[thrower].pose == :resting) == (ledger[thrower].throws == 0)
 }
 
-// `left` is the clock before any skip to the footsteps, whose seconds rest nobody.
+// `left` is the clock before any skip to the footsteps, whose seconds count toward nobody's ten.
 fn revive(night: Night, edit ledger: List<Entry>, left: Int) {
   for edit entry in ledger {
     if entry.throws == 0 and entry.clock_at_throw - left >= 600 { entry.throws = 2 }
@@ -81,7 +81,7 @@ fn tick(edit night: Night, edit ledger: List<Entry>) {
 }
 
 // A number picks a leftover, counting around the crew. A volley puts several in the air at once.
-type Act = volley(thrower: u8, Bay, Pull, gap: u8) | rescue(Bay, Pull) | fidget(u8, Move) | rest(u8)
+type Act = volley(thrower: u8, Bay, Pull, gap: u8) | rescue(Bay, Pull) | fidget(u8, Move) | wait(u8)
 type Acts = List<Act> where it.size <= 20
 
 // Each move is followed by a number of ticks.
@@ -99,7 +99,7 @@ fn steps_of(act: Act, size: Size) -> List<(Size, Move?, Int)> {
     }
     :rescue(bay, pull) => [(size - 1, :grab_cheese(bay), 0), (size - 1, :fling(pull), 60)]
     :fidget(who, move) => [(Int(who) % size, move, 0)]
-    :rest(time) => [(0, none, 3 * Int(time))]
+    :wait(time) => [(0, none, 3 * Int(time))]
   }
 }
 

@@ -19,6 +19,7 @@ pub data Leftover {
   rosettes: Size = 0,
 }
 
+// To rest is to get off the pegs, the pouch or the cheese, and back to one's seat.
 pub type Move = hook(Bay) | load | grab_cheese(Bay) | fling(Pull) | rest | climb_down
 
 pub table Refusal | reason: Str {

@@ -1,4 +1,4 @@
-// Offcuts that fly from a bump, and confetti for a promotion.
+// The confetti that bursts from a bump, a promotion or a gold star.
 import ../play/cues { Cue }
 import ./foods
 import ./paper { Pen, Spot, cream, gold, placed, red, spot, wobble }

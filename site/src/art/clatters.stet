@@ -8,19 +8,18 @@ pub const lifetime = 1.8
 
 const rocking_time = 1.1
 
-// `center` is where its scrap hangs.
-pub data Knock { clatter: Clatter, center: Spot, born: F64 }
+pub data ShownClatter { clatter: Clatter, scrap_center: Spot, born: F64 }
 
 // A scrap hangs over its jar, at a height where nobody who's keeping still has a tape. It goes to
 // one side if it would hide anything that's `taken`.
-pub fn Knock.new(clatter: Clatter, taken: [Spot], time: F64) -> Knock {
+pub fn show(clatter: Clatter, taken: [Spot], time: F64) -> ShownClatter {
   lid = lid_of(clatter.jar)
   places = List.filled_by(fridge.columns, column => at(F64(fridge.column_x(column)), lid.y - 68.0))
   best = places.min_by(place => {
     (taken.any(other => other.distance(place) < 70.0), place.point().distance(lid.point()))
   })
 
-  Knock { clatter, center: best else panic("there are no columns"), born: time }
+  ShownClatter { clatter, scrap_center: best else panic("there are no columns"), born: time }
 }
 
 fn lid_of(jar: Seat) -> Spot {
@@ -28,23 +27,23 @@ fn lid_of(jar: Seat) -> Spot {
 }
 
 // How far a jar is tipped, in radians. It rocks from side to side, and settles.
-pub fn tilt(knocks: [Knock], jar: Seat, time: F64) -> F64 {
-  latest = knocks.last_where(knock => knock.clatter.jar == jar) else return 0.0
+pub fn tilt(recent: [ShownClatter], jar: Seat, time: F64) -> F64 {
+  latest = recent.last_where(shown => shown.clatter.jar == jar) else return 0.0
   part = min((time - latest.born) / rocking_time, 1.0)
   0.28 * (1.0 - part) * (3.5 * tau * part).sin()
 }
 
 // It's red and spiky, with a sign and a unit, so that it's nothing like a tape. Its tail points to
 // the jar's lid.
-pub fn scrap(pen: Pen, knock: Knock, time: F64) {
-  claim knock.clatter.seconds_lost == 0 or paper.write called
-  claim before paper.write(_, _, words, _, _, _) { words == "−{knock.clatter.seconds_lost} s" }
+pub fn scrap(pen: Pen, shown: ShownClatter, time: F64) {
+  claim shown.clatter.seconds_lost == 0 or paper.write called
+  claim before paper.write(_, _, words, _, _, _) { words == "−{shown.clatter.seconds_lost} s" }
 
-  Clatter { jar, seconds_lost } = knock.clatter
+  Clatter { jar, seconds_lost } = shown.clatter
   if seconds_lost == 0 { return }
-  (center, tip) = (knock.center, lid_of(jar).plus(0, -6))
+  (center, tip) = (shown.scrap_center, lid_of(jar).plus(0, -6))
   aside = center.angle(tip) + tau / 4.0
-  paper.faded(pen, (lifetime - (time - knock.born)) / 0.3, () => {
+  paper.faded(pen, (lifetime - (time - shown.born)) / 0.3, () => {
     paper.polygon(pen, red, [center.around(aside, 16), center.around(aside, -16), tip])
     placed(pen, center, () => {
       paper.cut(

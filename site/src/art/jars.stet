@@ -1,17 +1,17 @@
 // The jars that get in the way.
 import ../rules/fridge { Layout, Seat }
-import ./knocks { Knock }
+import ./clatters { ShownClatter }
 import ./paper { Pen, at, cream, cut, disc, placed }
 
 // `tremble` is from 0 to 1.
-pub fn draw(pen: Pen, layout: Layout, tremble: F64, knocked: [Knock], time: F64) {
+pub fn draw(pen: Pen, layout: Layout, tremble: F64, recent: [ShownClatter], time: F64) {
   for shelf in 0..=fridge.top_shelf {
     for column in 0..fridge.columns {
       if layout.cell(shelf, column) != :jar { continue }
       base = at(F64(fridge.column_x(column)), F64(fridge.shelf_y(shelf)))
       place = column + shelf * 13
       shake = tremble * (time * 43.0 + F64(place)).sin()
-      tilt = knocks.tilt(knocked, Seat { shelf, column }, time)
+      tilt = clatters.tilt(recent, Seat { shelf, column }, time)
 
       // A jar that's tipped stands on the edge of its base.
       rattled = base.plus(2.0 * shake, -5.0 * shake.abs() - 22.0 * tilt.abs())
