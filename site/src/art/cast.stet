@@ -1,10 +1,15 @@
 // The leftovers, in whatever poses they're in.
 import browser
+import ../rules/flight
 import ../rules/fridge { Point }
 import ../rules/leftover { Leftover }
 import ./figure { Mood }
 import ./honors
 import ./paper { Pen, Spot, placed, spot }
+
+// How far below a figure's middle its foot and its tape are.
+const foot = F64(flight.reach)
+const tape_drop = 36.0
 
 // How a leftover looks in this frame.
 pub data Actor {
@@ -44,7 +49,8 @@ pub fn bodies(pen: Pen, actors: [Actor], time: F64) {
 pub fn tapes(pen: Pen, actors: [Actor]) {
   claim every actor in actors { actor.is_gone or figure.tape(age: actor.member.age) called }
 
-  // No tape covers any part of another, wherever their leftovers are.
+  // No tape covers any part of another, wherever their leftovers are. The room that a tape needs
+  // is spelled out, so that a slip in figure.stet's measurements can't change this too.
   claim before figure.tape(_, _, center) {
     every figure.tape(_, _, earlier) returned _ {
       (earlier.x - center.x).abs() >= 76 or (earlier.y - center.y).abs() >= 36
@@ -56,7 +62,7 @@ pub fn tapes(pen: Pen, actors: [Actor]) {
     invariant every figure.tape(_, _, earlier) returned _ { taken.has(earlier) }
 
     if actor.is_gone { continue }
-    center = room_for_tape(taken, actor.center.plus(0, 36).point())
+    center = room_for_tape(taken, actor.center.plus(0, tape_drop).point())
     figure.tape(pen, actor.member.age, center)
     taken.push(center)
   }
@@ -78,14 +84,17 @@ fn room_for_tape(taken: [Point], wanted: Point) -> Point {
 }
 
 fn is_clear(taken: [Point], center: Point) -> Bool {
-  taken.all(other => (other.x - center.x).abs() >= 76 or (other.y - center.y).abs() >= 36)
+  taken.all(other => {
+    (other.x - center.x).abs() >= figure.tape_room_across
+      or (other.y - center.y).abs() >= figure.tape_room_down
+  })
 }
 
 fn body(pen: Pen, actor: Actor, time: F64) {
   claim actor.is_gone or figure.draw(age: actor.member.age) called
 
   if actor.is_gone { return }
-  placed(pen, actor.center.plus(0, 29.0 * actor.squash), () => {
+  placed(pen, actor.center.plus(0, foot * actor.squash), () => {
     pen.scale(1.0 + actor.squash, 1.0 - actor.squash)
     if actor.is_limp { wilt(pen) }
     mood = if actor.is_limp { Mood.spent } else { actor.mood }
@@ -97,7 +106,7 @@ fn body(pen: Pen, actor: Actor, time: F64) {
 
 // Slumps a figure and tips it sideways, while its foot stays where it was.
 fn wilt(pen: Pen) {
-  pen.translate(0, 29)
+  pen.translate(0, foot)
   pen.transform(1.04, 0, -0.3, 0.78, 0, 0)
-  pen.translate(0, -29)
+  pen.translate(0, -foot)
 }

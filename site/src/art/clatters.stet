@@ -23,7 +23,7 @@ pub fn show(clatter: Clatter, taken: [Spot], time: F64) -> ShownClatter {
 }
 
 fn lid_of(jar: Seat) -> Spot {
-  at(F64(fridge.column_x(jar.column)), F64(fridge.shelf_y(jar.shelf)) - 84.0)
+  at(F64(fridge.column_x(jar.column)), F64(fridge.shelf_y(jar.shelf) - fridge.jar_height))
 }
 
 // How far a jar is tipped, in radians. It rocks from side to side, and settles.

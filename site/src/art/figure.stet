@@ -97,15 +97,30 @@ pub table tape_color(age: Age) -> Literal {
   else  => "#dcb66c"
 }
 
-// With its tilt, a tape reaches under 38 units to each side of its center, and 18 up and down.
+// A tape's outline fills its width and height, and it's stuck on at up to `tape_tilt` radians.
+const tape_outline = "M-34-14L33-15L36-9L32-4L36 2L32 8L35 14L-34 15L-31 9L-36 3L-32-3L-36-8Z"
+const tape_width = 72
+const tape_height = 30
+const tape_tilt = 0.07
+
+// Two tapes can't touch if their centers are this far apart, either across or down.
+pub const tape_room_across = tape_width + 2 * tilted_overhang(tape_height)
+pub const tape_room_down = tape_height + 2 * tilted_overhang(tape_width)
+
+// How far the tilt can swing out the end of a tape's edge.
+fn tilted_overhang(edge: Int) -> Int {
+  (tape_tilt * F64(edge) / 2.0).ceil().to_int() else panic("a tape is small")
+}
+
 pub fn tape(pen: Pen, age: Age, center: Point) {
   claim write(words: "{age}") called
   claim before write(_, _, words, _, _, _) { words == "{age}" or words is "day" | "days" }
 
-  outline = "M-34-14L33-15L36-9L32-4L36 2L32 8L35 14L-34 15L-31 9L-36 3L-32-3L-36-8Z"
   placed(pen, paper.spot(center), () => {
-    cut(pen, tape_color(age), outline)
+    cut(pen, tape_color(age), tape_outline)
     write(pen, ink, "{age}", at(-17, 3), if age < 10 { 29 } else { 25 }, 26)
     write(pen, ink, if age == 1 { "day" } else { "days" }, at(15.5, 3), 15, 30)
-  }, turn: 0.07 * wobble(F64(age)))
+  }, turn: tape_tilt * wobble(F64(age)))
 }
+
+expect (tape_room_across, tape_room_down) == (76, 36)

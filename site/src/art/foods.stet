@@ -1,4 +1,5 @@
-// The cutting patterns for the food. Each is centered on its face, and stands on y = 29.
+// The cutting patterns for the food. Each is centered on its face, with its foot `flight.reach`
+// below that.
 import ../rules/menu { Food }
 import ./paper { Pen, at, cream, cut, disc, scribble }
 

@@ -26,6 +26,7 @@ table preserve_colors(kind: Int) -> (Str, Str) {
   else => ("#6a4a9c", "#9a7cc9")
 }
 
+// The pattern is cut to stand `fridge.jar_height` tall.
 fn jar(pen: Pen, kind: Int) {
   (dark, light) = preserve_colors(kind)
   cut(pen, "#cfe9e4", "M-20-74H20L28-62L27-6L21 0H-22L-28-7L-27-62Z")

@@ -97,8 +97,8 @@ fn morning_scenery(pen: Pen, week: Week, stage: Stage, morning: Morning) {
 }
 
 fn pull_tab(pen: Pen, actor: Actor, time: F64) {
-  tab = gesture.pull_tab(actor.member) else return
-  signs.pull_me(pen, actor.center, if tab.x > actor.member.position().x { 1.0 } else { -1.0 }, time)
+  side = gesture.tab_side(actor.member) else return
+  signs.pull_me(pen, actor.center, F64(side), time)
 }
 
 fn point_out(pen: Pen, night: Night, stage: Stage, rank: Size) {
@@ -112,7 +112,7 @@ fn throws_left(pen: Pen, night: Night, stage: Stage) {
   for rank, actor in stage.actors {
     if actor.member.pose is :hooked(bay) {
       face = spot(actor.member.position())
-      tally.throws(pen, face, pouch_of(actor, bay), night.stamina[rank].throws)
+      tally.throws(pen, face, F64(fridge.face_side(bay)), night.stamina[rank].throws)
     }
   }
 }

@@ -1,6 +1,7 @@
 // What the picture remembers from one frame to the next. None of it affects the rules.
 import ../play/cues { Cue }
 import ../play/gesture { Plan }
+import ../rules/flight
 import ../rules/fridge
 import ../rules/leftover { Leftover }
 import ../rules/menu { Food }
@@ -96,7 +97,7 @@ fn follow(edit actor: Actor, plan: Plan) {
 // A leftover can be dragged along its shelf or over the edge, but it can't be carried up.
 fn within_reach(member: Leftover, pointer: Spot) -> Spot {
   shelf = F64(fridge.shelf_y(member.seat.shelf))
-  lowest = if member.seat.shelf == 0 { shelf - 29.0 } else { shelf + 150.0 }
+  lowest = if member.seat.shelf == 0 { shelf - F64(flight.reach) } else { shelf + 150.0 }
   at(pointer.x.clamp(70, 870), pointer.y.clamp(shelf - 160.0, lowest))
 }
 

@@ -6,11 +6,11 @@ const backing = "#3f5fb8"
 const dot_spacing = 32.0
 
 // A dot for each throw, in rows of three. They go on the side of the face that's away from the
-// pouch, clear of the catapult's tape, its passenger and anyone seated.
-pub fn throws(pen: Pen, face: Spot, pouch: Spot, count: Size) {
+// pouch, which `outward` gives as 1 or -1. There they're clear of the catapult's tape, its
+// passenger and anyone seated.
+pub fn throws(pen: Pen, face: Spot, outward: F64, count: Size) {
   claim disc.calls.size == count
 
-  outward = if face.x > pouch.x { 1.0 } else { -1.0 }
   (width, height) = (dot_spacing * F64(min(count, 3)), dot_spacing * F64(count.ceil_div(3)))
   placed(pen, face.plus(46.0 * outward, -48), () => {
     pen.scale(outward, 1)

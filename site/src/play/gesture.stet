@@ -36,10 +36,15 @@ fn distance_to(member: Leftover, point: Point) -> Int {
 }
 
 // Someone who's dangling can also be held by a tab, on the side away from the catapult's face.
-pub fn pull_tab(member: Leftover) -> Point? {
+pub fn tab_side(member: Leftover) -> Int? {
   :loaded(bay) | :on_cheese(bay) = member.pose else return none
-  (pouch, face) = (member.position(), fridge.inner_peg(member.seat.shelf, bay))
-  Point { ..pouch, x: pouch.x + (if face.x > pouch.x { -tab_reach } else { tab_reach }) }
+  -fridge.face_side(bay)
+}
+
+fn pull_tab(member: Leftover) -> Point? {
+  side = try tab_side(member)
+  pouch = member.position()
+  Point { ..pouch, x: pouch.x + side * tab_reach }
 }
 
 pub fn Grip.drag(edit self, point: Point) {

@@ -291,7 +291,8 @@ fn Crew.settle(edit self, layout: Layout, rank: Size, shelf: Shelf, x: Int) {
   }
 }
 
-// A tape is 72 wide and 30 high, so leftovers that are keeping still have room for theirs.
+// Leftovers that are keeping still are farther apart than their tapes need to be, which is
+// `tape_room_across` and `tape_room_down` in art/figure.stet.
 pub proof fn nobody_is_crowded(crew: Crew, elder: Size, younger: Size) {
   require elder < younger < crew.members.size
   require not crew.members[elder].is_flying() and not crew.members[younger].is_flying()

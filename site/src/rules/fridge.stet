@@ -11,6 +11,7 @@ pub const rack_thickness = 14
 pub const columns = 11
 pub const column_width = 80
 pub const top_shelf = 3
+pub const jar_height = 84
 
 // Shelf 0 is the floor.
 pub type Shelf = Int where 0 <= it <= top_shelf
@@ -42,10 +43,16 @@ pub fn pouch(shelf: Shelf, bay: Bay) -> Point {
 
 pub const catapult_span = 120
 
-// The peg on which a catapult's face goes, which is the one that's farther from a wall.
+// A catapult's face goes on the peg that's farther from a wall. This is -1 if that's left of the
+// pouch, and 1 if it's right.
+pub fn face_side(bay: Bay) -> Int {
+  if bay > columns / 2 { -1 } else { 1 }
+}
+
+// The peg on which a catapult's face goes.
 pub fn inner_peg(shelf: Shelf, bay: Bay) -> Point {
   middle = pouch(shelf, bay)
-  Point { ..middle, x: middle.x + (if bay > columns / 2 { -catapult_span } else { catapult_span }) }
+  Point { ..middle, x: middle.x + face_side(bay) * catapult_span }
 }
 
 pub table shelf_name(shelf: Shelf) -> Str {
@@ -101,7 +108,7 @@ pub fn Layout.obstacles(self) -> List<Block> {
       (x, y, cell) = (column_x(column), shelf_y(shelf), @cell(shelf, column))
       if cell == :jar {
         jar = Seat { shelf, column }
-        jars.push(Block { left: x - 26, top: y - 84, right: x + 26, bottom: y, jar })
+        jars.push(Block { left: x - 26, top: y - jar_height, right: x + 26, bottom: y, jar })
       }
 
       if cell == :gap or shelf == 0 { continue }
